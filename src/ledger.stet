@@ -1,0 +1,125 @@
+// The record of the jobs, and the rules for how each moves from one stage to the next.
+import json { Json }
+
+// The name of a job or a table. It has to be safe as a file name and as one word of a message.
+pub type Name = Text
+  where is_name(it),
+    "has to be 1 to 64 letters, digits, dots, dashes or underscores, and begin with a letter or digit"
+
+fn is_name(text: Str) -> Bool {
+  first = text.get(0) else return false
+  text.size <= 64
+    and (first.is_letter() or first.is_digit())
+    and text.bytes.all(byte => byte.is_letter() or byte.is_digit() or byte is '.' | '-' | '_')
+}
+
+// A table is held exactly when a job is held on it, so the two can't get out of step.
+pub type Stage =
+  | queued
+  | sending(Name)  // The table is being sent the instructions, and hasn't been told to start.
+  | cutting(Name)  // The start command may have reached the table.
+  | held(Name)     // Nobody knows how much the table has cut.
+  | finished
+  | canceled
+
+pub fn Stage.table_name(self) -> Name? {
+  match self {
+    :sending(name) | :cutting(name) | :held(name) => name
+    :queued | :finished | :canceled => none
+  }
+}
+
+pub type Decision = finish | requeue | cancel
+
+pub type Event =
+  | assign(Name)      // The worker picked this table.
+  | release           // The worker gave up, and knows that it never sent the start command.
+  | start             // The worker is about to send the start command.
+  | done              // The table said that it finished.
+  | lose_track        // The table didn't say so.
+  | decide(Decision)  // An operator said what to do.
+
+table next_stage(stage: Stage, event: Event) -> Stage? {
+  :queued                            | :assign(name)     => :sending(name)
+  :sending(_) or :cutting(_)         | :release          => :queued
+  :sending(name)                     | :start            => :cutting(name)
+  :cutting(_)                        | :done             => :finished
+  :cutting(name)                     | :lose_track       => :held(name)
+  :held(_)                           | :decide(:finish)  => :finished
+  :held(_)                           | :decide(:requeue) => :queued
+  :queued or :sending(_) or :held(_) | :decide(:cancel)  => :canceled
+  _                                  | _                 => none
+}
+
+// The size and the CRC-32 of a job's instructions.
+pub data Fingerprint { size: Size, checksum: u32 }
+
+// `note` tells an operator how the job came to its stage.
+pub data Job { instructions: Fingerprint, stage: Stage = :queued, note: Text = "" }
+
+// The jobs are in the order that they were submitted.
+pub type Ledger { pub readonly jobs: Map<Name, Job> = Map() }
+  // No table has two jobs, and a held job counts as one.
+  // allow(slow-guard): The inner loop only runs once for each table.
+  claim every name, job in @jobs {
+    if job.stage.table_name() is some(table_name) {
+      every other_name, other in @jobs {
+        other_name == name or other.stage.table_name() != table_name
+      }
+    }
+  }
+
+pub Ledger is Json { is_saved = true }
+
+pub type Refusal = name_in_use | no_such_job | table_in_use | wrong_stage(Stage)
+
+pub fn Ledger.new() -> Ledger { Ledger {} }
+
+pub fn Ledger.stage_of(self, name: Name) -> Stage? { @jobs.get(name)?.stage }
+
+pub fn Ledger.is_table_free(self, table_name: Name) -> Bool {
+  every _, job in @jobs { job.stage.table_name() != table_name }
+}
+
+pub fn Ledger.submit(edit self, name: Name, instructions: Fingerprint) {
+  // Submitting a job again doesn't queue it again.
+  claim fails == (old @jobs).has(name)
+  claim if fails { identical(self, old self) } else { @stage_of(name) == :queued }
+  claim every other: Name { other == name or @jobs.get(other) == (old @jobs).get(other) }
+
+  if @jobs.has(name) { fail Refusal.name_in_use }
+  @jobs[name] = Job { instructions }
+}
+
+pub fn Ledger.apply(edit self, name: Name, event: Event, note: Str) {
+  claim if fails { identical(self, old self) }
+  claim every other: Name { other == name or @jobs.get(other) == (old @jobs).get(other) }
+  claim @jobs.has(name) == (old @jobs).has(name)
+
+  // A start is only accepted for a job that's being sent, and it's remembered.
+  claim if event is :start and succeeds {
+    (old self).stage_of(name) is some(:sending(table_name))
+      and @stage_of(name) == :cutting(table_name)
+  }
+
+  // A cut that may have begun ends as finished or held, unless its start command never went out.
+  claim if (old self).stage_of(name) is some(:cutting(table_name)) and succeeds {
+    event is :release or @stage_of(name) == :finished or @stage_of(name) == :held(table_name)
+  }
+
+  // Only an operator ends a hold, and an operator always can.
+  claim if (old self).stage_of(name) is some(:held(_)) { succeeds == (event is :decide(_)) }
+  claim if (old self).stage_of(name) is some(:held(_)) and @stage_of(name) == :queued {
+    event is :decide(:requeue)
+  }
+
+  // A job is only finished or canceled on someone's word, and then it never changes.
+  claim if succeeds and @stage_of(name) == :finished { event is :done | :decide(:finish) }
+  claim if succeeds and @stage_of(name) == :canceled { event is :decide(:cancel) }
+  claim if (old self).stage_of(name) is some(:finished | :canceled) { fails }
+
+  job = @jobs.get(name) else fail Refusal.no_such_job
+  stage = next_stage(job.stage, event) else fail Refusal.wrong_stage(job.stage)
+  if event is :assign(table_name) and not @is_table_free(table_name) { fail Refusal.table_in_use }
+  @jobs[name] = Job { instructions: job.instructions, stage, note }
+}

@@ -1,0 +1,51 @@
+const instructions = Fingerprint { size: 1, checksum: 0 }
+
+// Returns a ledger of a coat, to which these events have happened, and a queued skirt.
+fn ledger_after(events: [Event]) -> Ledger {
+  var ledger = Ledger.new()
+  for name in ["coat", "skirt"] { ledger.submit(name, instructions) }
+  for event in events { ledger.apply("coat", event, "") }
+  ledger
+}
+
+fn stage_after(events: [Event]) -> Stage? { ledger_after(events).stage_of("coat") }
+
+expect is_name("PO-1042_b.2") and is_name("x".repeat(64))
+
+test "a name can't leave its folder or break a message" {
+  expect not is_name(each("", "..", ".a", "-a", "a/b", "a b", "a\n", "é", "x".repeat(65)))
+}
+
+test "a job is sent, cut and finished" {
+  expect stage_after([:assign("north")]) == :sending("north")
+  expect stage_after([:assign("north"), :start]) == :cutting("north")
+  expect stage_after([:assign("north"), :start, :done]) == :finished
+  expect stage_after([:assign("north"), :release, :assign("south")]) == :sending("south")
+}
+
+test "a job that's canceled while it's being sent can't start" {
+  expect stage_after([:assign("north"), :decide(:cancel), :start]) fails :wrong_stage(:canceled)
+}
+
+test "an operator can't decide a cut that's still running" {
+  expect stage_after([:assign("north"), :start, :decide(each(Decision.all))]) fails :wrong_stage(
+    :cutting(_)
+  )
+}
+
+test "a held table gets no job until an operator decides" {
+  var ledger = ledger_after([:assign("north"), :start, :lose_track])
+  expect ledger.apply("skirt", :assign("north"), "") fails :table_in_use
+
+  ledger.apply("coat", :decide(each(Decision.all)), "")
+  ledger.apply("skirt", :assign("north"), "")
+  expect ledger.stage_of("skirt") == :sending("north")
+}
+
+test "a saved ledger with two jobs on one table isn't read" {
+  var ledger = ledger_after([:assign("north")])
+  ledger.apply("skirt", :assign("south"), "")
+  saved = json.encode(ledger)
+  expect json.decode_saved<Ledger>(saved) == ledger
+  expect json.decode_saved<Ledger>(saved.replace("south", "north")) fails json.Error { .. }
+}
