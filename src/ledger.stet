@@ -58,7 +58,7 @@ pub data Fingerprint { size: Size, checksum: u32 }
 pub data Job { instructions: Fingerprint, stage: Stage = :queued, note: Text = "" }
 
 // The jobs are in the order that they were submitted.
-pub type Ledger { pub readonly jobs: Map<Name, Job> = Map() }
+pub type Ledger { pub readonly jobs: Map<Name, Job> }
   // No table has two jobs, and a held job counts as one.
   // allow(slow-guard): The inner loop only runs once for each table.
   claim every name, job in @jobs {
@@ -73,7 +73,7 @@ pub Ledger is Json { is_saved = true }
 
 pub type Refusal = name_in_use | no_such_job | table_in_use | wrong_stage(Stage)
 
-pub fn Ledger.new() -> Ledger { Ledger {} }
+pub fn Ledger.new() -> Ledger { Ledger { jobs: Map() } }
 
 pub fn Ledger.stage_of(self, name: Name) -> Stage? { @jobs.get(name)?.stage }
 

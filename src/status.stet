@@ -1,0 +1,30 @@
+// Describes jobs for an operator.
+import unicode
+import ./ledger { Job, Name, Refusal, Stage }
+
+pub table stage_word(stage: Stage) -> Literal {
+  :queued     => "queued"
+  :sending(_) => "sending"
+  :cutting(_) => "cutting"
+  :held(_)    => "held"
+  :finished   => "finished"
+  :canceled   => "canceled"
+}
+
+pub fn explain(refusal: Refusal) -> LogLine {
+  match refusal {
+    :name_in_use => "that job has been submitted already"
+    :no_such_job => "there's no such job"
+    :table_in_use => "the table has another job"
+    :wrong_stage(stage) => "not possible, because the job is {stage_word(stage)}"
+  }
+}
+
+pub fn job_table(jobs: Map<Name, Job>) -> Text {
+  var rows: List<List<Text>> = [["JOB", "STAGE", "TABLE", "NOTE"]]
+  for name, job in jobs {
+    rows.push([name, "{stage_word(job.stage)}", job.stage.table_name() else "-", job.note])
+  }
+
+  unicode.format_table(rows, [])
+}
