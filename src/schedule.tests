@@ -1,0 +1,56 @@
+import ./ledger { Fingerprint }
+
+fn queue_of(jobs: [Name]) -> Ledger {
+  var queued = Ledger.new()
+  for job in jobs { queued.submit(job, Fingerprint { size: 1, checksum: 0 }) }
+  queued
+}
+
+// Makes an attempt for each outcome, a minute apart, and returns what was picked each time.
+fn picks(table_names: [Name], jobs: [Name], outcomes: [Outcome]) -> List<Text> {
+  var schedule = Schedule.new(table_names, 1s), now = Clock.monotonic(), picked = List<Text>()
+  for outcome in outcomes {
+    assignment = schedule.pick(queue_of(jobs), now) else panic("a job is waiting")
+    picked.push("{assignment.job} on {assignment.table_name}")
+    schedule.begin(assignment)
+    schedule.end(assignment, outcome, now)
+    now += 1m
+  }
+
+  picked
+}
+
+test "a job that failed goes to another table, and every table gets a turn" {
+  failure = each(Outcome.failed, Outcome.unreachable)
+  expect picks(["a", "b", "c"], ["coat"], [failure, failure, failure, failure])
+    == ["coat on a", "coat on b", "coat on c", "coat on a"]
+}
+
+test "a refused job lets the next one by, and is first again after that one's cut" {
+  expect picks(["a"], ["coat", "skirt"], [:failed, :no_retry, :failed])
+    == ["coat on a", "skirt on a", "coat on a"]
+}
+
+test "a table that's down doesn't change the order of the jobs" {
+  expect picks(["a"], ["coat", "skirt"], [:unreachable, :no_retry]) == ["coat on a", "coat on a"]
+}
+
+test "the pause doubles, up to 32 times the first" {
+  var schedule = Schedule.new(["a"], 1s), now = Clock.monotonic()
+  jobs = queue_of(["coat"])
+  failure = each(Outcome.failed, Outcome.unreachable)
+  for pause in [1s, 2s, 4s, 8s, 16s, 32s, 32s] {
+    schedule.end(schedule.pick(jobs, now) else panic("the pause is over"), failure, now)
+    now += pause
+    expect schedule.pick(jobs, now - 1ms) is none
+  }
+}
+
+test "a table that's busy or held isn't picked" {
+  var schedule = Schedule.new(["a", "b", "c"], 1s), jobs = queue_of(["coat", "skirt"])
+  jobs.apply("coat", :assign("a"), "")
+  jobs.apply("coat", :start, "")
+  jobs.apply("coat", :lose_track, "")
+  schedule.begin(Assignment { job: "canceled", table_name: "b" })
+  expect schedule.pick(jobs, Clock.monotonic()) == Assignment { job: "skirt", table_name: "c" }
+}
