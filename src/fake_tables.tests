@@ -1,7 +1,6 @@
 // Plays the cutting tables north and south. They fail a test in which cloth would be ruined.
 import crc
 import net
-import streams
 import tasks
 
 pub const table_names: List<Text> = ["north", "south"]
@@ -17,8 +16,18 @@ pub type Trouble = stall | refuse | disconnect | wrong_reply | half_reply | endl
 pub data Cut { table_name: Text, job: Text, instructions: List<u8> }
 
 pub shared port Factory = Floor {
-  plan_trouble, refuse_always, inspect, allow_another_cut, cuts, offers, visits, visit, offer,
-  take_trouble, begin_cut, end_cut,
+  plan_trouble,
+  refuse_always,
+  inspect,
+  allow_another_cut,
+  cuts,
+  offers,
+  visits,
+  visit,
+  offer,
+  take_trouble,
+  begin_cut,
+  end_cut,
 }
 
 pub type Floor {
@@ -79,10 +88,13 @@ pub fn serve() {
   tasks.each_index(table_names.size, index => {
     port = net.Port.of(first_port + index) else panic("the port is valid")
     listener = net.listen("127.0.0.1", port) catch e { panic("a fake table can't listen: {e}") }
-    tasks.workers(() => listener.next_client(), connection => {
-      var session = Session { table_name: table_names[index], connection }
-      session.play() catch _ {}  // The worker may hang up at any point.
-    })
+    tasks.workers(
+      () => listener.next_client(),
+      connection => {
+        var session = Session { table_name: table_names[index], connection }
+        session.play() catch _ {}  // The worker may hang up at any point.
+      },
+    )
   })
 }
 
@@ -139,7 +151,10 @@ fn Session.make_trouble(edit self, step: Step, line: Str) {
     :refuse => @connection.add("REFUSE the blade is worn\n")
     :wrong_reply => @connection.add("{line}0\n")
     :endless_line => @connection.add("x".repeat(5000))
-    :half_reply => { @connection.add(line); fail HungUp {} }
+    :half_reply => {
+      @connection.add(line)
+      fail HungUp {}
+    }
     :disconnect => fail HungUp {}
   }
 

@@ -4,9 +4,13 @@
 import cli
 import error
 import io
+import settings
+import ./attempt { Timeouts }
 import ./ledger { Name, Refusal }
+import ./protocol { Cutter }
 import ./spool { Spool }
 import ./status
+import ./worker
 
 // Feeds queued jobs to fabric cutting tables. SPOOL is the folder that keeps the jobs.
 data Options { spool: cli.File, command: Command }
@@ -15,8 +19,29 @@ type Command =
   | init                               // make an empty spool
   | submit(job: Name, file: cli.File)  // queue a file of cutting instructions
   | status                             // list the jobs
+  | run(RunOptions)                    // feed the tables until stopped
+
+data RunOptions {
+  tables: List<(Name, settings.Peer)>,  // a table to feed, given once for each
+  reply_timeout: Timeout = 10s,         // how long to wait for each reply before the start
+  cut_timeout: Timeout = 30m,           // how long a table may be silent while it cuts
+  retry_pause: Timeout = 1s,            // how long a table rests after a first failure
+}
+  where tables.size > 0, "--table is needed",
+    Set.of(tables.map(entry => entry.0)).size == tables.size, "two tables have the same name"
+
+type Timeout = Duration where it > 0s, "has to be more than 0s"
 
 Options is cli.Cli { spool as "SPOOL", command as "COMMAND" }
+RunOptions is cli.Cli { tables as "--table NAME=HOST:PORT" }
+
+fn RunOptions.worker_settings(self) -> worker.Settings {
+  worker.Settings {
+    cutters: @tables.map(((name, address)) => Cutter { name, address }),
+    timeouts: Timeouts { reply: @reply_timeout, cut: @cut_timeout },
+    retry_pause: @retry_pause,
+  }
+}
 
 fn submit(spool: Spool, job: Name, file: Path) {
   instructions = io.read(file)
@@ -31,6 +56,7 @@ fn run(options: Options) {
     :init => Spool.create(folder)
     :submit(job, file) => submit(Spool.open(folder), job, file.path())
     :status => io.write_stdout(status.job_table(Spool.open(folder).read().jobs))
+    :run(given) => worker.run(Spool.open(folder), given.worker_settings())
   }
 }
 

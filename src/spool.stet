@@ -7,7 +7,8 @@ import crc
 import error
 import io
 import json
-import ./ledger { Fingerprint, Ledger, Name }
+import ./ledger { Event, Fingerprint, Ledger, Name }
+import ./schedule { Assignment }
 
 pub type Spool { folder: Path }
 
@@ -45,6 +46,34 @@ pub fn Spool.submit(self, name: Name, instructions: [u8]) {
   // The instructions go first, so that a crash can't leave a job without them.
   io.save(@instructions_file(name), instructions)
   @save(ledger)
+}
+
+// Gives a table the job that `pick` chooses, if any.
+pub fn Spool.assign(self, pick: fn(Ledger) -> Assignment?) -> Assignment? {
+  _lock = @lock_ledger()
+  var ledger = @load()
+  assignment = try pick(ledger)
+  ledger.apply(assignment.job, :assign(assignment.table_name), "")
+  @save(ledger)
+  assignment
+}
+
+// If this returns, the event will survive a power cut.
+pub fn Spool.record(self, name: Name, event: Event, note: Str) {
+  _lock = @lock_ledger()
+  var ledger = @load()
+  ledger.apply(name, event, note)
+  @save(ledger)
+}
+
+// Fails unless they're the ones that were submitted, since damaged instructions ruin cloth too.
+pub fn Spool.read_instructions(self, name: Name) -> List<u8> {
+  instructions = io.read(@instructions_file(name))
+  if @read().jobs.get(name)?.instructions != fingerprint_of(instructions) {
+    fail error.other("they've changed since the job was submitted")
+  }
+
+  instructions
 }
 
 fn fingerprint_of(instructions: [u8]) -> Fingerprint {

@@ -1,0 +1,38 @@
+// Helpers for tests that run the real main beside the fake tables.
+import server/scenarios { HostProcess, run_command, start_command, wait, write_file }
+import ./fake_tables
+import ./main
+
+pub const north = "--table north=127.0.0.1:7001"
+pub const south = "--table south=127.0.0.1:7002"
+pub const unplugged = "--table unplugged=127.0.0.1:7009"
+
+// Runs a scene in which these jobs have been queued.
+pub fn with_jobs(jobs: [Str], scene: fn()) {
+  scenarios.run(main.main, autostart: false, beside: fake_tables.serve, () => {
+    expect run_command("spool init").exit_code == 0
+    for job in jobs { submit(job) }
+    scene()
+  })
+}
+
+// These fill two chunks, and differ for each job.
+pub fn instructions_for(job: Str) -> Text { "{job};".repeat(5000).first_bytes(5000) }
+
+pub fn submit(job: Str) {
+  write_file("{job}.cut", instructions_for(job))
+  expect run_command("spool submit {job} {job}.cut").exit_code == 0
+}
+
+pub fn start_worker(options: Str) -> HostProcess {
+  start_command("spool run --reply-timeout 2s --cut-timeout 8s {options}")
+}
+
+// Returns the job's line in the status, without its name and with single spaces.
+pub fn status_of(job: Str) -> Text {
+  lines = run_command("spool status").stdout.lines().map(line => line.words().list().join(" "))
+  line = lines.first_where(candidate => candidate.starts_with("{job} ")) else return "unknown"
+  line.trim_prefix("{job} ")
+}
+
+pub fn stage_of(job: Str) -> Text { status_of(job).cut(' ').0 }

@@ -1,0 +1,93 @@
+import server/scenarios { run_command, wait, write_file }
+import ./factory {
+  instructions_for, north, south, stage_of, start_worker, status_of, submit, unplugged, with_jobs,
+}
+import ./fake_tables { Factory, Floor, Step, Trouble, started_cuts }
+
+with scenarios, Factory = Floor.new()
+
+const steps_before_start: List<Step> = [:greeting, :accept, :first_ack, :later_ack, :ready]
+
+test "the tables cut at the same time, each one job at a time, oldest first" {
+  with_jobs(["coat", "skirt", "vest"], () => {
+    _ = start_worker("{north} {south}")
+    wait(2s)
+    expect ["coat", "skirt", "vest"].map(job => status_of(job))
+      == ["cutting north", "cutting south", "queued -"]
+
+    wait(10s)
+    expect status_of("coat") == "finished - cut on north"
+    expect stage_of("skirt") == "finished" and stage_of("vest") == "finished"
+    expect Factory.cuts().size == 3
+    for cut in Factory.cuts() { expect cut.instructions == instructions_for(cut.job).bytes }
+  })
+}
+
+test "an idle worker leaves the tables alone, and takes up a new job within a second" {
+  with_jobs([], () => {
+    _ = start_worker(north)
+    wait(5s)
+    expect Factory.visits() == 0
+    submit("coat")
+    wait(1s)
+    expect started_cuts() == ["coat on north"]
+  })
+}
+
+test "any trouble before the start is retried after a pause" {
+  with_jobs(["coat"], () => {
+    Factory.plan_trouble("north", each(steps_before_start), each(Trouble.all))
+    _ = start_worker("{north} --retry-pause 4s")
+    wait(3s)
+    expect Factory.visits() == 1 and status_of("coat").starts_with("queued - not started on north")
+    wait(10s)
+    expect started_cuts() == ["coat on north"] and stage_of("coat") == "finished"
+  })
+}
+
+test "a job goes past a table that's down and one that stalls, without waiting for their pauses" {
+  with_jobs(["coat"], () => {
+    Factory.plan_trouble("north", :later_ack, :stall)
+    _ = start_worker("{unplugged} {north} {south} --retry-pause 1h")
+    wait(3s)
+    expect started_cuts() == ["coat on south"]
+  })
+}
+
+test "a job that's always refused doesn't block the next" {
+  with_jobs(["tent", "coat"], () => {
+    Factory.refuse_always("tent")
+    _ = start_worker(north)
+    wait(12s)
+    expect stage_of("coat") == "finished"
+    expect status_of("tent")
+      == "queued - not started on north: no ACCEPT tent: the table said REFUSE too wide"
+  })
+}
+
+test "instructions that were damaged in the spool aren't cut" {
+  with_jobs(["coat", "skirt"], () => {
+    write_file("spool/instructions/coat", instructions_for("goat"))
+    _ = start_worker(north)
+    wait(12s)
+    expect started_cuts() == ["skirt on north"] and status_of("coat").contains("they've changed")
+  })
+}
+
+test "any trouble after the start holds the job and its table, and the other table goes on" {
+  with_jobs(["coat", "skirt", "vest"], () => {
+    Factory.plan_trouble("north", :done, each(Trouble.all))
+    _ = start_worker("{north} {south}")
+    wait(30s)
+    expect status_of("coat").starts_with("held north no DONE coat: ")
+    expect started_cuts().sorted() == ["coat on north", "skirt on south", "vest on south"]
+    expect Factory.visits() == 3
+  })
+}
+
+test "the worker needs tables with different names, and timeouts above zero" {
+  with_jobs([], () => {
+    options = each("", "{north} {north}", "--table north", "{north} --cut-timeout 0s")
+    expect run_command("spool run {options}").exit_code == 2
+  })
+}
