@@ -123,3 +123,29 @@ pub fn Ledger.apply(edit self, name: Name, event: Event, note: Str) {
   if event is :assign(table_name) and not @is_table_free(table_name) { fail Refusal.table_in_use }
   @jobs[name] = Job { instructions: job.instructions, stage, note }
 }
+
+// Settles the jobs that were in a worker's hands when it ended.
+pub fn Ledger.recover(edit self) {
+  claim every name: Name { @jobs.has(name) == (old @jobs).has(name) }
+
+  // A cut that may have begun is held, a job that was being sent is queued, and the rest stay put.
+  claim every name, job in old @jobs {
+    match job.stage {
+      :cutting(table_name) => @stage_of(name) == :held(table_name)
+      :sending(_) => @stage_of(name) == :queued
+      :queued | :held(_) | :finished | :canceled => @jobs.get(name) == job
+    }
+  }
+
+  for _, edit job in @jobs {
+    match job.stage {
+      :sending(table_name) => {
+        job = Job { ..job, stage: :queued, note: "not started on {table_name}: the worker ended" }
+      }
+      :cutting(table_name) => {
+        job = Job { ..job, stage: :held(table_name), note: "the worker ended during the cut" }
+      }
+      :queued | :held(_) | :finished | :canceled => {}
+    }
+  }
+}

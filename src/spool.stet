@@ -1,8 +1,9 @@
 // The folder that the worker and the operator's commands share. It has:
 //
 //   ledger.json        the jobs and their stages
-//   ledger.lock        held while the ledger is read or changed
 //   instructions/JOB   a copy of each job's cutting instructions
+//
+// Its two locks are on folders, since people tend to delete a lock file that looks stale.
 import crc
 import error
 import io
@@ -30,6 +31,15 @@ pub fn Spool.open(folder: Path) -> Spool {
   }
 
   spool
+}
+
+// Makes this process the spool's only worker, for as long as it keeps the result.
+pub fn Spool.take_over(self) -> io.Lock {
+  _lock = @lock_ledger()
+  ledger = @load()
+  worker_lock = @try_worker_lock() else fail error.other("another worker is using this spool")
+  @save(ledger)
+  worker_lock
 }
 
 pub fn Spool.read(self) -> Ledger {
@@ -84,13 +94,23 @@ fn Spool.ledger_file(self) -> Path { "{@folder}/ledger.json" }
 
 fn Spool.instructions_file(self, name: Name) -> Path { "{@folder}/instructions/{name}" }
 
-fn Spool.lock_ledger(self) -> io.Lock { io.lock("{@folder}/ledger.lock") }
+fn Spool.lock_ledger(self) -> io.Lock { io.lock("{@folder}/instructions/") }
 
+// This is only called under the ledger's lock, so a command that looks for a worker can't be
+// mistaken for one.
+fn Spool.try_worker_lock(self) -> io.Lock? {
+  io.lock("{@folder}/", 0s) catch io.Error { reason: :busy, .. } { none }
+}
+
+// If no worker is running, any cut that one left behind is held, whoever is the first to look.
 fn Spool.load(self) -> Ledger {
   saved = io.read(@ledger_file())
-  json.decode_saved<Ledger>(saved) catch e {
+  var ledger = json.decode_saved<Ledger>(saved) catch e {
     fail error.other("{@ledger_file().display()} is damaged: {e}")
   }
+
+  if @try_worker_lock() is not none { ledger.recover() }
+  ledger
 }
 
 fn Spool.save(self, ledger: Ledger) { io.save(@ledger_file(), json.encode(ledger)) }

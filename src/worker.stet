@@ -26,6 +26,8 @@ fn reports(take request: queue.Request<Report>) -> queue.Response<Report> {
 }
 
 pub fn run(spool: Spool, settings: Settings) {
+  _lock = spool.take_over()
+  log_holds(spool)
   count = settings.cutters.size
   Log.line("feeding the tables")
   with Assignments = queue.Queue<Assignment>.new(count), Reports = queue.Queue<Report>.new(count) {
@@ -33,6 +35,14 @@ pub fn run(spool: Spool, settings: Settings) {
       () => dispatch(spool, settings),
       () => tasks.each_index(count, _ => carry_out_assignments(spool, settings)),
     )
+  }
+}
+
+fn log_holds(spool: Spool) {
+  for name, job in spool.read().jobs {
+    if job.stage is :held(table_name) {
+      Log.line("job {name}: HELD on {table_name} for an operator: {job.note}")
+    }
   }
 }
 

@@ -1,4 +1,4 @@
-import server/scenarios { run_command, wait, write_file }
+import server/scenarios { CommandResult, power_loss, run_command, wait, write_file }
 import ./factory {
   instructions_for, north, south, stage_of, start_worker, status_of, submit, unplugged, with_jobs,
 }
@@ -89,5 +89,56 @@ test "the worker needs tables with different names, and timeouts above zero" {
   with_jobs([], () => {
     options = each("", "{north} {north}", "--table north", "{north} --cut-timeout 0s")
     expect run_command("spool run {options}").exit_code == 2
+  })
+}
+
+test "a hold survives a power cut" {
+  with_jobs(["coat", "skirt"], () => {
+    Factory.plan_trouble("north", :done, :disconnect)
+    _ = start_worker(north)
+    wait(7s)
+    power_loss()
+    restarted = start_worker(north)
+    wait(10s)
+    expect status_of("coat") == "held north no DONE coat: disconnected"
+    expect Factory.visits() == 1 and restarted.stderr().contains("job coat: HELD on north")
+  })
+}
+
+test "a crash holds the job that was being cut, and requeues the one that was being sent" {
+  with_jobs(["coat", "skirt"], () => {
+    Factory.plan_trouble("south", :ready, :stall)
+    crashing = start_worker("{north} {south}")
+    wait(1s)
+    if each(true, false) { power_loss() } else { crashing.signal(:kill) }
+    wait(1s)
+    expect status_of("coat") == "held north the worker ended during the cut"
+    expect status_of("skirt") == "queued - not started on south: the worker ended"
+
+    _ = start_worker("{north} {south}")
+    wait(10s)
+    expect stage_of("coat") == "held" and started_cuts() == ["coat on north", "skirt on south"]
+  })
+}
+
+test "a held table can't be reached by giving it a new name" {
+  with_jobs(["coat", "skirt"], () => {
+    _ = start_worker(north)
+    wait(1s)
+    power_loss()
+    _ = start_worker("--table east=127.0.0.1:7001")
+    wait(10s)
+    expect Factory.offers() == ["coat on north"]
+  })
+}
+
+test "a second worker is refused, and doesn't disturb the first" {
+  with_jobs(["coat"], () => {
+    _ = start_worker(north)
+    wait(1s)
+    expect run_command("spool run {south}")
+      == CommandResult { exit_code: 1, stderr: "spooler: another worker is using this spool\n" }
+    wait(6s)
+    expect stage_of("coat") == "finished"
   })
 }
