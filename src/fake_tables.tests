@@ -117,11 +117,11 @@ fn Session.play(edit self) {
     @reply(if number == 1 { :first_ack } else { :later_ack }, "ACK {number}")
   }
 
-  expect @read_words() == ["END", job]
+  @expect_words(["END", job])
   expect checksum.size == 8 and checksum.parse_digits(16) == u64(crc.crc32(0, instructions))
   @reply(:ready, "READY {job}")
 
-  expect @read_words() == ["START", job]
+  @expect_words(["START", job])
   Factory.begin_cut(Cut { table_name: @table_name, job, instructions })
   @cut(job)
 }
@@ -161,6 +161,11 @@ fn Session.make_trouble(edit self, step: Step, line: Str) {
   more = @connection.next()
   expect more is none  // The worker says nothing more.
   fail HungUp {}
+}
+
+fn Session.expect_words(edit self, expected: [Text]) {
+  words = @read_words()  // A hang-up inside the `expect` would fail the test.
+  expect words == expected
 }
 
 fn Session.read_words(edit self) -> List<Text> {

@@ -29,7 +29,11 @@ pub fn Stage.table_name(self) -> Name? {
   }
 }
 
-pub type Decision = finish | requeue | cancel
+pub table Decision | past_tense: Str {
+  finish           | "finished"
+  requeue          | "requeued"
+  cancel           | "canceled"
+}
 
 pub type Event =
   | assign(Name)      // The worker picked this table.

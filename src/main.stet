@@ -6,7 +6,7 @@ import error
 import io
 import settings
 import ./attempt { Timeouts }
-import ./ledger { Name, Refusal }
+import ./ledger { Decision, Name, Refusal }
 import ./protocol { Cutter }
 import ./spool { Spool }
 import ./status
@@ -19,6 +19,9 @@ type Command =
   | init                               // make an empty spool
   | submit(job: Name, file: cli.File)  // queue a file of cutting instructions
   | status                             // list the jobs
+  | finish(job: Name)                  // mark a held job as cut, and free its table
+  | requeue(job: Name)                 // cut a held job again, and free its table
+  | cancel(job: Name)                  // drop a job that's held or hasn't started
   | run(RunOptions)                    // feed the tables until stopped
 
 data RunOptions {
@@ -50,12 +53,20 @@ fn submit(spool: Spool, job: Name, file: Path) {
   Console.print("{job} is queued")
 }
 
+fn decide(spool: Spool, job: Name, decision: Decision) {
+  spool.record(job, :decide(decision), "{decision.past_tense} by an operator")
+  Console.print("{job} is {decision.past_tense}")
+}
+
 fn run(options: Options) {
   folder = options.spool.path()
   match options.command {
     :init => Spool.create(folder)
     :submit(job, file) => submit(Spool.open(folder), job, file.path())
     :status => io.write_stdout(status.job_table(Spool.open(folder).read().jobs))
+    :finish(job) => decide(Spool.open(folder), job, :finish)
+    :requeue(job) => decide(Spool.open(folder), job, :requeue)
+    :cancel(job) => decide(Spool.open(folder), job, :cancel)
     :run(given) => worker.run(Spool.open(folder), given.worker_settings())
   }
 }

@@ -49,6 +49,18 @@ test "mistakes on the command line are refused" {
   })
 }
 
+test "a queued job can be canceled, but not finished or requeued" {
+  with_spool(() => {
+    expect run_command("spool cancel coat") == refused("there's no such job")
+    expect run_command("spool submit coat a.cut").exit_code == 0
+    expect run_command("spool {each("finish", "requeue")} coat")
+      == refused("not possible, because the job is queued")
+    expect run_command("spool cancel coat") == CommandResult { stdout: "coat is canceled\n" }
+    expect run_command("spool requeue coat") == refused("not possible, because the job is canceled")
+    expect run_command("spool submit coat a.cut") == refused("that job has been submitted already")
+  })
+}
+
 test "a damaged ledger is reported, and left as it is" {
   with_spool(() => {
     damaged = each("", `{"jobs":`, "\{}")

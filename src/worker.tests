@@ -1,3 +1,4 @@
+import tasks
 import server/scenarios { CommandResult, power_loss, run_command, wait, write_file }
 import ./factory {
   instructions_for, north, south, stage_of, start_worker, status_of, submit, unplugged, with_jobs,
@@ -140,5 +141,75 @@ test "a second worker is refused, and doesn't disturb the first" {
       == CommandResult { exit_code: 1, stderr: "spooler: another worker is using this spool\n" }
     wait(6s)
     expect stage_of("coat") == "finished"
+  })
+}
+
+// Leaves the coat held on north, with the skirt waiting and the worker running.
+fn with_held_coat(scene: fn()) {
+  with_jobs(["coat", "skirt"], () => {
+    Factory.plan_trouble("north", :done, :disconnect)
+    _ = start_worker(north)
+    wait(7s)
+    expect stage_of("coat") == "held"
+    Factory.inspect("north")
+    scene()
+  })
+}
+
+test "finishing or canceling a held job frees its table, and doesn't cut it again" {
+  (command, stage) = each(("finish", "finished"), ("cancel", "canceled"))
+  with_held_coat(() => {
+    expect run_command("spool {command} coat") == CommandResult { stdout: "coat is {stage}\n" }
+    wait(12s)
+    expect status_of("coat") == "{stage} - {stage} by an operator"
+    expect started_cuts() == ["coat on north", "skirt on north"]
+  })
+}
+
+test "a requeued job is cut once more, in its old place in the queue" {
+  with_held_coat(() => {
+    Factory.allow_another_cut("coat")
+    expect run_command("spool requeue coat") == CommandResult { stdout: "coat is requeued\n" }
+    wait(20s)
+    expect started_cuts() == ["coat on north", "coat on north", "skirt on north"]
+  })
+}
+
+test "a cut that a crash interrupted can be decided with no worker running" {
+  with_jobs(["coat"], () => {
+    _ = start_worker(north)
+    wait(1s)
+    expect run_command("spool {each("finish", "requeue", "cancel")} coat").stderr
+      == "spooler: not possible, because the job is cutting\n"
+    power_loss()
+    expect run_command("spool finish coat").exit_code == 0 and stage_of("coat") == "finished"
+  })
+}
+
+test "a cancel that races with the start either stops the cut or is refused" {
+  with_jobs(["coat"], () => {
+    delay = 5ms * each(0..12)
+    canceled = simulate(only: [], () => {
+      _ = start_worker(north)
+      wait(delay)
+      run_command("spool cancel coat").exit_code == 0
+    })
+
+    wait(7s)
+    expect started_cuts().is_empty() == canceled
+    expect stage_of("coat") == if canceled { "canceled" } else { "finished" }
+  })
+}
+
+test "of two operators who decide one hold at once, only one succeeds" {
+  with_held_coat(() => {
+    (finish, requeue) = simulate(only: [], () => {
+      Factory.allow_another_cut("coat")
+      tasks.all(() => run_command("spool finish coat"), () => run_command("spool requeue coat"))
+    })
+
+    expect finish.exit_code + requeue.exit_code == 1
+    wait(12s)
+    expect Factory.cuts().count(cut => cut.job == "coat") == 1 + finish.exit_code
   })
 }
