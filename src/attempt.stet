@@ -1,19 +1,25 @@
 // One attempt to have a table cut a job.
+//
+// A shutdown only interrupts the waits for the table, and never a change to the spool.
+import tasks
 import ./ledger { Name, Refusal }
 import ./protocol { Cutter, Fault, Link }
 import ./schedule { Outcome }
+import ./shutdown { Phase, Shutdown }
 import ./spool { Spool }
 
 pub data Timeouts { reply: Duration, cut: Duration }
 
+const shutting_down = "the worker shut down"
+
 // Takes a job that's assigned to this table as far as it will go, and records where it ended.
 pub fn run(spool: Spool, job: Name, cutter: Cutter, timeouts: Timeouts) -> Outcome {
-  var link = Link.open(cutter, timeouts.reply) catch fault {
+  var link = until(:draining, () => Link.open(cutter, timeouts.reply)) catch fault {
     release(spool, job, cutter, fault.reason)
     return :unreachable
   }
 
-  link.load(job, read_instructions(spool, job)) catch fault {
+  until(:draining, () => link.load(job, read_instructions(spool, job))) catch fault {
     release(spool, job, cutter, fault.reason)
     return :failed
   }
@@ -24,11 +30,16 @@ pub fn run(spool: Spool, job: Name, cutter: Cutter, timeouts: Timeouts) -> Outco
     return :no_retry
   }
 
-  Log.line("job {job}: starting on {cutter.name}")
-  cut(edit link, job, timeouts.cut) catch fault {
-    spool.record(job, :lose_track, fault.reason)
-    Log.line("job {job}: HELD on {cutter.name} for an operator: {fault.reason}")
+  // That save can be slow, so this test comes after it.
+  if Shutdown.has_reached(:draining) {
+    release(spool, job, cutter, shutting_down)
     return :no_retry
+  }
+
+  link.start(job) catch fault { return hold(spool, job, cutter, fault.reason) }
+  Log.line("job {job}: started on {cutter.name}")
+  until(:expired, () => link.wait_for_done(job, timeouts.cut)) catch fault {
+    return hold(spool, job, cutter, fault.reason)
   }
 
   spool.record(job, :done, "cut on {cutter.name}")
@@ -36,14 +47,16 @@ pub fn run(spool: Spool, job: Name, cutter: Cutter, timeouts: Timeouts) -> Outco
   :no_retry
 }
 
+// Runs `talk`, and makes it fail if a shutdown reaches this phase first.
+fn until<R: Owned>(phase: Phase, talk: fn() -> R fails Fault) -> R fails Fault {
+  tasks.cancel_when(talk, () => shutdown.wait_for(phase)) catch fault {
+    fail if Shutdown.has_reached(phase) { Fault { reason: shutting_down } } else { fault }
+  }
+}
+
 // One job's bad file shouldn't stop the worker, so it's a fault like a table's.
 fn read_instructions(spool: Spool, job: Name) -> List<u8> fails Fault {
   spool.read_instructions(job) catch e { fail Fault { reason: "can't read its instructions: {e}" } }
-}
-
-fn cut(edit link: Link, job: Name, max_silence: Duration) fails Fault {
-  link.start(job)
-  link.wait_for_done(job, max_silence)
 }
 
 fn release(spool: Spool, job: Name, cutter: Cutter, reason: Str) {
@@ -53,4 +66,10 @@ fn release(spool: Spool, job: Name, cutter: Cutter, reason: Str) {
   }
 
   Log.line("job {job}: queued again, not started on {cutter.name}: {reason}")
+}
+
+fn hold(spool: Spool, job: Name, cutter: Cutter, reason: Str) -> Outcome {
+  spool.record(job, :lose_track, reason)
+  Log.line("job {job}: HELD on {cutter.name} for an operator: {reason}")
+  :no_retry
 }

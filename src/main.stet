@@ -29,11 +29,13 @@ data RunOptions {
   reply_timeout: Timeout = 10s,         // how long to wait for each reply before the start
   cut_timeout: Timeout = 30m,           // how long a table may be silent while it cuts
   retry_pause: Timeout = 1s,            // how long a table rests after a first failure
+  grace: Grace = 60s,                   // how long a shutdown waits for running cuts
 }
   where tables.size > 0, "--table is needed",
     Set.of(tables.map(entry => entry.0)).size == tables.size, "two tables have the same name"
 
 type Timeout = Duration where it > 0s, "has to be more than 0s"
+type Grace = Duration where it >= 0s, "can't be negative"
 
 Options is cli.Cli { spool as "SPOOL", command as "COMMAND" }
 RunOptions is cli.Cli { tables as "--table NAME=HOST:PORT" }
@@ -43,6 +45,7 @@ fn RunOptions.worker_settings(self) -> worker.Settings {
     cutters: @tables.map(((name, address)) => Cutter { name, address }),
     timeouts: Timeouts { reply: @reply_timeout, cut: @cut_timeout },
     retry_pause: @retry_pause,
+    grace: @grace,
   }
 }
 

@@ -1,15 +1,29 @@
 // The long-running worker. One task hands out the jobs, and one for each table carries them out.
+import error
+import io
 import queue
+import sockets
 import tasks
 import ./attempt { Timeouts }
+import ./ledger { Refusal }
 import ./protocol { Cutter }
 import ./schedule { Assignment, Outcome, Schedule }
+import ./shutdown { Progress, Shutdown }
 import ./spool { Spool }
 
 // How often to look for a new job, an operator's decision or the end of a pause.
 const poll_interval = 250ms
 
-pub data Settings { cutters: List<Cutter>, timeouts: Timeouts, retry_pause: Duration }
+// A command that's stuck with the ledger's lock mustn't keep the worker from ending. A cut that
+// can't be recorded in this time counts as held anyway, once the worker is gone.
+const time_for_last_saves = 5s
+
+pub data Settings {
+  cutters: List<Cutter>,
+  timeouts: Timeouts,
+  retry_pause: Duration,
+  grace: Duration,
+}
 
 data Report { assignment: Assignment, outcome: Outcome }
 
@@ -25,17 +39,72 @@ fn reports(take request: queue.Request<Report>) -> queue.Response<Report> {
   Reports.handle(request)
 }
 
+// Feeds the tables until a signal arrives or the spool fails.
 pub fn run(spool: Spool, settings: Settings) {
   _lock = spool.take_over()
   log_holds(spool)
+  with Shutdown = Progress.new() {
+    was_orderly = sockets.receive_signals([:term, :int, :hup], signals => {
+      tasks.cancel_when(
+        () => feed_tables(spool, settings),
+        () => time_shutdown(signals, settings.grace),
+      )
+    })
+
+    if not was_orderly {
+      fail error.other("stopped, because the spool couldn't be kept up to date")
+    }
+
+    Log.line("stopped")
+  }
+}
+
+// Moves a shutdown through its phases, and returns when even the last saves are out of time.
+fn time_shutdown(signals: sockets.SignalQueue, grace: Duration) {
+  _ = tasks.race(() => signals.next(), () => shutdown.wait_for(:draining))
+  Shutdown.advance_to(:draining)
+  Log.line("shutting down: running cuts have {grace} to finish")
+
+  // Only Ctrl-C ends the wait early, since supervisors and shells often repeat the other signals.
+  tasks.limit_waits(grace, () => {
+    while signals.next() is some(:term | :hup) {}
+  })
+
+  Shutdown.advance_to(:expired)
+  _ = tasks.sleep(time_for_last_saves)
+}
+
+// Returns false if the spool failed.
+fn feed_tables(spool: Spool, settings: Settings) -> Bool {
   count = settings.cutters.size
   Log.line("feeding the tables")
   with Assignments = queue.Queue<Assignment>.new(count), Reports = queue.Queue<Report>.new(count) {
-    _ = tasks.all(
-      () => dispatch(spool, settings),
-      () => tasks.each_index(count, _ => carry_out_assignments(spool, settings)),
+    (dispatched, carried_out) = tasks.all(
+      () => {
+        was_orderly = shut_down_on_failure(() => dispatch(spool, settings))
+        queue.close(assignments)
+        was_orderly
+      },
+      () => tasks.map_index(
+        count,
+        _ => shut_down_on_failure(() => carry_out_assignments(spool, settings)),
+      ),
     )
+
+    dispatched and not carried_out.has(false)
   }
+}
+
+// After a failed save, the worker can't tell what the ledger says, so it mustn't go on. But passing
+// the failure up would cancel the other tables' tasks, whose cuts may still end well.
+fn shut_down_on_failure(work: fn() fails io.Error | error.Error | Refusal) -> Bool {
+  work() catch e {
+    Log.line("the spool failed: {e}")
+    Shutdown.advance_to(:draining)
+    return false
+  }
+
+  true
 }
 
 fn log_holds(spool: Spool) {
@@ -48,7 +117,7 @@ fn log_holds(spool: Spool) {
 
 fn dispatch(spool: Spool, settings: Settings) {
   var schedule = Schedule.new(settings.cutters.map(cutter => cutter.name), settings.retry_pause)
-  while not tasks.is_canceled() {
+  while not Shutdown.has_reached(:draining) {
     if assign_next(spool, schedule) is some(assignment) {
       schedule.begin(assignment)
       _ = queue.put(assignments, assignment)
