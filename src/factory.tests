@@ -30,9 +30,8 @@ pub fn start_worker(options: Str) -> HostProcess {
 
 // Returns the job's line in the status, without its name and with single spaces.
 pub fn status_of(job: Str) -> Text {
-  lines = run_command("spool status").stdout.lines().map(line => line.words().list().join(" "))
-  line = lines.first_where(candidate => candidate.starts_with("{job} ")) else return "unknown"
-  line.trim_prefix("{job} ")
+  [_, line] = run_command("spool status {job}").stdout.lines() else return "unknown"
+  line.words().list()[1..].join(" ")
 }
 
 pub fn stage_of(job: Str) -> Text { status_of(job).cut(' ').0 }

@@ -29,6 +29,8 @@ pub fn Stage.table_name(self) -> Name? {
   }
 }
 
+pub fn Stage.is_closed(self) -> Bool { self is :finished | :canceled }
+
 pub table Decision | past_tense: Str {
   finish           | "finished"
   requeue          | "requeued"
@@ -60,6 +62,8 @@ pub data Fingerprint { size: Size, checksum: u32 }
 
 // `note` tells an operator how the job came to its stage.
 pub data Job { instructions: Fingerprint, stage: Stage = :queued, note: Text = "" }
+
+pub Job is Json { is_saved = true }
 
 // The jobs are in the order that they were submitted.
 pub type Ledger { pub readonly jobs: Map<Name, Job> }
@@ -152,4 +156,13 @@ pub fn Ledger.recover(edit self) {
       :queued | :held(_) | :finished | :canceled => {}
     }
   }
+}
+
+pub fn Ledger.drop_closed_jobs(edit self) {
+  // No open job is lost or changed.
+  claim every name, job in old @jobs {
+    job.stage is :finished | :canceled or @jobs.get(name) == job
+  }
+
+  @jobs.retain((_, job) => not job.stage.is_closed())
 }

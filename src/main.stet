@@ -18,7 +18,7 @@ data Options { spool: cli.File, command: Command }
 type Command =
   | init                               // make an empty spool
   | submit(job: Name, file: cli.File)  // queue a file of cutting instructions
-  | status                             // list the jobs
+  | status(job: Name?)                 // list the open jobs, or show any one job
   | finish(job: Name)                  // mark a held job as cut, and free its table
   | requeue(job: Name)                 // cut a held job again, and free its table
   | cancel(job: Name)                  // drop a job that's held or hasn't started
@@ -56,6 +56,15 @@ fn submit(spool: Spool, job: Name, file: Path) {
   Console.print("{job} is queued")
 }
 
+fn print_status(spool: Spool, job: Name?) {
+  jobs = match job {
+    some(name) => Map.of_pairs([(name, spool.find(name) else fail Refusal.no_such_job)])
+    none => spool.read().jobs
+  }
+
+  io.write_stdout(status.job_table(jobs))
+}
+
 fn decide(spool: Spool, job: Name, decision: Decision) {
   spool.record(job, :decide(decision), "{decision.past_tense} by an operator")
   Console.print("{job} is {decision.past_tense}")
@@ -66,7 +75,7 @@ fn run(options: Options) {
   match options.command {
     :init => Spool.create(folder)
     :submit(job, file) => submit(Spool.open(folder), job, file.path())
-    :status => io.write_stdout(status.job_table(Spool.open(folder).read().jobs))
+    :status(job) => print_status(Spool.open(folder), job)
     :finish(job) => decide(Spool.open(folder), job, :finish)
     :requeue(job) => decide(Spool.open(folder), job, :requeue)
     :cancel(job) => decide(Spool.open(folder), job, :cancel)

@@ -61,6 +61,21 @@ test "a queued job can be canceled, but not finished or requeued" {
   })
 }
 
+test "a closed job leaves the list and gives up its instructions, but can still be looked up" {
+  with_spool(() => {
+    expect run_command("spool status coat") == refused("there's no such job")
+    expect run_command("spool submit coat a.cut").exit_code == 0
+    expect run_command("spool cancel coat").exit_code == 0
+    expect run_command("spool status").stdout == "JOB  STAGE  TABLE  NOTE\n"
+    expect read_file("spool/instructions/coat") is none
+    expect run_command("spool status coat").stdout == """
+      JOB   STAGE     TABLE  NOTE
+      coat  canceled  -      canceled by an operator
+
+      """
+  })
+}
+
 test "a damaged ledger is reported, and left as it is" {
   with_spool(() => {
     damaged = each("", `{"jobs":`, "\{}")
@@ -78,4 +93,30 @@ test "two submissions at once act as if one ran after the other" {
 
 test "whatever fails, a job is submitted whole or not at all" {
   with_spool(() => check_all_or_nothing("spool submit coat a.cut", reads: ["spool status"]))
+}
+
+test "whatever fails, a job moves to the history or stays as it was" {
+  with_spool(() => {
+    expect run_command("spool submit coat a.cut").exit_code == 0
+
+    // A closed job's instructions may be left over. The next test covers an open job's.
+    check_all_or_nothing(
+      "spool cancel coat",
+      reads: ["spool status", "spool status coat"],
+      ignored_files: ["spool/instructions/coat"],
+    )
+  })
+}
+
+test "whatever fails, a job that's still open has its instructions" {
+  with_spool(() => {
+    simulate(() => {
+      _ = run_command("spool submit coat a.cut")
+      _ = run_command("spool cancel coat")
+    })
+
+    if run_command("spool status").stdout.contains("coat") {
+      expect read_file("spool/instructions/coat") == "X0Y0"
+    }
+  })
 }

@@ -1,14 +1,15 @@
 // The folder that the worker and the operator's commands share. It has:
 //
-//   ledger.json        the jobs and their stages
-//   instructions/JOB   a copy of each job's cutting instructions
+//   ledger.json        the open jobs and their stages
+//   instructions/JOB   a copy of each open job's cutting instructions
+//   history/JOB        each finished or canceled job, so that the ledger doesn't grow over the years
 //
 // Its two locks are on folders, since people tend to delete a lock file that looks stale.
 import crc
 import error
 import io
-import json
-import ./ledger { Event, Fingerprint, Ledger, Name }
+import json { Json }
+import ./ledger { Event, Fingerprint, Job, Ledger, Name, Refusal }
 import ./schedule { Assignment }
 
 pub type Spool { folder: Path }
@@ -17,6 +18,7 @@ pub type Spool { folder: Path }
 pub fn Spool.create(folder: Path) {
   spool = Spool { folder }
   io.make_folders("{folder}/instructions")
+  io.make_folders("{folder}/history")
   _lock = spool.lock_ledger()
   if io.exists(spool.ledger_file()) { fail error.other("{folder.display()} is a spool already") }
   spool.save(Ledger.new())
@@ -47,10 +49,17 @@ pub fn Spool.read(self) -> Ledger {
   @load()
 }
 
+pub fn Spool.find(self, name: Name) -> Job? {
+  _lock = @lock_ledger()
+  ledger = @load()
+  if ledger.jobs.get(name) is some(job) { job } else { @load_closed_job(name) }
+}
+
 pub fn Spool.submit(self, name: Name, instructions: [u8]) {
   fingerprint = fingerprint_of(instructions)
   _lock = @lock_ledger()
   var ledger = @load()
+  if @load_closed_job(name) is not none { fail Refusal.name_in_use }
   ledger.submit(name, fingerprint)
 
   // The instructions go first, so that a crash can't leave a job without them.
@@ -72,6 +81,10 @@ pub fn Spool.assign(self, pick: fn(Ledger) -> Assignment?) -> Assignment? {
 pub fn Spool.record(self, name: Name, event: Event, note: Str) {
   _lock = @lock_ledger()
   var ledger = @load()
+  if not ledger.jobs.has(name) and @load_closed_job(name) is some(closed) {
+    fail Refusal.wrong_stage(closed.stage)
+  }
+
   ledger.apply(name, event, note)
   @save(ledger)
 }
@@ -94,6 +107,8 @@ fn Spool.ledger_file(self) -> Path { "{@folder}/ledger.json" }
 
 fn Spool.instructions_file(self, name: Name) -> Path { "{@folder}/instructions/{name}" }
 
+fn Spool.history_file(self, name: Name) -> Path { "{@folder}/history/{name}" }
+
 fn Spool.lock_ledger(self) -> io.Lock { io.lock("{@folder}/instructions/") }
 
 // This is only called under the ledger's lock, so a command that looks for a worker can't be
@@ -104,13 +119,32 @@ fn Spool.try_worker_lock(self) -> io.Lock? {
 
 // If no worker is running, any cut that one left behind is held, whoever is the first to look.
 fn Spool.load(self) -> Ledger {
-  saved = io.read(@ledger_file())
-  var ledger = json.decode_saved<Ledger>(saved) catch e {
-    fail error.other("{@ledger_file().display()} is damaged: {e}")
-  }
-
+  var ledger = decode<Ledger>(@ledger_file(), io.read(@ledger_file()))
   if @try_worker_lock() is not none { ledger.recover() }
   ledger
 }
 
-fn Spool.save(self, ledger: Ledger) { io.save(@ledger_file(), json.encode(ledger)) }
+fn Spool.load_closed_job(self, name: Name) -> Job? {
+  saved = io.read(@history_file(name)) catch io.Error { reason: :missing, .. } { return none }
+  decode<Job>(@history_file(name), saved)
+}
+
+fn decode<T: Json + Owned>(file: Path, saved: [u8]) -> T {
+  json.decode_saved<T>(saved) catch e { fail error.other("{file.display()} is damaged: {e}") }
+}
+
+// Saving the ledger is what makes a change count. A crash before that may leave a job in the
+// history too, so the history only speaks for jobs that aren't in the ledger.
+fn Spool.save(self, take ledger: Ledger) {
+  closed = ledger.jobs.entry_list().filter(entry => entry.value.stage.is_closed())
+  for entry in closed { io.save(@history_file(entry.key), json.encode(entry.value)) }
+  ledger.drop_closed_jobs()
+  io.save(@ledger_file(), json.encode(ledger))
+
+  // The change has been made, so a file that's left over mustn't make it look as if it failed.
+  for entry in closed {
+    io.remove(@instructions_file(entry.key), durable: false) catch e {
+      Log.line("a closed job's instructions couldn't be removed: {e}")
+    }
+  }
+}
