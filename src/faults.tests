@@ -1,0 +1,66 @@
+// The whole program under crashes, power cuts, disk failures and a bad network. The fake tables
+// fail these tests if a job is cut twice, or a table that may be in use is offered another.
+import server/scenarios { run_command, wait }
+import ./factory { instructions_for, north, south, stage_of, start_worker, status_of, with_jobs }
+import ./fake_tables { Factory, Floor }
+
+with scenarios, Factory = Floor.new()
+
+fn was_cut(job: Str) -> Bool { Factory.cuts().any(cut => cut.job == job) }
+
+// Plays an operator who looks at the table of each held job, to see whether its cloth was cut.
+fn settle_holds(jobs: [Str]) {
+  for job in jobs {
+    if stage_of(job) == "finished" { expect was_cut(job) }
+    if status_of(job).words().list() is ["held", table_name, ..] {
+      Factory.inspect(table_name)
+      expect run_command("spool {if was_cut(job) { "finish" } else { "requeue" }} {job}").exit_code
+        == 0
+    }
+  }
+}
+
+// Restarts the worker, which has to leave the holds alone. Then settles them, and expects every
+// job to end up cut once, from its own instructions.
+fn expect_recovery(jobs: [Str]) {
+  _ = start_worker("{north} {south}")
+  wait(12s)
+  settle_holds(jobs)
+  wait(12s)
+  for job in jobs { expect stage_of(job) == "finished" }
+  expect Factory.cuts().size == jobs.size
+  for cut in Factory.cuts() { expect cut.instructions == instructions_for(cut.job).bytes }
+}
+
+test "whatever fails during a run, each job is cut exactly once" {
+  set_time_limit(120s)
+  jobs: [Str] = ["coat", "skirt"]
+  with_jobs(jobs, () => {
+    worker = simulate(() => {
+      running = start_worker("{north} {south}")
+      wait(7s)
+      running
+    })
+
+    worker.signal(:kill)
+    expect_recovery(jobs)
+  })
+}
+
+test "whatever fails during a retry and a shutdown, each job is cut exactly once" {
+  set_time_limit(120s)
+  jobs: [Str] = ["coat", "skirt"]
+  with_jobs(jobs, () => {
+    Factory.plan_trouble("north", :later_ack, :disconnect)
+    worker = simulate(() => {
+      running = start_worker("{north} --grace 1s")
+      wait(2s)
+      running.signal(:term)
+      wait(2s)
+      running
+    })
+
+    expect worker.wait_for_exit(10s) is not none
+    expect_recovery(jobs)
+  })
+}
