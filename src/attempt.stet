@@ -14,6 +14,27 @@ const shutting_down = "the worker shut down"
 
 // Takes a job that's assigned to this table as far as it will go, and records where it ended.
 pub fn run(spool: Spool, job: Name, cutter: Cutter, timeouts: Timeouts) -> Outcome {
+  // The start command goes out at most once: after the job is loaded, after the spool has recorded
+  // the start, and not during a shutdown.
+  claim Link.start.calls.size <= 1
+  claim before Link.start(_, started) {
+    started == job
+      and Link.load(_, job, _) returned _
+      and last Spool.record(_, job, :start, _) returned _
+      and last Shutdown.has_reached(:draining) returned false
+  }
+
+  // A job only goes back to the queue if that command was never sent, and is only finished on the
+  // table's word. An operator's decisions are never made for them.
+  claim before Spool.record(_, recorded, event, _) {
+    recorded == job and match event {
+      :start | :release => not Link.start called
+      :lose_track => Link.start called
+      :done => Link.start called and Link.wait_for_done(_, job, _) returned _
+      :assign(_) | :decide(_) => false
+    }
+  }
+
   var link = until(:draining, () => Link.open(cutter, timeouts.reply)) catch fault {
     release(spool, job, cutter, fault.reason)
     return :unreachable

@@ -12,6 +12,9 @@ import ./spool { Spool }
 import ./status
 import ./worker
 
+// Only an attempt, whose claims say when, tells a table to start.
+claim never uses protocol.Link.start except [attempt.run]
+
 // Feeds queued jobs to fabric cutting tables. SPOOL is the folder that keeps the jobs.
 data Options { spool: cli.File, command: Command }
 

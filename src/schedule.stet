@@ -34,6 +34,10 @@ pub fn Schedule.has_idle_table(self, now: MonotonicTime) -> Bool {
 // Picks the job and the table with the fewest setbacks, and on a tie the oldest job. So a job that
 // failed prefers another table, and one that a table keeps refusing doesn't block the rest.
 pub fn Schedule.pick(self, ledger: Ledger, now: MonotonicTime) -> Assignment? {
+  claim if result is some(picked) {
+    ledger.stage_of(picked.job) == :queued and ledger.is_table_free(picked.table_name)
+  }
+
   var best: (Int, Assignment)? = none
   for table_name, track in @tracks {
     if not track.is_idle(now) or not ledger.is_table_free(table_name) { continue }

@@ -79,6 +79,10 @@ pub fn Spool.assign(self, pick: fn(Ledger) -> Assignment?) -> Assignment? {
 
 // If this returns, the event will survive a power cut.
 pub fn Spool.record(self, name: Name, event: Event, note: Str) {
+  claim if succeeds {
+    Ledger.apply(_, name, event, _) returned _ and Spool.save returned _
+  }
+
   _lock = @lock_ledger()
   var ledger = @load()
   if not ledger.jobs.has(name) and @load_closed_job(name) is some(closed) {
