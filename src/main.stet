@@ -1,6 +1,8 @@
 // spooler SPOOL COMMAND
 //
 // Feeds queued jobs to fabric cutting tables, and lets an operator manage them.
+must only panic explicitly
+
 import cli
 import error
 import io

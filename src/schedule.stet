@@ -60,20 +60,24 @@ pub fn Schedule.begin(edit self, assignment: Assignment) {
 
 pub fn Schedule.end(edit self, assignment: Assignment, outcome: Outcome, now: MonotonicTime) {
   edit track = @tracks.get(assignment.table_name) else panic("only known tables are picked")
-  match outcome {
+  times_failed = match outcome {
     :no_retry => {
       track = Track {}
       return
     }
-    :unreachable => track.missed_connections += 1
+    :unreachable => {
+      track.missed_connections += 1
+      track.missed_connections
+    }
     :failed => {
       track.missed_connections = 0
-      track.failures.get_or_insert(assignment.job, 0) += 1
+      edit count = track.failures.get_or_insert(assignment.job, 0)
+      count += 1
+      count
     }
   }
 
-  repeats = track.setbacks(assignment.job) - 1
-  track.rests_until = now + @first_pause * 2.pow(min(repeats, max_doublings))
+  track.rests_until = now + @first_pause * 2.pow(min(times_failed - 1, max_doublings))
   track.is_busy = false
 }
 
