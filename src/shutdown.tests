@@ -1,5 +1,7 @@
+import io
+import tasks
 import unix
-import server/scenarios { set_disk_fault, wait }
+import server/scenarios { main_host, set_disk_fault, wait }
 import ./factory { north, south, stage_of, start_worker, status_of, with_jobs }
 import ./fake_tables { Factory, Floor, Step, started_cuts }
 
@@ -85,5 +87,19 @@ test "if the disk fills, the worker starts nothing new, waits for running cuts a
     expect worker.stderr().contains("the spool failed")
     expect ["long-coat", "skirt", "vest"].map(job => stage_of(job))
       == ["finished", "held", "queued"]
+  })
+}
+
+test "a command that's stuck with the ledger's lock doesn't keep the worker from ending" {
+  with_jobs(["coat"], () => {
+    worker = start_worker("{north} --grace 10s")
+    wait(1s)
+    main_host().run_function(() => {
+      _lock = io.lock("spool/instructions/") catch e { panic("the ledger is free: {e}") }
+      worker.signal(:term)
+      _ = tasks.sleep(16s)
+    })
+
+    expect worker.exit_code() == 1 and stage_of("coat") == "held"
   })
 }
