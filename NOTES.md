@@ -11,3 +11,15 @@
 4. A table is only told to start once it has acknowledged all of the job's instructions.
 5. No job is lost. It only counts as finished if its table or an operator says so, and a failure before the start command puts it back in the queue.
 6. Once shutdown has begun, no cut starts, and the worker ends in a limited time.
+
+## Other rules
+- Jobs go oldest first, and a requeued job keeps its place. A job that failed prefers another table, and lets other jobs pass on that table until its next cut. A new worker forgets those failures and the pauses.
+- A name has 1 to 64 ASCII letters, digits, dots, dashes or underscores, and begins with a letter or a digit. Case matters, so the spool needs a disk on which it does too.
+- An empty file of instructions is refused.
+- Nobody can finish, requeue or cancel a job while the worker is waiting for its cut.
+- A table that recovers, or would have reported `DONE` late, doesn't end a hold.
+- A job whose saved instructions are damaged or missing is never sent. It stays queued, with the reason, until it's canceled or the file is restored.
+- A missing or damaged ledger is an error, and is never taken for an empty one.
+- If the worker can't read or save the ledger, it shuts down as it would at a signal, and exits with 1. A cut whose end it couldn't record is held.
+- A shutdown allows 5 seconds after the grace period for its last saves. It exits with 0 even if it had to hold cuts.
+- A closed job's instructions are removed, and its record is kept for good. A crash may leave a stray copy of instructions, which is never used.
