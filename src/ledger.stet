@@ -23,6 +23,9 @@ pub type Stage =
   | canceled
 
 pub fn Stage.table_name(self) -> Name? {
+  // The ledger's claim about tables means nothing without this.
+  claim if self is :sending(name) | :cutting(name) | :held(name) { result == name }
+
   match self {
     :sending(name) | :cutting(name) | :held(name) => name
     :queued | :finished | :canceled => none
@@ -117,8 +120,12 @@ pub fn Ledger.apply(edit self, name: Name, event: Event, note: Str) {
 
   // Only an operator ends a hold, and an operator always can.
   claim if (old self).stage_of(name) is some(:held(_)) { succeeds == (event is :decide(_)) }
-  claim if (old self).stage_of(name) is some(:held(_)) and @stage_of(name) == :queued {
-    event is :decide(:requeue)
+  claim if (old self).stage_of(name) is some(:held(_)) and succeeds {
+    if event is :decide(:requeue) {
+      @stage_of(name) == :queued
+    } else {
+      @stage_of(name) is some(:finished | :canceled)
+    }
   }
 
   // A job is only finished or canceled on someone's word, and then it never changes.
