@@ -79,6 +79,23 @@ pub type Ledger { pub readonly jobs: Map<Name, Job> }
       }
     }
   }
+  // No open job is lost, or given other instructions.
+  claim every method {
+    every name, job in old @jobs {
+      job.stage is :finished | :canceled or @jobs.get(name)?.instructions == job.instructions
+    }
+  }
+  // It takes an event to end a hold, or to reopen a job whose cut may have begun.
+  claim every method except [apply] {
+    every name, job in old @jobs {
+      match job.stage {
+        :cutting(table_name) => @stage_of(name) == job.stage or @stage_of(name) == :held(table_name)
+        :held(_) => @stage_of(name) == job.stage
+        :finished | :canceled => @stage_of(name) == job.stage or not @jobs.has(name)
+        :queued | :sending(_) => true
+      }
+    }
+  }
 
 pub Ledger is Json { is_saved = true }
 
@@ -86,7 +103,12 @@ pub type Refusal = name_in_use | no_such_job | table_in_use | wrong_stage(Stage)
 
 pub fn Ledger.new() -> Ledger { Ledger { jobs: Map() } }
 
-pub fn Ledger.stage_of(self, name: Name) -> Stage? { @jobs.get(name)?.stage }
+pub fn Ledger.stage_of(self, name: Name) -> Stage? {
+  // Most of the claims here are about this function's answers.
+  claim if @jobs.get(name) is some(job) { result == job.stage } else { result is none }
+
+  @jobs.get(name)?.stage
+}
 
 pub fn Ledger.is_table_free(self, table_name: Name) -> Bool {
   every _, job in @jobs { job.stage.table_name() != table_name }
@@ -96,6 +118,7 @@ pub fn Ledger.submit(edit self, name: Name, instructions: Fingerprint) {
   // Submitting a job again doesn't queue it again.
   claim fails == (old @jobs).has(name)
   claim if fails { identical(self, old self) } else { @stage_of(name) == :queued }
+  claim if succeeds { @jobs.get(name)?.instructions == instructions }
   claim every other: Name { other == name or @jobs.get(other) == (old @jobs).get(other) }
 
   if @jobs.has(name) { fail Refusal.name_in_use }
@@ -107,20 +130,43 @@ pub fn Ledger.apply(edit self, name: Name, event: Event, note: Str) {
   claim every other: Name { other == name or @jobs.get(other) == (old @jobs).get(other) }
   claim @jobs.has(name) == (old @jobs).has(name)
 
-  // A start is only accepted for a job that's being sent, and it's remembered.
-  claim if event is :start and succeeds {
-    (old self).stage_of(name) is some(:sending(table_name))
-      and @stage_of(name) == :cutting(table_name)
+  // Each event is accepted at just these stages.
+  spec was = (old self).stage_of(name)
+  claim succeeds == match event {
+    :assign(table_name) => was == :queued and (old self).is_table_free(table_name)
+    :release => was is some(:sending(_) | :cutting(_))
+    :start => was is some(:sending(_))
+    :done | :lose_track => was is some(:cutting(_))
+    :decide(:finish | :requeue) => was is some(:held(_))
+    :decide(:cancel) => was is some(:queued | :sending(_) | :held(_))
   }
 
+  // It then has just this effect, and a job stays on the table that it was given.
+  claim if succeeds {
+    match event {
+      :assign(table_name) => @stage_of(name) == :sending(table_name)
+      :release | :decide(:requeue) => @stage_of(name) == :queued
+      :start => was is some(:sending(table_name)) and @stage_of(name) == :cutting(table_name)
+      :lose_track => was is some(:cutting(table_name)) and @stage_of(name) == :held(table_name)
+      :done | :decide(:finish) => @stage_of(name) == :finished
+      :decide(:cancel) => @stage_of(name) == :canceled
+    }
+  }
+
+  // Those two restate the rules. The rest are about harm, and have to hold whatever the rules say.
+
+  // Nothing counts as cut that was never started, and no operator frees a table during its cut.
+  claim if succeeds and @stage_of(name) == :finished { was is some(:cutting(_) | :held(_)) }
+  claim if was is some(:cutting(_)) and event is :decide(_) { fails }
+
   // A cut that may have begun ends as finished or held, unless its start command never went out.
-  claim if (old self).stage_of(name) is some(:cutting(table_name)) and succeeds {
+  claim if was is some(:cutting(table_name)) and succeeds {
     event is :release or @stage_of(name) == :finished or @stage_of(name) == :held(table_name)
   }
 
   // Only an operator ends a hold, and an operator always can.
-  claim if (old self).stage_of(name) is some(:held(_)) { succeeds == (event is :decide(_)) }
-  claim if (old self).stage_of(name) is some(:held(_)) and succeeds {
+  claim if was is some(:held(_)) { succeeds == (event is :decide(_)) }
+  claim if was is some(:held(_)) and succeeds {
     if event is :decide(:requeue) {
       @stage_of(name) == :queued
     } else {
@@ -131,7 +177,7 @@ pub fn Ledger.apply(edit self, name: Name, event: Event, note: Str) {
   // A job is only finished or canceled on someone's word, and then it never changes.
   claim if succeeds and @stage_of(name) == :finished { event is :done | :decide(:finish) }
   claim if succeeds and @stage_of(name) == :canceled { event is :decide(:cancel) }
-  claim if (old self).stage_of(name) is some(:finished | :canceled) { fails }
+  claim if was is some(:finished | :canceled) { fails }
 
   job = @jobs.get(name) else fail Refusal.no_such_job
   stage = next_stage(job.stage, event) else fail Refusal.wrong_stage(job.stage)
@@ -169,6 +215,11 @@ pub fn Ledger.drop_closed_jobs(edit self) {
   // No open job is lost or changed.
   claim every name, job in old @jobs {
     job.stage is :finished | :canceled or @jobs.get(name) == job
+  }
+
+  // Nothing else is left.
+  claim every name, job in @jobs {
+    job.stage is not (:finished | :canceled) and (old @jobs).get(name) == job
   }
 
   @jobs.retain((_, job) => not job.stage.is_closed())
