@@ -18,9 +18,9 @@ pub type Spool { folder: Path }
 pub fn Spool.create(folder: Path) {
   spool = Spool { folder }
   io.make_folders("{folder}/instructions")
-  io.make_folders("{folder}/history")
   _lock = spool.lock_ledger()
   if io.exists(spool.ledger_file()) { fail error.other("{folder.display()} is a spool already") }
+  io.make_folders(spool.history_folder())
   spool.save(Ledger.new())
 }
 
@@ -111,7 +111,9 @@ fn Spool.ledger_file(self) -> Path { "{@folder}/ledger.json" }
 
 fn Spool.instructions_file(self, name: Name) -> Path { "{@folder}/instructions/{name}" }
 
-fn Spool.history_file(self, name: Name) -> Path { "{@folder}/history/{name}" }
+fn Spool.history_folder(self) -> Path { "{@folder}/history" }
+
+fn Spool.history_file(self, name: Name) -> Path { "{@history_folder()}/{name}" }
 
 fn Spool.lock_ledger(self) -> io.Lock { io.lock("{@folder}/instructions/") }
 
@@ -128,8 +130,13 @@ fn Spool.load(self) -> Ledger {
   ledger
 }
 
+// A job that this doesn't find may be submitted and cut, so any doubt has to be a failure.
 fn Spool.load_closed_job(self, name: Name) -> Job? {
-  saved = io.read(@history_file(name)) catch io.Error { reason: :missing, .. } { return none }
+  saved = io.read(@history_file(name)) catch io.Error { reason: :missing, .. } {
+    if not io.exists(@history_folder()) { fail error.other("the spool's history is missing") }
+    return none
+  }
+
   decode<Job>(@history_file(name), saved)
 }
 

@@ -1,0 +1,55 @@
+// What the commands and the worker make of a spool whose files are damaged, unreadable or gone.
+import server/scenarios { main_host, read_file, remove_file, run_command, wait, write_file }
+import ./factory { north, stage_of, start_worker, with_jobs }
+import ./fake_tables { Factory, Floor, started_cuts }
+
+with scenarios, Factory = Floor.new()
+
+// Leaves the coat cut and in the history, with the worker running.
+fn with_finished_coat(scene: fn()) {
+  with_jobs(["coat"], () => {
+    _ = start_worker(north)
+    wait(7s)
+    expect stage_of("coat") == "finished"
+    scene()
+  })
+}
+
+fn expect_failure(command: Str, reason: Str) {
+  result = run_command("spool {command}")
+  expect result.exit_code == 1 and result.stderr.contains(reason)
+}
+
+fn expect_no_second_cut(reason: Str) {
+  for command in ["submit coat coat.cut", "status coat", "requeue coat"] {
+    expect_failure(command, reason)
+  }
+
+  wait(7s)
+  expect started_cuts() == ["coat on north"]
+}
+
+test "a finished job whose record is damaged isn't taken for a new one" {
+  with_finished_coat(() => {
+    write_file("spool/history/coat", each("", `{"instructions":`, "\{}", "null"))
+    expect_no_second_cut("is damaged")
+  })
+}
+
+test "a finished job whose record can't be read isn't taken for a new one" {
+  with_finished_coat(() => {
+    main_host().edit_disk(disk => disk.denied.push("spool/history/coat"))
+    expect_no_second_cut("denied")
+  })
+}
+
+test "a history that's gone isn't taken for an empty one, and init doesn't replace it" {
+  with_finished_coat(() => {
+    main_host().run_function(() => {
+      io.remove_tree("spool/history") catch e { panic("the history can be removed: {e}") }
+    })
+
+    expect_failure("init", "is a spool already")
+    expect_no_second_cut("history is missing")
+  })
+}
