@@ -19,7 +19,8 @@
 - Nobody can finish, requeue or cancel a job while the worker is waiting for its cut.
 - A table that recovers, or would have reported `DONE` late, doesn't end a hold.
 - A job whose saved instructions are damaged or missing is never sent. It stays queued, with the reason, until it's canceled or the file is restored.
-- A missing or damaged ledger is an error, and is never taken for an empty one.
+- A missing or damaged ledger is an error, and is never taken for an empty one. `init` refuses a folder that has lost its ledger and still has jobs' instructions.
+- The ledger has no checksum, so an edit that leaves it valid is believed. A job whose whole `stage` entry is deleted counts as queued.
 - A closed job's record that's damaged or can't be read is an error too, and so is a missing history folder. Its name doesn't become free.
 - If the worker can't read or save the ledger, it shuts down as it would at a signal, and exits with 1. A cut whose end it couldn't record is held.
 - A shutdown allows 5 seconds after the grace period for its last saves. It exits with 0 even if it had to hold cuts.

@@ -20,6 +20,12 @@ pub fn Spool.create(folder: Path) {
   io.make_folders("{folder}/instructions")
   _lock = spool.lock_ledger()
   if io.exists(spool.ledger_file()) { fail error.other("{folder.display()} is a spool already") }
+
+  // An empty ledger would forget the jobs that were open, and free the held tables.
+  if not io.list_names("{folder}/instructions").is_empty() {
+    fail error.other("{folder.display()} has lost its ledger, and still has jobs' instructions")
+  }
+
   io.make_folders(spool.history_folder())
   spool.save(Ledger.new())
 }

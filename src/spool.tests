@@ -53,3 +53,34 @@ test "a history that's gone isn't taken for an empty one, and init doesn't repla
     expect_no_second_cut("history is missing")
   })
 }
+
+// Leaves the coat held on north, with no worker running.
+fn with_held_coat(scene: fn()) {
+  with_jobs(["coat"], () => {
+    Factory.plan_trouble("north", :done, :disconnect)
+    worker = start_worker(north)
+    wait(7s)
+    worker.signal(:term)
+    expect worker.wait_for_exit(1s) == 0 and stage_of("coat") == "held"
+    scene()
+  })
+}
+
+test "a ledger that's gone isn't taken for an empty one, and init doesn't forget its holds" {
+  with_held_coat(() => {
+    remove_file("spool/ledger.json")
+    expect_failure("init", "has lost its ledger")
+    for command in ["status", "submit coat coat.cut", "run {north}"] {
+      expect_failure(command, "isn't a spool")
+    }
+  })
+}
+
+// A job's stage has a default, so a reader that skipped unknown names would queue this job again.
+test "a held job whose stage is garbled isn't taken for a queued one" {
+  with_held_coat(() => {
+    saved = read_file("spool/ledger.json") else panic("there's a ledger")
+    write_file("spool/ledger.json", saved.replace(each("stage", "held"), "stagd"))
+    for command in ["status", "run {north}"] { expect_failure(command, "is damaged") }
+  })
+}
