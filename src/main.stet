@@ -17,6 +17,17 @@ import ./worker
 // Only an attempt, whose claims say when, tells a table to start.
 claim never uses protocol.Link.start except [attempt.run]
 
+// Each way to change the spool has claims of its own, and there's no other.
+claim never uses Spool.save except [
+  Spool.create,
+  Spool.take_over,
+  Spool.submit,
+  Spool.assign,
+  Spool.record,
+]
+
+claim never uses files except [files.read, io.lock, Spool.create, Spool.save, Spool.submit]
+
 // Feeds queued jobs to fabric cutting tables. SPOOL is the folder that keeps the jobs.
 data Options { spool: cli.File, command: Command }
 

@@ -16,6 +16,10 @@ pub type Spool { folder: Path }
 
 // Makes an empty spool, and fails if there's one already.
 pub fn Spool.create(folder: Path) {
+  claim before Spool.save(spool, _) {
+    last io.exists(path) returned false and path == spool.ledger_file()
+  }
+
   spool = Spool { folder }
   io.make_folders("{folder}/instructions")
   _lock = spool.lock_ledger()
@@ -43,6 +47,11 @@ pub fn Spool.open(folder: Path) -> Spool {
 
 // Makes this process the spool's only worker, for as long as it keeps the result.
 pub fn Spool.take_over(self) -> io.Lock {
+  // The ledger is loaded while there's still no worker, so that what the last one left is settled.
+  claim before Spool.load(_) { Spool.try_worker_lock never called }
+  claim before Spool.save(_, saved) { is_loaded(saved) }
+  claim if succeeds { Spool.save returned _ }
+
   _lock = @lock_ledger()
   ledger = @load()
   worker_lock = @try_worker_lock() else fail error.other("another worker is using this spool")
@@ -62,6 +71,26 @@ pub fn Spool.find(self, name: Name) -> Job? {
 }
 
 pub fn Spool.submit(self, name: Name, instructions: [u8]) {
+  // Nothing is written for a name that the ledger or the history has.
+  claim before io.save(_, _, _) {
+    last Spool.load_closed_job(_, name) returned none
+      and last Spool.load returned loaded
+      and not loaded.jobs.has(name)
+  }
+
+  // The job's own file is on the disk first, and the ledger gains just this job.
+  claim before Spool.save(_, saved) {
+    is_written(@instructions_file(name), instructions)
+      and saved.stage_of(name) == :queued
+      and saved.jobs.get(name)?.instructions == fingerprint_of(instructions)
+      and last Spool.load returned loaded
+      and every other: Name {
+        other == name or saved.jobs.get(other) == loaded.jobs.get(other)
+      }
+  }
+
+  claim if succeeds { Spool.save returned _ }
+
   fingerprint = fingerprint_of(instructions)
   _lock = @lock_ledger()
   var ledger = @load()
@@ -75,6 +104,14 @@ pub fn Spool.submit(self, name: Name, instructions: [u8]) {
 
 // Gives a table the job that `pick` chooses, if any.
 pub fn Spool.assign(self, pick: fn(Ledger) -> Assignment?) -> Assignment? {
+  // An assignment is only returned once it has been applied to the loaded ledger, and saved.
+  claim before Ledger.apply(ledger, _, event, _) { is_loaded(ledger) and event is :assign(_) }
+  claim before Spool.save(_, saved) { is_changed(saved) }
+  claim if succeeds and result is some(assignment) {
+    Ledger.apply(_, assignment.job, :assign(assignment.table_name), _) returned _
+      and Spool.save returned _
+  }
+
   _lock = @lock_ledger()
   var ledger = @load()
   assignment = try pick(ledger)
@@ -89,6 +126,13 @@ pub fn Spool.record(self, name: Name, event: Event, note: Str) {
     Ledger.apply(_, name, event, _) returned _ and Spool.save returned _
   }
 
+  // What's saved is the loaded ledger, after this event and no other.
+  claim before Ledger.apply(ledger, job, applied, _) {
+    is_loaded(ledger) and job == name and applied == event
+  }
+
+  claim before Spool.save(_, saved) { is_changed(saved) }
+
   _lock = @lock_ledger()
   var ledger = @load()
   if not ledger.jobs.has(name) and @load_closed_job(name) is some(closed) {
@@ -101,6 +145,13 @@ pub fn Spool.record(self, name: Name, event: Event, note: Str) {
 
 // Fails unless they're the ones that were submitted, since damaged instructions ruin cloth too.
 pub fn Spool.read_instructions(self, name: Name) -> List<u8> {
+  // They come from this job's own file, and match the fingerprint that the ledger has for it.
+  claim if succeeds {
+    is_read(@instructions_file(name), result)
+      and last Spool.load returned ledger
+      and ledger.jobs.get(name)?.instructions == fingerprint_of(result)
+  }
+
   instructions = io.read(@instructions_file(name))
   if @read().jobs.get(name)?.instructions != fingerprint_of(instructions) {
     fail error.other("they've changed since the job was submitted")
@@ -131,6 +182,21 @@ fn Spool.try_worker_lock(self) -> io.Lock? {
 
 // If no worker is running, any cut that one left behind is held, whoever is the first to look.
 fn Spool.load(self) -> Ledger {
+  // The result is what the file says, with every hold and every open job.
+  claim before decode<Ledger>(_, saved) { is_read(@ledger_file(), saved) }
+  claim if succeeds {
+    any decode<Ledger>(_, _) returned read {
+      every name, job in read.jobs {
+        match job.stage {
+          :cutting(table_name) =>
+            result.stage_of(name) == job.stage or result.stage_of(name) == :held(table_name)
+          :sending(_) => result.stage_of(name) == job.stage or result.stage_of(name) == :queued
+          :queued | :held(_) | :finished | :canceled => result.jobs.get(name) == job
+        }
+      }
+    }
+  }
+
   var ledger = decode<Ledger>(@ledger_file(), io.read(@ledger_file()))
   if @try_worker_lock() is not none { ledger.recover() }
   ledger
@@ -138,6 +204,13 @@ fn Spool.load(self) -> Ledger {
 
 // A job that this doesn't find may be submitted and cut, so any doubt has to be a failure.
 fn Spool.load_closed_job(self, name: Name) -> Job? {
+  claim before io.read(path, _) { path == @history_file(name) }
+  claim if succeeds and result is none {
+    io.read never returned _
+      and io.read failed io.Error { reason: :missing, .. }
+      and io.exists returned true
+  }
+
   saved = io.read(@history_file(name)) catch io.Error { reason: :missing, .. } {
     if not io.exists(@history_folder()) { fail error.other("the spool's history is missing") }
     return none
@@ -153,15 +226,85 @@ fn decode<T: Json + Owned>(file: Path, saved: [u8]) -> T {
 // Saving the ledger is what makes a change count. A crash before that may leave a job in the
 // history too, so the history only speaks for jobs that aren't in the ledger.
 fn Spool.save(self, take ledger: Ledger) {
+  // Every open job is written as it is, and a closed one is only left out once it's in the history.
+  claim before Spool.write_ledger(_, written) {
+    every name, job in (old ledger).jobs {
+      if job.stage is :finished | :canceled {
+        Spool.write_closed_job(_, name, job) returned _
+      } else {
+        written.jobs.get(name) == job
+      }
+    }
+  }
+
+  claim before Spool.write_ledger(_, written) {
+    every name, job in written.jobs { (old ledger).jobs.get(name) == job }
+  }
+
+  claim if succeeds { Spool.write_ledger returned _ }
+
+  // Only a closed job loses its instructions, and only once that's saved.
+  claim before io.remove(path, _) {
+    Spool.write_ledger returned _ and any name, job in (old ledger).jobs {
+      job.stage is :finished | :canceled and path == @instructions_file(name)
+    }
+  }
+
   closed = ledger.jobs.entry_list().filter(entry => entry.value.stage.is_closed())
-  for entry in closed { io.save(@history_file(entry.key), json.encode(entry.value)) }
+  for at, entry in closed {
+    invariant every done in closed[..at] {
+      Spool.write_closed_job(_, done.key, done.value) returned _
+    }
+
+    @write_closed_job(entry.key, entry.value)
+  }
+
   ledger.drop_closed_jobs()
-  io.save(@ledger_file(), json.encode(ledger))
+  @write_ledger(ledger)
 
   // The change has been made, so a file that's left over mustn't make it look as if it failed.
   for entry in closed {
     io.remove(@instructions_file(entry.key), durable: false) catch e {
       Log.line("a closed job's instructions couldn't be removed: {e}")
     }
+  }
+}
+
+fn Spool.write_ledger(self, ledger: Ledger) {
+  claim if succeeds { is_written_as_json(@ledger_file(), ledger) }
+
+  io.save(@ledger_file(), json.encode(ledger))
+}
+
+fn Spool.write_closed_job(self, name: Name, job: Job) {
+  claim if succeeds { is_written_as_json(@history_file(name), job) }
+
+  io.save(@history_file(name), json.encode(job))
+}
+
+// The rest are terms for the claims above. Each asks about the calls that have been made so far.
+
+// Whether this is the ledger as it was just loaded.
+spec fn is_loaded(ledger: Ledger) -> Bool {
+  last Spool.load returned loaded and identical(loaded, ledger)
+}
+
+// Whether this is the ledger as an event has just left it.
+spec fn is_changed(ledger: Ledger) -> Bool {
+  Ledger.apply.calls.size == 1
+    and any Ledger.apply(changed, _, _, _) returned _ { identical(changed, ledger) }
+}
+
+spec fn is_read(file: Path, contents: [u8]) -> Bool {
+  any io.read(path, _) returned bytes { path == file and bytes == contents }
+}
+
+spec fn is_written(file: Path, contents: [u8]) -> Bool {
+  any io.save(path, bytes, durable) returned _ { path == file and bytes == contents and durable }
+}
+
+spec fn is_written_as_json<T: Json>(file: Path, value: T) -> Bool {
+  any io.save(path, bytes, durable) returned _ {
+    path == file and json.spells(bytes, value) and durable
   }
 }
