@@ -23,6 +23,8 @@ pub unique type Link { connection: net.Conn, replies: streams.LineReader, timeou
 
 // The table has to say its name, so that a held table isn't reached under another one.
 pub fn Link.open(cutter: Cutter, timeout: Duration) -> Link fails Fault {
+  claim if succeeds { Link.require_reply(_, "TABLE {cutter.name}") returned _ }
+
   connection = net.connect_within(cutter.address.host, cutter.address.port, timeout) catch e {
     fail Fault { reason: "can't connect: {e.reason}" }
   }
@@ -39,17 +41,33 @@ pub fn Link.open(cutter: Cutter, timeout: Duration) -> Link fails Fault {
 
 // Streams a job to the table, and returns once the table is ready to cut it.
 pub fn Link.load(edit self, job: Name, instructions: [u8]) fails Fault {
+  claim if succeeds {
+    Link.exchange(_, _, "ACCEPT {job}") returned _
+      and are_acknowledged(instructions, instructions.size.ceil_div(chunk_bytes))
+      and Link.exchange(_, _, "READY {job}") returned _
+  }
+
   chunk_count = instructions.size.ceil_div(chunk_bytes)
   checksum = Int(crc.crc32(0, instructions)).hex(8)
   @exchange("JOB {job} {chunk_count} {checksum}\n", "ACCEPT {job}")
 
-  var number = 0
-  for chunk in instructions.chunks(chunk_bytes) {
-    number += 1
-    @exchange(concat(["CHUNK {number} {chunk.size}\n", chunk]), "ACK {number}")
+  for sent in 0..chunk_count {
+    invariant are_acknowledged(instructions, sent)
+
+    @send_chunk(sent + 1, instructions[sent * chunk_bytes..].first_items(chunk_bytes))
   }
 
   @exchange("END {job}\n", "READY {job}")
+}
+
+// Whether each of the first `count` chunks has been sent, and acknowledged by its own number.
+spec fn are_acknowledged(instructions: [u8], count: Int) -> Bool {
+  every number in 1..=count {
+    any Link.send_chunk(_, sent_as, chunk) returned _ {
+      end = min(number * chunk_bytes, instructions.size)
+      sent_as == number and instructions.slice((number - 1) * chunk_bytes, end) == chunk
+    }
+  }
 }
 
 // The command may have reached the table even if this fails.
@@ -57,6 +75,18 @@ pub fn Link.start(self, job: Name) fails Fault { @send("START {job}\n") }
 
 // Returns once the table says that it has finished. A report of progress starts the wait again.
 pub fn Link.wait_for_done(edit self, job: Name, max_silence: Duration) fails Fault {
+  // It only returns at this job's DONE, and only waits again after this job's CUTTING.
+  claim if succeeds {
+    last Link.next_reply returned reply and reply == "DONE {job}"
+  }
+
+  claim before Link.next_reply(_, _, timeout) {
+    timeout == max_silence
+      and every Link.next_reply(_, _, _) returned reply { reply == "CUTTING {job}" }
+  }
+
+  claim Link.send never called
+
   done = "DONE {job}"
   loop {
     reply = @next_reply(done, max_silence)
@@ -65,7 +95,21 @@ pub fn Link.wait_for_done(edit self, job: Name, max_silence: Duration) fails Fau
   }
 }
 
+fn Link.send_chunk(edit self, number: Int, chunk: [u8]) fails Fault {
+  claim if succeeds {
+    any Link.exchange(_, message, expected) returned _ {
+      message.ends_with(chunk) and expected == "ACK {number}"
+    }
+  }
+
+  @exchange(concat(["CHUNK {number} {chunk.size}\n", chunk]), "ACK {number}")
+}
+
 fn Link.exchange(edit self, message: [u8], expected: Str) fails Fault {
+  // The reply is only read once the message has gone out.
+  claim before Link.next_reply(_, _, _) { net.Conn.add(_, message) returned _ }
+  claim if succeeds { Link.require_reply(_, expected) returned _ }
+
   @send(message)
   @require_reply(expected)
 }
@@ -77,6 +121,10 @@ fn Link.send(self, message: [u8]) fails Fault {
 }
 
 fn Link.require_reply(edit self, expected: Str) fails Fault {
+  // The very next line has to be the expected one, exactly.
+  claim Link.next_reply.calls.size == 1
+  claim succeeds == (last Link.next_reply returned reply and reply == expected)
+
   reply = @next_reply(expected, @timeout)
   if reply != expected { fail unexpected(reply, expected) }
 }
