@@ -40,7 +40,7 @@ SIGTERM, SIGHUP or Ctrl-C begins a shutdown. Jobs that are still being sent go b
 
 ## Messages
 
-The worker opens a TCP connection for each attempt. A message is a line that ends in LF, and a table's may have up to 1,024 bytes.
+The worker opens a TCP connection for each attempt. A message is a line that ends in LF, and a table's may have up to 1,024 bytes, counting the LF.
 
 | The worker sends | The table answers |
 |-|-|

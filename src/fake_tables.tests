@@ -112,7 +112,7 @@ fn Session.play(edit self) {
   var instructions = List<u8>()
   for number in 1..=number_in(chunk_count) {
     ["CHUNK", numbered, size] = @read_words() else panic("expected CHUNK")
-    expect number_in(numbered) == number
+    expect number_in(numbered) == number and 1 <= number_in(size) <= 4096
     instructions.append(@read_bytes(number_in(size)))
     @reply(if number == 1 { :first_ack } else { :later_ack }, "ACK {number}")
   }
