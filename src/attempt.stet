@@ -24,6 +24,11 @@ pub fn run(spool: Spool, job: Name, cutter: Cutter, timeouts: Timeouts) -> Outco
       and last Shutdown.has_reached(:draining) returned false
   }
 
+  // That look for a shutdown comes after the save, which can be slow.
+  claim before Link.start(_, _) {
+    after Spool.record(_, _, _, _) returned _ { Shutdown.has_reached(:draining) returned false }
+  }
+
   // A job only goes back to the queue if that command was never sent, and is only finished on the
   // table's word. An operator's decisions are never made for them.
   claim before Spool.record(_, recorded, event, _) {
@@ -33,6 +38,33 @@ pub fn run(spool: Spool, job: Name, cutter: Cutter, timeouts: Timeouts) -> Outco
       :done => Link.start called and Link.wait_for_done(_, job, _) returned _
       :assign(_) | :decide(_) => false
     }
+  }
+
+  // The table is loaded with the bytes that the spool has for this job, on the attempt's only link.
+  claim before Link.open(opened, timeout) {
+    opened.name == cutter.name and timeout == timeouts.reply and Link.open never called
+  }
+
+  claim before Link.load(_, loaded, instructions) {
+    loaded == job
+      and Link.load never called
+      and any Spool.read_instructions(_, name) returned read {
+        name == job and read == instructions
+      }
+  }
+
+  // A job that wasn't started is back in the queue, unless the ledger refused, as after a cancel.
+  claim if succeeds {
+    Link.start called
+      or Spool.record(_, job, :release, _) returned _
+      or Spool.record failed Refusal(_)
+  }
+
+  // One that was started is finished if the table said so, and otherwise held.
+  claim if succeeds {
+    Link.start never called
+      or Spool.record(_, job, :done, _) returned _
+      or (Spool.record(_, job, :lose_track, _) returned _ and Link.wait_for_done never returned _)
   }
 
   var link = until(:draining, () => Link.open(cutter, timeouts.reply)) catch fault {

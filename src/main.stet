@@ -17,6 +17,9 @@ import ./worker
 // Only an attempt, whose claims say when, tells a table to start.
 claim never uses protocol.Link.start except [attempt.run]
 
+// Only an attempt or an operator's command records an event, so the worker never ends a hold.
+claim never uses Spool.record except [attempt.run, decide]
+
 // Each way to change the spool has claims of its own, and there's no other.
 claim never uses Spool.save except [
   Spool.create,
@@ -82,11 +85,22 @@ fn print_status(spool: Spool, job: Name?) {
 }
 
 fn decide(spool: Spool, job: Name, decision: Decision) {
+  claim before Spool.record(_, decided, event, _) { decided == job and event == :decide(decision) }
+
   spool.record(job, :decide(decision), "{decision.past_tense} by an operator")
   Console.print("{job} is {decision.past_tense}")
 }
 
 fn run(options: Options) {
+  // A decision is only made by the command of that name, for the job that it names.
+  claim before decide(_, job, decision) {
+    match decision {
+      :finish => options.command is :finish(named) and named == job
+      :requeue => options.command is :requeue(named) and named == job
+      :cancel => options.command is :cancel(named) and named == job
+    }
+  }
+
   folder = options.spool.path()
   match options.command {
     :init => Spool.create(folder)

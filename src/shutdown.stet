@@ -17,6 +17,9 @@ pub fn Progress.new() -> Progress { Progress { phase: :running } }
 pub fn Progress.has_reached(self, phase: Phase) -> Bool { Int(@phase) >= Int(phase) }
 
 pub fn Progress.advance_to(edit self, phase: Phase) {
+  // A shutdown never goes back, as it might if a save fails after the grace period.
+  claim @has_reached(phase) and @has_reached(old @phase)
+
   if not @has_reached(phase) { @phase = phase }
   advanced.wake_all()
 }

@@ -135,9 +135,17 @@ fn assign_next(spool: Spool, schedule: Schedule) -> Assignment? {
 
 fn carry_out_assignments(spool: Spool, settings: Settings) {
   while queue.pop(assignments) is :ok(assignment) {
-    cutter = settings.cutters.first_where(known => known.name == assignment.table_name)
-      else panic("only known tables are picked")
-    outcome = attempt.run(spool, assignment.job, cutter, settings.timeouts)
-    _ = queue.put(reports, Report { assignment, outcome })
+    _ = queue.put(reports, Report { assignment, outcome: carry_out(spool, assignment, settings) })
   }
+}
+
+fn carry_out(spool: Spool, assignment: Assignment, settings: Settings) -> Outcome {
+  // The job goes to the table that the ledger has it on, which is the one that a hold would block.
+  claim before attempt.run(_, job, cutter, _) {
+    job == assignment.job and cutter.name == assignment.table_name
+  }
+
+  cutter = settings.cutters.first_where(known => known.name == assignment.table_name)
+    else panic("only known tables are picked")
+  attempt.run(spool, assignment.job, cutter, settings.timeouts)
 }
