@@ -38,6 +38,20 @@ pub fn Schedule.pick(self, ledger: Ledger, now: MonotonicTime) -> Assignment? {
     ledger.stage_of(picked.job) == :queued and ledger.is_table_free(picked.table_name)
   }
 
+  // A table that's busy or resting isn't picked.
+  claim if result is some(picked) {
+    @tracks.get(picked.table_name) is some(track) and track.is_idle(now)
+  }
+
+  // No job is kept waiting while a table could take it.
+  claim if result is none {
+    every table_name, track in @tracks {
+      every _, job in ledger.jobs {
+        not (job.stage is :queued and track.is_idle(now) and ledger.is_table_free(table_name))
+      }
+    }
+  }
+
   var best: (Int, Assignment)? = none
   for table_name, track in @tracks {
     if not track.is_idle(now) or not ledger.is_table_free(table_name) { continue }
