@@ -14,15 +14,18 @@ import ./schedule { Assignment }
 
 pub type Spool { folder: Path }
 
+// Whatever loads or saves the ledger takes one of these, so it can't be called without the lock.
+unique type LedgerLock { _held: io.Lock }
+
 // Makes an empty spool, and fails if there's one already.
 pub fn Spool.create(folder: Path) {
-  claim before Spool.save(spool, _) {
+  claim before Spool.save(spool, _, _) {
     last io.exists(path) returned false and path == spool.ledger_file()
   }
 
   spool = Spool { folder }
   io.make_folders("{folder}/instructions")
-  _lock = spool.lock_ledger()
+  lock = spool.lock_ledger()
   if io.exists(spool.ledger_file()) { fail error.other("{folder.display()} is a spool already") }
 
   // An empty ledger would forget the jobs that were open, and free the held tables.
@@ -31,7 +34,7 @@ pub fn Spool.create(folder: Path) {
   }
 
   io.make_folders(spool.history_folder())
-  spool.save(Ledger.new())
+  spool.save(lock, Ledger.new())
 }
 
 // A missing ledger is never taken for an empty one, since a mistyped path or a disk that isn't
@@ -48,38 +51,38 @@ pub fn Spool.open(folder: Path) -> Spool {
 // Makes this process the spool's only worker, for as long as it keeps the result.
 pub fn Spool.take_over(self) -> io.Lock {
   // The ledger is loaded while there's still no worker, so that what the last one left is settled.
-  claim before Spool.load(_) { Spool.try_worker_lock never called }
-  claim before Spool.save(_, saved) { is_loaded(saved) }
+  claim before Spool.load(_, _) { Spool.try_worker_lock never called }
+  claim before Spool.save(_, _, saved) { is_loaded(saved) }
   claim if succeeds { Spool.save returned _ }
 
-  _lock = @lock_ledger()
-  ledger = @load()
-  worker_lock = @try_worker_lock() else fail error.other("another worker is using this spool")
-  @save(ledger)
+  lock = @lock_ledger()
+  ledger = @load(lock)
+  worker_lock = @try_worker_lock(lock) else fail error.other("another worker is using this spool")
+  @save(lock, ledger)
   worker_lock
 }
 
 pub fn Spool.read(self) -> Ledger {
-  _lock = @lock_ledger()
-  @load()
+  lock = @lock_ledger()
+  @load(lock)
 }
 
 pub fn Spool.find(self, name: Name) -> Job? {
-  _lock = @lock_ledger()
-  ledger = @load()
-  if ledger.jobs.get(name) is some(job) { job } else { @load_closed_job(name) }
+  lock = @lock_ledger()
+  ledger = @load(lock)
+  if ledger.jobs.get(name) is some(job) { job } else { @load_closed_job(lock, name) }
 }
 
 pub fn Spool.submit(self, name: Name, instructions: [u8]) {
   // Nothing is written for a name that the ledger or the history has.
   claim before io.save(_, _, _) {
-    last Spool.load_closed_job(_, name) returned none
+    last Spool.load_closed_job(_, _, name) returned none
       and last Spool.load returned loaded
       and not loaded.jobs.has(name)
   }
 
   // The job's own file is on the disk first, and the ledger gains just this job.
-  claim before Spool.save(_, saved) {
+  claim before Spool.save(_, _, saved) {
     is_written(@instructions_file(name), instructions)
       and saved.stage_of(name) == :queued
       and saved.jobs.get(name)?.instructions == fingerprint_of(instructions)
@@ -92,31 +95,31 @@ pub fn Spool.submit(self, name: Name, instructions: [u8]) {
   claim if succeeds { Spool.save returned _ }
 
   fingerprint = fingerprint_of(instructions)
-  _lock = @lock_ledger()
-  var ledger = @load()
-  if @load_closed_job(name) is not none { fail Refusal.name_in_use }
+  lock = @lock_ledger()
+  var ledger = @load(lock)
+  if @load_closed_job(lock, name) is not none { fail Refusal.name_in_use }
   ledger.submit(name, fingerprint)
 
   // The instructions go first, so that a crash can't leave a job without them.
   io.save(@instructions_file(name), instructions)
-  @save(ledger)
+  @save(lock, ledger)
 }
 
 // Gives a table the job that `pick` chooses, if any.
 pub fn Spool.assign(self, pick: fn(Ledger) -> Assignment?) -> Assignment? {
   // An assignment is only returned once it has been applied to the loaded ledger, and saved.
   claim before Ledger.apply(ledger, _, event, _) { is_loaded(ledger) and event is :assign(_) }
-  claim before Spool.save(_, saved) { is_changed(saved) }
+  claim before Spool.save(_, _, saved) { is_changed(saved) }
   claim if succeeds and result is some(assignment) {
     Ledger.apply(_, assignment.job, :assign(assignment.table_name), _) returned _
       and Spool.save returned _
   }
 
-  _lock = @lock_ledger()
-  var ledger = @load()
+  lock = @lock_ledger()
+  var ledger = @load(lock)
   assignment = try pick(ledger)
   ledger.apply(assignment.job, :assign(assignment.table_name), "")
-  @save(ledger)
+  @save(lock, ledger)
   assignment
 }
 
@@ -131,16 +134,16 @@ pub fn Spool.record(self, name: Name, event: Event, note: Str) {
     is_loaded(ledger) and job == name and applied == event
   }
 
-  claim before Spool.save(_, saved) { is_changed(saved) }
+  claim before Spool.save(_, _, saved) { is_changed(saved) }
 
-  _lock = @lock_ledger()
-  var ledger = @load()
-  if not ledger.jobs.has(name) and @load_closed_job(name) is some(closed) {
+  lock = @lock_ledger()
+  var ledger = @load(lock)
+  if not ledger.jobs.has(name) and @load_closed_job(lock, name) is some(closed) {
     fail Refusal.wrong_stage(closed.stage)
   }
 
   ledger.apply(name, event, note)
-  @save(ledger)
+  @save(lock, ledger)
 }
 
 // Fails unless they're the ones that were submitted, since damaged instructions ruin cloth too.
@@ -172,16 +175,20 @@ fn Spool.history_folder(self) -> Path { "{@folder}/history" }
 
 fn Spool.history_file(self, name: Name) -> Path { "{@history_folder()}/{name}" }
 
-fn Spool.lock_ledger(self) -> io.Lock { io.lock("{@folder}/instructions/") }
+fn Spool.lock_ledger(self) -> LedgerLock {
+  LedgerLock { _held: io.lock("{@folder}/instructions/") }
+}
 
-// This is only called under the ledger's lock, so a command that looks for a worker can't be
-// mistaken for one.
-fn Spool.try_worker_lock(self) -> io.Lock? {
+// This needs the ledger's lock, so that a command that looks for a worker can't be mistaken for
+// one.
+fn Spool.try_worker_lock(self, _lock: LedgerLock) -> io.Lock? {
+  claim if succeeds and result is none { io.lock failed io.Error { reason: :busy, .. } }
+
   io.lock("{@folder}/", 0s) catch io.Error { reason: :busy, .. } { none }
 }
 
 // If no worker is running, any cut that one left behind is held, whoever is the first to look.
-fn Spool.load(self) -> Ledger {
+fn Spool.load(self, lock: LedgerLock) -> Ledger {
   // The result is what the file says, with every hold and every open job.
   claim before decode<Ledger>(_, saved) { is_read(@ledger_file(), saved) }
   claim if succeeds {
@@ -197,13 +204,17 @@ fn Spool.load(self) -> Ledger {
     }
   }
 
+  // Jobs are taken out of a worker's hands exactly when there's no worker.
+  claim before Ledger.recover(_) { Spool.try_worker_lock returned some(_) }
+  claim if succeeds { Ledger.recover called or Spool.try_worker_lock returned none }
+
   var ledger = decode<Ledger>(@ledger_file(), io.read(@ledger_file()))
-  if @try_worker_lock() is not none { ledger.recover() }
+  if @try_worker_lock(lock) is not none { ledger.recover() }
   ledger
 }
 
 // A job that this doesn't find may be submitted and cut, so any doubt has to be a failure.
-fn Spool.load_closed_job(self, name: Name) -> Job? {
+fn Spool.load_closed_job(self, _lock: LedgerLock, name: Name) -> Job? {
   claim before io.read(path, _) { path == @history_file(name) }
   claim if succeeds and result is none {
     io.read never returned _
@@ -225,7 +236,7 @@ fn decode<T: Json + Owned>(file: Path, saved: [u8]) -> T {
 
 // Saving the ledger is what makes a change count. A crash before that may leave a job in the
 // history too, so the history only speaks for jobs that aren't in the ledger.
-fn Spool.save(self, take ledger: Ledger) {
+fn Spool.save(self, _lock: LedgerLock, take ledger: Ledger) {
   // Every open job is written as it is, and a closed one is only left out once it's in the history.
   claim before Spool.write_ledger(_, written) {
     every name, job in (old ledger).jobs {
