@@ -122,6 +122,7 @@ fn Session.play(edit self) {
   @reply(:ready, "READY {job}")
 
   @expect_words(["START", job])
+  expect @unread.is_empty()  // Nothing follows the start command.
   Factory.begin_cut(Cut { table_name: @table_name, job, instructions })
   @cut(job)
 }

@@ -35,6 +35,11 @@ test "a table that's down doesn't change the order of the jobs" {
   expect picks(["a"], ["coat", "skirt"], [:unreachable, :no_retry]) == ["coat on a", "coat on a"]
 }
 
+test "a table that answers again has its missed connections forgiven" {
+  outcomes = List.filled(4, Outcome.unreachable) + [:failed, :failed]
+  expect picks(["a", "b"], ["coat"], outcomes)[3..] == ["coat on b", "coat on a", "coat on a"]
+}
+
 test "the pause doubles, up to 32 times the first" {
   var schedule = Schedule.new(["a"], 1s), now = Clock.monotonic()
   jobs = queue_of(["coat"])

@@ -103,3 +103,18 @@ test "a command that's stuck with the ledger's lock doesn't keep the worker from
     expect worker.exit_code() == 1 and stage_of("coat") == "held"
   })
 }
+
+test "the last saves may wait for the ledger's lock for up to 5 seconds" {
+  with_jobs(["coat"], () => {
+    worker = start_worker("{north} --grace 0s")
+    wait(1s)
+    main_host().run_function(() => {
+      _lock = io.lock("spool/instructions/") catch e { panic("the ledger is free: {e}") }
+      worker.signal(:term)
+      _ = tasks.sleep(4500ms)
+    })
+
+    expect worker.wait_for_exit(1s) == 0
+    expect status_of("coat") == "held north the worker shut down"
+  })
+}

@@ -1,6 +1,6 @@
 // What the commands and the worker make of a spool whose files are damaged, unreadable or gone.
 import server/scenarios { main_host, read_file, remove_file, run_command, wait, write_file }
-import ./factory { north, stage_of, start_worker, with_jobs }
+import ./factory { instructions_for, north, stage_of, start_worker, status_of, with_jobs }
 import ./fake_tables { Factory, Floor, started_cuts }
 
 with scenarios, Factory = Floor.new()
@@ -82,5 +82,51 @@ test "a held job whose stage is garbled isn't taken for a queued one" {
     saved = read_file("spool/ledger.json") else panic("there's a ledger")
     write_file("spool/ledger.json", saved.replace(each("stage", "held"), "stagd"))
     for command in ["status", "run {north}"] { expect_failure(command, "is damaged") }
+  })
+}
+
+test "a worker that can't read the ledger fails, and leaves it as it is" {
+  with_jobs([], () => {
+    worker = start_worker(north)
+    wait(1s)
+    write_file("spool/ledger.json", "")
+    expect worker.wait_for_exit(1s) == 1 and worker.stderr().contains("is damaged")
+    expect read_file("spool/ledger.json") == ""
+  })
+}
+
+type Damage = first_byte | last_byte | cut_short | lengthened | emptied | removed
+
+test "a job whose instructions are damaged or gone is only sent once they're restored" {
+  with_jobs(["coat"], () => {
+    file = "spool/instructions/coat"
+    good = instructions_for("coat")
+    match each(Damage.all) {
+      :first_byte => write_file(file, "!{good.last_bytes(good.size - 1)}")
+      :last_byte => write_file(file, "{good.first_bytes(good.size - 1)}!")
+      :cut_short => write_file(file, good.first_bytes(good.size - 1))
+      :lengthened => write_file(file, "{good}!")
+      :emptied => write_file(file, "")
+      :removed => remove_file(file)
+    }
+
+    _ = start_worker(north)
+    wait(2s)
+    expect Factory.offers().is_empty()
+    expect status_of("coat").starts_with("queued - not started on north: can't read its")
+
+    write_file(file, good)
+    wait(10s)
+    expect Factory.cuts().map(cut => cut.instructions.utf8_lossy()) == [good]
+  })
+}
+
+test "a decision that's saved is reported, even if the job's instructions can't be removed" {
+  with_jobs(["coat"], () => {
+    remove_file("spool/instructions/coat")
+    write_file("spool/instructions/coat/in-the-way", "")
+    result = run_command("spool cancel coat")
+    expect result.exit_code == 0 and result.stderr.contains("couldn't be removed")
+    expect stage_of("coat") == "canceled"
   })
 }

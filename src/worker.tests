@@ -1,5 +1,5 @@
 import tasks
-import server/scenarios { CommandResult, power_loss, run_command, wait, write_file }
+import server/scenarios { CommandResult, power_loss, run_command, start_command, wait, write_file }
 import ./factory {
   instructions_for, north, south, stage_of, start_worker, status_of, submit, unplugged, with_jobs,
 }
@@ -66,6 +66,15 @@ test "a job that's always refused doesn't block the next" {
   })
 }
 
+test "a table that didn't answer still gets the oldest job" {
+  with_jobs(["coat", "skirt"], () => {
+    Factory.plan_trouble("north", :greeting, :disconnect)
+    _ = start_worker(north)
+    wait(3s)
+    expect started_cuts() == ["coat on north"]
+  })
+}
+
 test "instructions that were damaged in the spool aren't cut" {
   with_jobs(["coat", "skirt"], () => {
     write_file("spool/instructions/coat", instructions_for("goat"))
@@ -90,6 +99,15 @@ test "the worker needs tables with different names, and timeouts above zero" {
   with_jobs([], () => {
     options = each("", "{north} {north}", "--table north", "{north} --cut-timeout 0s")
     expect run_command("spool run {options}").exit_code == 2
+  })
+}
+
+test "a table that finishes after the cut timeout stays held" {
+  with_jobs(["coat", "skirt"], () => {
+    _ = start_command("spool run {north} --cut-timeout 3s")
+    wait(20s)
+    expect status_of("coat") == "held north no DONE coat: silent for 3s"
+    expect Factory.visits() == 1
   })
 }
 
