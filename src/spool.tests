@@ -1,5 +1,7 @@
 // What the commands and the worker make of a spool whose files are damaged, unreadable or gone.
-import server/scenarios { main_host, read_file, remove_file, run_command, wait, write_file }
+import server/scenarios {
+  check_all_or_nothing, main_host, read_file, remove_file, run_command, wait, write_file,
+}
 import ./factory { instructions_for, north, stage_of, start_worker, status_of, with_jobs }
 import ./fake_tables { Factory, Floor, started_cuts }
 
@@ -73,6 +75,19 @@ test "a ledger that's gone isn't taken for an empty one, and init doesn't forget
     for command in ["status", "submit coat coat.cut", "run {north}"] {
       expect_failure(command, "isn't a spool")
     }
+  })
+}
+
+test "whatever fails, a hold is decided or stays as it was" {
+  with_held_coat(() => {
+    // A finished job's instructions may be left over.
+    decision = each("finish", "requeue")
+    left_over: List<Text> = if decision == "finish" { ["spool/instructions/coat"] } else { [] }
+    check_all_or_nothing(
+      "spool {decision} coat",
+      reads: ["spool status", "spool status coat"],
+      ignored_files: left_over,
+    )
   })
 }
 

@@ -1,0 +1,130 @@
+// Generated stories in which operators, failing tables and restarts take turns. The fake tables
+// fail one if cloth would be ruined, and a Story checks what the operators are told.
+import server/scenarios { HostProcess, power_loss, run_command, wait, write_file }
+import ./factory { instructions_for, north, south, start_worker, status_of, with_jobs }
+import ./fake_tables { Factory, Floor, Step, Trouble }
+import ./ledger { Decision }
+
+with scenarios, Factory = Floor.new()
+
+type Garment = coat | skirt | vest
+type Table = north | south
+type Stop = kill | power_cut | shutdown
+
+type Action =
+  | submit(Garment)
+  | decide(Garment, Decision)
+  | plan_trouble(Table, Step, Trouble)
+  | restart(Stop)
+  | wait_for_a_cut
+
+type Actions = List<Action> where it.size <= 16
+
+// `seen` has the latest status of each job that has been submitted.
+type Story { worker: HostProcess, seen: Map<Text, Text> }
+
+fn start() -> HostProcess {
+  start_worker("{north} {south} --retry-pause 100ms --grace 1s")
+}
+
+fn is_closed(status: Str) -> Bool {
+  status.starts_with("finished") or status.starts_with("canceled")
+}
+
+fn held_table(status: Str) -> Str? {
+  ["held", table_name, ..] = status.words().list() else return none
+  table_name
+}
+
+fn Story.act(edit self, action: Action) {
+  match action {
+    :submit(garment) => @submit(garment.name)
+    :decide(garment, decision) => @decide(garment.name, decision)
+    :plan_trouble(at, step, trouble) => Factory.plan_trouble(at.name, step, trouble)
+    :restart(stop) => @restart(stop)
+    :wait_for_a_cut => wait(6s)
+  }
+
+  wait(300ms)
+  @look()
+}
+
+fn Story.submit(edit self, job: Str) {
+  write_file("{job}.cut", instructions_for(job))
+  expect run_command("spool submit {job} {job}.cut").exit_code == if @seen.has(job) { 1 } else { 0 }
+  if not @seen.has(job) { @seen[job] = "queued" }
+}
+
+// Any job but a held or a closed one may move on while the operator types.
+fn Story.decide(edit self, job: Str, decision: Decision) {
+  edit status = @seen.get(job) else return
+  if status.starts_with("cutting") { return }
+  table_name = held_table(status)
+  if table_name is some(name) {
+    Factory.inspect(name)
+    if decision is :requeue { Factory.allow_another_cut(job) }
+  }
+
+  was_accepted = run_command("spool {decision.name} {job}").exit_code == 0
+  if table_name is not none {
+    expect was_accepted
+  } else if is_closed(status) or decision is not :cancel {
+    expect not was_accepted
+  }
+
+  if not was_accepted { return }
+  status = if decision is :requeue {
+    "queued"
+  } else {
+    "{decision.past_tense} - {decision.past_tense} by an operator"
+  }
+}
+
+fn Story.restart(edit self, stop: Stop) {
+  match stop {
+    :kill => @worker.signal(:kill)
+    :power_cut => power_loss()
+    :shutdown => @worker.signal(:term)
+  }
+
+  expect @worker.wait_for_exit(2s) is not none
+  @look()
+  @worker = start()
+}
+
+fn Story.look(edit self) {
+  for job, edit status in @seen {
+    now = status_of(job)
+    if is_closed(status) or held_table(status) is not none {
+      expect now == status  // Only an operator ends a hold, and a closed job stays closed.
+    } else if is_closed(now) {
+      expect Factory.cuts()
+        .any(cut => cut.job == job and now == "finished - cut on {cut.table_name}")
+    }
+
+    expect now != "unknown"  // No job is lost.
+    status = now
+  }
+}
+
+// Requeues every held job until the tables have run out of troubles.
+fn Story.drain(edit self) {
+  for _ in 0..40 {
+    if @seen.values().all(status => is_closed(status)) { return }
+    @act(:wait_for_a_cut)
+    for job in @seen.keys() { @decide(job, :requeue) }
+  }
+
+  panic("a job is stuck")
+}
+
+test "whatever happens, holds last, no job is lost and none is cut twice" (actions: Actions) {
+  set_time_limit(120s)
+  with_jobs(["coat"], () => {
+    var story = Story { worker: start(), seen: Map.of_pairs([("coat", "queued")]) }
+    story.act(:submit(:skirt))
+    for action in actions { story.act(action) }
+    story.drain()
+    for cut in Factory.cuts() { expect cut.instructions == instructions_for(cut.job).bytes }
+  })
+}
