@@ -29,6 +29,7 @@ claim never uses Spool.save except [
   Spool.record,
 ]
 
+claim never uses Spool.write_ledger except [Spool.save]
 claim never uses files except [files.read, io.lock, Spool.create, Spool.save, Spool.submit]
 
 // Feeds queued jobs to fabric cutting tables. SPOOL is the folder that keeps the jobs.
