@@ -2,6 +2,7 @@
 
 ## Open questions
 - **What if a table answers the start command with a refusal or a fault?** SPEC.md only speaks of silence. The blade may have moved by then, so any answer but "finished" holds the job and the table. A table that wants a retry has to refuse before the start command.
+- **Should the ledger be guarded against edits by hand?** It has no checksum, so an edit that leaves it valid is believed. A held job whose whole `stage` entry is deleted counts as queued, and would be cut again. Refusing that would change the saved format, and older releases couldn't read it, so it's been left.
 - **When should retries stop?** SPEC.md gives no limit, so they don't. A job that no table accepts stays queued, with its latest failure on show, until an operator cancels it. It doesn't keep other jobs waiting for good.
 
 ## Rules that must always hold
@@ -20,8 +21,7 @@
 - A table that recovers, or would have reported `DONE` late, doesn't end a hold.
 - A job whose saved instructions are damaged or missing is never sent. It stays queued, with the reason, until it's canceled or the file is restored.
 - A missing or damaged ledger is an error, and is never taken for an empty one. `init` refuses a folder that has lost its ledger and still has jobs' instructions.
-- The ledger has no checksum, so an edit that leaves it valid is believed. A job whose whole `stage` entry is deleted counts as queued.
-- A closed job's record that's damaged or can't be read is an error too, and so is a missing history folder. Its name doesn't become free.
+- A closed job's record that's damaged or can't be read is an error too, and so is a missing history folder. Its name doesn't become free, unless someone deletes that one record.
 - If the worker can't read or save the ledger, it shuts down as it would at a signal, and exits with 1. A cut whose end it couldn't record is held.
 - A shutdown allows 5 seconds after the grace period for its last saves. It exits with 0 even if it had to hold cuts.
 - A closed job's instructions are removed, and its record is kept for good. A crash may leave a stray copy of instructions, which is never used.

@@ -56,15 +56,38 @@ Any other answer, a timeout or a disconnection ends the attempt. Before `START` 
 
 ## What's proved
 
-- The ledger never has two jobs on one table, counting held ones. The schedule only picks a queued job and a table that has none.
-- In the ledger, only an operator's decision ends a hold, and only `requeue` queues a held job again. A finished or canceled job accepts no further event. Recovery from a crash holds every cut that may have begun, and keeps every hold.
-- An attempt calls for the start command at most once, and only after loading the job has succeeded, the spool has recorded the start, and its last look found no shutdown. Nothing else calls for it.
-- An attempt never puts its job back in the queue once it has called for the start command, and only marks it finished if the wait for `DONE` succeeded.
+**The ledger**
+- It never has two jobs on one table, counting held ones, and never loses an open job.
+- Each event is accepted at exactly the stages that it's meant for. A job only finishes after it was started, on its table's `DONE` or an operator's `finish`, and no operator can decide it during its cut.
+- Only an operator's decision ends a hold, and only `requeue` queues a held job again. A finished or canceled job accepts no further event. Recovery from a crash holds every cut that may have begun, and keeps every hold.
+- The schedule only picks a queued job and a table that has none. It always picks something if a job is queued and such a table isn't busy or resting.
+
+**The spool**
+- An assignment, an event or a submission saves the ledger that was just loaded, with that one change, and only succeeds once the save has. A closed job leaves the ledger only after it's in the history, and loses its instructions only after that.
+- A name is only accepted if the ledger lacks it and its history record is missing, rather than damaged or unreadable. The job's instructions are saved before the ledger lists it.
+- A decision is only recorded by the command of that name, for the job that it names.
+
+**An attempt**
+- It connects to the table that its job was assigned to, which has to give that name. It loads the table with the bytes of that job's file.
+- Loading only succeeds once the table has accepted the job, answered each chunk with that chunk's own number, and said that it's ready.
+- It calls for the start command at most once, and only after loading has succeeded, the spool has recorded the start, and a look after that found no shutdown. Nothing else calls for it.
+- Only this job's `DONE` finishes a cut, and only this job's `CUTTING` extends the wait.
+- It never puts its job back in the queue once it has called for the start command. Unless the spool fails, it leaves a started job finished or held. It puts any other back in the queue, unless the ledger refuses, as after a cancel.
+
+**Where the proofs stop.** Each is about one change or one attempt, so "no job is cut twice" across restarts rests on tests too. They end at the calls that read and write files and sockets, and assume that no task is canceled, so a shutdown's interruptions are only tested. They take the files' names, the checksum, and what counts as a busy or resting table from the code.
+
+## What's checked at run time
+
+- Saved instructions are checked against their size and checksum before each attempt sends them.
+- The ledger is checked each time that it's read, for its form and for two jobs on one table. It has no checksum, so an edit that leaves it valid isn't noticed. Nor is the deletion of a single history record, which frees that job's name.
 
 ## What's only tested
 
-The messages themselves (including that every chunk is acknowledged), the files and locks that make the ledger durable, the order and pace of retries, and the timing of a shutdown. So "no job is cut twice" rests on both proofs and tests.
+- The bytes on the wire, and every timeout, with its default.
+- That saves survive a power cut, and that the locks keep commands and workers apart. The compiler only checks that the ledger isn't loaded or saved without its lock.
+- That a missing or damaged ledger is an error, which `init` doesn't paper over.
+- The handing of jobs to the worker's tasks, the order and pace of retries, and the timing of a shutdown.
 
-The tests play tables that stall, refuse, disconnect or talk nonsense at every step, and that fail the test at a second cut. They also inject kills, power cuts and disk faults. test/run.sh tries the built program with real sockets and signals.
+The tests play tables that stall, refuse, disconnect, stop reading or give another step's reply, and that fail the test at a second cut. They also inject kills, power cuts and disk faults, and generate stories of operators' decisions and restarts. test/run.sh tries the built program with real sockets and signals.
 
-Saved instructions are checked against their checksum at run time, before each attempt sends them. They're held in memory while they're sent. By hand, a backlog of 5,000 jobs went through 8 pretend tables in 40 seconds, and a job of 1 GB took 8.
+A job's instructions are held in memory while they're sent. By hand, a backlog of 5,000 jobs went through 8 pretend tables in 40 seconds, and a job of 1 GB took 8.
