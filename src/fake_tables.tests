@@ -13,10 +13,15 @@ pub type Step = greeting | accept | first_ack | later_ack | ready | done
 // What a table can do in place of a reply.
 pub type Trouble = stall | refuse | disconnect | wrong_reply | half_reply | endless_line
 
+// How a table backs out once it has said that it's ready: after the delay it says these words, and
+// then it hangs up or waits. With no delay, they arrive in one piece with its READY.
+pub data Withdrawal { delay: Duration = 0s, words: List<u8> = [], hangs_up: Bool }
+
 pub data Cut { table_name: Text, job: Text, instructions: List<u8> }
 
 pub shared port Factory = Floor {
   plan_trouble,
+  plan_withdrawal,
   refuse_always,
   inspect,
   allow_another_cut,
@@ -26,12 +31,14 @@ pub shared port Factory = Floor {
   visit,
   offer,
   take_trouble,
+  take_withdrawal,
   begin_cut,
   end_cut,
 }
 
 pub type Floor {
   troubles: List<(Text, Step, Trouble)> = [],
+  withdrawal: Withdrawal? = none,
   always_refused: Set<Text> = Set(),
   // The tables that have begun a cut, and haven't reported its end or been inspected.
   occupied: Set<Text> = Set(),
@@ -47,6 +54,9 @@ pub fn Floor.new() -> Floor { Floor {} }
 pub fn Floor.plan_trouble(edit self, table_name: Str, step: Step, trouble: Trouble) {
   @troubles.push((table_name, step, trouble))
 }
+
+// The next table to get ready backs out in this way.
+pub fn Floor.plan_withdrawal(edit self, take withdrawal: Withdrawal) { @withdrawal = withdrawal }
 
 pub fn Floor.refuse_always(edit self, job: Str) { @always_refused.add(job) }
 
@@ -70,6 +80,8 @@ pub fn Floor.take_trouble(edit self, table_name: Str, step: Step) -> Trouble? {
   at = try @troubles.find_where(planned => planned.0 == table_name and planned.1 == step)
   @troubles.remove(at).2
 }
+
+pub fn Floor.take_withdrawal(edit self) -> Withdrawal? { @withdrawal.take() }
 
 pub fn Floor.begin_cut(edit self, take cut: Cut) {
   expect not @occupied.has(cut.table_name)
@@ -119,12 +131,27 @@ fn Session.play(edit self) {
 
   @expect_words(["END", job])
   expect checksum.size == 8 and checksum.parse_digits(16) == u64(crc.crc32(0, instructions))
+  if Factory.take_withdrawal() is some(withdrawal) { return @withdraw(job, withdrawal) }
   @reply(:ready, "READY {job}")
 
   @expect_words(["START", job])
   expect @unread.is_empty()  // Nothing follows the start command.
   Factory.begin_cut(Cut { table_name: @table_name, job, instructions })
   @cut(job)
+}
+
+fn Session.withdraw(self, job: Str, withdrawal: Withdrawal) {
+  if withdrawal.delay == 0s {
+    @connection.add(concat(["READY {job}\n", withdrawal.words]))
+  } else {
+    @connection.add("READY {job}\n")
+    if tasks.sleep(withdrawal.delay) is not :woke { return }
+    @connection.add(withdrawal.words)
+  }
+
+  if withdrawal.hangs_up { return }
+  more = @connection.next()
+  expect more is none  // A table that has backed out isn't told to start.
 }
 
 // A job whose name begins with "long" takes ten times as long, and reports its progress.

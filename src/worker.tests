@@ -3,7 +3,7 @@ import server/scenarios { CommandResult, power_loss, run_command, start_command,
 import ./factory {
   instructions_for, north, south, stage_of, start_worker, status_of, submit, unplugged, with_jobs,
 }
-import ./fake_tables { Factory, Floor, Step, Trouble, started_cuts }
+import ./fake_tables { Factory, Floor, Step, Trouble, Withdrawal, started_cuts }
 
 with scenarios, Factory = Floor.new()
 
@@ -43,6 +43,21 @@ test "any trouble before the start is retried after a pause" {
     expect Factory.visits() == 1 and status_of("coat").starts_with("queued - not started on north")
     wait(10s)
     expect started_cuts() == ["coat on north"] and stage_of("coat") == "finished"
+  })
+}
+
+test "a table that hangs up or refuses after its READY isn't told to start, and isn't held" {
+  with_jobs(["coat"], () => {
+    Factory.plan_withdrawal(
+      each(
+        Withdrawal { hangs_up: true },
+        Withdrawal { words: copy "REFUSE the lid is open\n".bytes, hangs_up: false },
+      )
+    )
+
+    _ = start_worker("{north} {south} --retry-pause 1h")
+    wait(7s)
+    expect status_of("coat") == "finished - cut on south"
   })
 }
 
