@@ -1,5 +1,7 @@
 import tasks
-import server/scenarios { CommandResult, power_loss, run_command, start_command, wait, write_file }
+import server/scenarios {
+  CommandResult, power_loss, run_command, set_disk_fault, start_command, wait, write_file,
+}
 import ./factory {
   instructions_for, north, south, stage_of, start_worker, status_of, submit, unplugged, with_jobs,
 }
@@ -58,6 +60,43 @@ test "a table that hangs up or refuses after its READY isn't told to start, and 
     _ = start_worker("{north} {south} --retry-pause 1h")
     wait(7s)
     expect status_of("coat") == "finished - cut on south"
+  })
+}
+
+// What a table might send unasked.
+type Outburst = nothing | done | cutting | ready_again | blank_line | endless_line | noise(List<u8>)
+type Tenths = Int where 0 <= it <= 9
+
+fn Outburst.words(self) -> List<u8> {
+  match self {
+    :nothing => []
+    :done => copy "DONE coat\n".bytes
+    :cutting => copy "CUTTING coat\n".bytes
+    :ready_again => copy "READY coat\n".bytes
+    :blank_line => ['\n']
+    :endless_line => List.filled(5000, 'x')
+    :noise(bytes) => bytes
+  }
+}
+
+test "only a table that waits in silence is told to start" (
+  outburst: Outburst,
+  tenths: Tenths,
+  hangs_up: Bool,
+) {
+  words = outburst.words()
+  with_jobs(["coat"], () => {
+    set_disk_fault(:slow(500ms))  // Saving the start takes a second.
+    backs_out = hangs_up or not words.is_empty()
+    if backs_out {
+      Factory.plan_withdrawal(Withdrawal { delay: 100ms * tenths, words, hangs_up })
+    }
+
+    _ = start_worker("{north} {south} --retry-pause 1h")
+    wait(20s)
+    table_name = if backs_out { "south" } else { "north" }
+    expect status_of("coat") == "finished - cut on {table_name}"
+    expect started_cuts() == ["coat on {table_name}"]
   })
 }
 
