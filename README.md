@@ -50,7 +50,7 @@ The worker opens a TCP connection for each attempt. A message is a line that end
 | `END job` | `READY job`, once it has verified the checksum |
 | `START job` | `DONE job`. Before that, each `CUTTING job` restarts the cut timeout |
 
-Chunks are numbered from 1 and have at most 4,096 bytes. The checksum is the CRC-32 of all their bytes, as 8 hex digits. A table refuses with `REFUSE reason` in place of any answer, and has to discard a job if the connection closes before `START`.
+Chunks are numbered from 1 and have at most 4,096 bytes. The checksum is the CRC-32 of all their bytes, as 8 hex digits. A table refuses with `REFUSE reason` in place of any answer, and has to discard a job if the connection closes before `START`. Between its `READY` and `START`, it backs out by saying anything at all or by hanging up. If that crosses with `START` on the way, the job is held.
 
 Any other answer, a timeout or a disconnection ends the attempt. Before `START` that means a retry, and from then on a hold.
 
@@ -70,7 +70,7 @@ Any other answer, a timeout or a disconnection ends the attempt. Before `START` 
 **An attempt**
 - It connects to the table that its job was assigned to, which has to give that name. It loads the table with the bytes of that job's file.
 - Loading only succeeds once the table has accepted the job, answered each chunk with that chunk's own number, and said that it's ready.
-- It calls for the start command at most once, and only after loading has succeeded, the spool has recorded the start, and a look after that found no shutdown. Nothing else calls for it.
+- It calls for the start command at most once, and only after loading has succeeded, the spool has recorded the start, and a look after that found no shutdown and no sign that the table had backed out. Nothing else calls for it.
 - Only this job's `DONE` finishes a cut, and only this job's `CUTTING` extends the wait.
 - It never puts its job back in the queue once it has called for the start command. Unless the spool fails, it leaves a started job finished or held. It puts any other back in the queue, unless the ledger refuses, as after a cancel.
 

@@ -24,9 +24,12 @@ pub fn run(spool: Spool, job: Name, cutter: Cutter, timeouts: Timeouts) -> Outco
       and last Shutdown.has_reached(:draining) returned false
   }
 
-  // That look for a shutdown comes after the save, which can be slow.
+  // The looks for a shutdown and for a table that has backed out follow the save, which can be
+  // slow.
   claim before Link.start(_, _) {
-    after Spool.record(_, _, _, _) returned _ { Shutdown.has_reached(:draining) returned false }
+    after Spool.record(_, _, _, _) returned _ {
+      Shutdown.has_reached(:draining) returned false and Link.require_silence returned _
+    }
   }
 
   // A job only goes back to the queue if that command was never sent, and is only finished on the
@@ -83,10 +86,15 @@ pub fn run(spool: Spool, job: Name, cutter: Cutter, timeouts: Timeouts) -> Outco
     return :no_retry
   }
 
-  // That save can be slow, so this test comes after it.
+  // That save can be slow, so these two tests come after it.
   if Shutdown.has_reached(:draining) {
     release(spool, job, cutter, shutting_down)
     return :no_retry
+  }
+
+  link.require_silence() catch fault {
+    release(spool, job, cutter, fault.reason)
+    return :failed
   }
 
   link.start(job) catch fault { return hold(spool, job, cutter, fault.reason) }

@@ -29,15 +29,12 @@ pub fn Link.open(cutter: Cutter, timeout: Duration) -> Link fails Fault {
     fail Fault { reason: "can't connect: {e.reason}" }
   }
 
-  var link = Link {
-    connection,
-    replies: streams.LineReader.new_fail_fast(max_reply_bytes),
-    timeout,
-  }
-
+  var link = Link { connection, replies: new_reply_reader(), timeout }
   link.require_reply("TABLE {cutter.name}")
   link
 }
+
+fn new_reply_reader() -> streams.LineReader { streams.LineReader.new_fail_fast(max_reply_bytes) }
 
 // Streams a job to the table, and returns once the table is ready to cut it.
 pub fn Link.load(edit self, job: Name, instructions: [u8]) fails Fault {
@@ -68,6 +65,24 @@ spec fn are_acknowledged(instructions: [u8], count: Int) -> Bool {
       sent_as == number and instructions.slice((number - 1) * chunk_bytes, end) == chunk
     }
   }
+}
+
+// Fails if the table has hung up or said anything since its last reply. This doesn't wait.
+pub fn Link.require_silence(edit self) fails Fault {
+  var arrived = List<u8>()
+  is_connected = Net.read_some(@connection, edit arrived, max_reply_bytes) is :ok(_)
+
+  // The reader may have read ahead. It only gives up half a line at its end, so it's replaced.
+  var unasked = replace(edit @replies, new_reply_reader())
+  has_spoken = unasked.next_from_buffer(edit arrived, ended: true) catch _ {
+    fail Fault { reason: "unasked, the table sent a line that's too long" }
+  }
+
+  if has_spoken {
+    fail Fault { reason: "unasked, the table said {unasked.line().utf8_lossy()}" }
+  }
+
+  if not is_connected { fail Fault { reason: "the table disconnected" } }
 }
 
 // The command may have reached the table even if this fails.

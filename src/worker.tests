@@ -63,6 +63,18 @@ test "a table that hangs up or refuses after its READY isn't told to start, and 
   })
 }
 
+test "a table that backs out rests, and the operator is told what it said" {
+  with_jobs(["coat"], () => {
+    Factory.plan_withdrawal(Withdrawal { words: copy "REFUSE no cloth\n".bytes, hangs_up: true })
+    _ = start_worker("{north} --retry-pause 4s")
+    wait(3s)
+    expect status_of("coat")
+      == "queued - not started on north: unasked, the table said REFUSE no cloth"
+    wait(10s)
+    expect status_of("coat") == "finished - cut on north"
+  })
+}
+
 // What a table might send unasked.
 type Outburst = nothing | done | cutting | ready_again | blank_line | endless_line | noise(List<u8>)
 type Tenths = Int where 0 <= it <= 9
