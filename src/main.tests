@@ -1,6 +1,7 @@
 // The operator's commands, with no worker running.
 import server/scenarios {
-  CommandResult, check_all_or_nothing, check_concurrent, read_file, run_command, write_file,
+  CommandResult, check_all_or_nothing, check_concurrent, power_loss, read_file, run_command,
+  write_file,
 }
 
 with scenarios
@@ -118,5 +119,15 @@ test "whatever fails, a job that's still open has its instructions" {
     if run_command("spool status").stdout.contains("coat") {
       expect read_file("spool/instructions/coat") == "X0Y0"
     }
+  })
+}
+
+test "a job that's said to be submitted already survives a power cut" {
+  with_spool(() => {
+    simulate(() => { _ = run_command("spool submit coat a.cut") })
+    again = run_command("spool submit coat a.cut")
+    expect again.exit_code == 0 or again == refused("that job has been submitted already")
+    power_loss()
+    expect run_command("spool status").stdout.contains("coat")
   })
 }
