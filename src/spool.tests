@@ -1,6 +1,7 @@
 // What the commands and the worker make of a spool whose files are damaged, unreadable or gone.
 import server/scenarios {
-  check_all_or_nothing, main_host, read_file, remove_file, run_command, wait, write_file,
+  check_all_or_nothing, main_host, power_loss, read_file, remove_file, run_command, wait,
+  write_file,
 }
 import ./factory { instructions_for, north, stage_of, start_worker, status_of, with_jobs }
 import ./fake_tables { Factory, Floor, started_cuts }
@@ -88,6 +89,35 @@ test "whatever fails, a hold is decided or stays as it was" {
       reads: ["spool status", "spool status coat"],
       ignored_files: left_over,
     )
+  })
+}
+
+// Each change that an operator can make, with its job and the stage that it leads to.
+const changes: List<(Text, Text, Text)> = [
+  ("submit skirt coat.cut", "skirt", "queued"),
+  ("finish coat", "coat", "finished"),
+  ("requeue coat", "coat", "queued"),
+  ("cancel coat", "coat", "canceled"),
+]
+
+test "whatever befell a change, it survives a power cut once it has been repeated" {
+  (command, job, stage) = each(changes)
+  with_held_coat(() => {
+    simulate(() => { _ = run_command("spool {command}") })
+    _ = run_command("spool {command}")
+    power_loss()
+    expect stage_of(job) == stage
+  })
+}
+
+test "whatever befell a change, a power cut doesn't take back what the status then says" {
+  (command, job, _) = each(changes)
+  question = each("spool status", "spool status {job}")
+  with_held_coat(() => {
+    simulate(() => { _ = run_command("spool {command}") })
+    answer = run_command(question)
+    power_loss()
+    expect run_command(question) == answer
   })
 }
 
