@@ -30,7 +30,15 @@ claim never uses Spool.save except [
 ]
 
 claim never uses Spool.write_ledger except [Spool.save]
-claim never uses files except [files.read, io.lock, Spool.create, Spool.save, Spool.submit]
+
+claim never uses files except [
+  files.read,
+  io.lock,
+  Spool.create,
+  Spool.save,
+  Spool.submit,
+  Spool.sync,
+]
 
 // Feeds queued jobs to fabric cutting tables. SPOOL is the folder that keeps the jobs.
 data Options { spool: cli.File, command: Command }
@@ -82,6 +90,8 @@ fn print_status(spool: Spool, job: Name?) {
     none => spool.read().jobs
   }
 
+  // An operator needs to see the holds even if the disk is failing.
+  spool.sync() catch e { Log.line("a power cut may undo what's shown here: {e}") }
   io.write_stdout(status.job_table(jobs))
 }
 
@@ -111,6 +121,10 @@ fn run(options: Options) {
     :requeue(job) => decide(Spool.open(folder), job, :requeue)
     :cancel(job) => decide(Spool.open(folder), job, :cancel)
     :run(given) => worker.run(Spool.open(folder), given.worker_settings())
+  } catch Refusal(refusal) {
+    // A refusal can tell an operator that their earlier try worked.
+    Spool.open(folder).sync()
+    fail refusal
   }
 }
 

@@ -1,7 +1,7 @@
 // The operator's commands, with no worker running.
 import server/scenarios {
   CommandResult, check_all_or_nothing, check_concurrent, power_loss, read_file, run_command,
-  write_file,
+  set_disk_fault, write_file,
 }
 
 with scenarios
@@ -129,5 +129,17 @@ test "a job that's said to be submitted already survives a power cut" {
     expect again.exit_code == 0 or again == refused("that job has been submitted already")
     power_loss()
     expect run_command("spool status").stdout.contains("coat")
+  })
+}
+
+test "if the disk can't sync, a job isn't said to be submitted, and the status has a warning" {
+  with_spool(() => {
+    expect run_command("spool submit coat a.cut").exit_code == 0
+    set_disk_fault(:error)
+    again = run_command("spool submit coat a.cut")
+    expect again.exit_code == 1 and not again.stderr.contains("submitted already")
+    shown = run_command("spool status")
+    expect shown.exit_code == 0 and shown.stdout.contains("coat")
+    expect shown.stderr.contains("a power cut may undo")
   })
 }

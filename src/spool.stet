@@ -73,6 +73,14 @@ pub fn Spool.find(self, name: Name) -> Job? {
   if ledger.jobs.get(name) is some(job) { job } else { @load_closed_job(lock, name) }
 }
 
+// Makes what has been read survive a power cut. It may have come from a save that was cut short
+// after it had replaced the ledger.
+pub fn Spool.sync(self) {
+  claim never uses files except [io.sync_parent]
+
+  io.sync_parent(@ledger_file())
+}
+
 pub fn Spool.submit(self, name: Name, instructions: [u8]) {
   // Nothing is written for a name that the ledger or the history has.
   claim before io.save(_, _, _) {
