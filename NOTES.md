@@ -22,7 +22,7 @@
 - A job whose saved instructions are damaged or missing is never sent. It stays queued, with the reason, until it's canceled or the file is restored.
 - A missing or damaged ledger is an error, and is never taken for an empty one. `init` refuses a folder that has lost its ledger and still has jobs' instructions.
 - A closed job's record that's damaged or can't be read is an error too, and so is a missing history folder. Its name doesn't become free, unless someone deletes that one record.
-- If the worker can't read or save the ledger, it shuts down as it would at a signal, and exits with 1. A cut whose end it couldn't record is held.
+- If the worker can't read or save the ledger, or the spool's folder is replaced, it shuts down as it would at a signal, and exits with 1. A cut whose end it couldn't record is held.
 - A shutdown allows 5 seconds after the grace period for its last saves. It exits with 0 even if it had to hold cuts.
 - What a status or a refusal says of a job survives a power cut, even if it comes from a change that was cut short. If the disk can't be synced, `status` warns of that, and a refusal becomes an error.
 - A closed job's instructions are removed, and its record is kept for good. A crash may leave a stray copy of instructions, which is never used.

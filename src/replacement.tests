@@ -23,8 +23,9 @@ fn copy_and_swap() {
   }
 
   io.copy_file("spool/ledger.json", "copy/ledger.json")
-  io.rename("spool", "aside")
-  io.rename("copy", "spool")
+
+  // With two renames, the worker could find no spool at all between them.
+  if not io.swap("copy", "spool") { panic("the disk can swap folders") }
 }
 
 test "a worker whose spool is replaced stops, and doesn't send the tables its jobs" {

@@ -12,7 +12,8 @@ import json { Json }
 import ./ledger { Event, Fingerprint, Job, Ledger, Name, Refusal }
 import ./schedule { Assignment }
 
-pub type Spool { folder: Path }
+// `opened` is the folder that the path led to at first.
+pub type Spool { folder: Path, opened: io.Stat }
 
 // Whatever loads or saves the ledger takes one of these, so it can't be called without the lock.
 unique type LedgerLock { _held: io.Lock }
@@ -23,8 +24,8 @@ pub fn Spool.create(folder: Path) {
     last io.exists(path) returned false and path == spool.ledger_file()
   }
 
-  spool = Spool { folder }
   io.make_folders("{folder}/instructions")
+  spool = Spool { folder, opened: io.stat(folder) else fail io.error(folder, :missing) }
   lock = spool.lock_ledger()
   if io.exists(spool.ledger_file()) { fail error.other("{folder.display()} is a spool already") }
 
@@ -40,12 +41,12 @@ pub fn Spool.create(folder: Path) {
 // A missing ledger is never taken for an empty one, since a mistyped path or a disk that isn't
 // mounted would then free the held tables.
 pub fn Spool.open(folder: Path) -> Spool {
-  spool = Spool { folder }
-  if not io.exists(spool.ledger_file()) {
-    fail error.other("{folder.display()} isn't a spool (the command init makes one)")
+  if io.stat(folder) is some(opened) {
+    spool = Spool { folder, opened }
+    if io.exists(spool.ledger_file()) { return spool }
   }
 
-  spool
+  fail error.other("{folder.display()} isn't a spool (the command init makes one)")
 }
 
 // Makes this process the spool's only worker, for as long as it keeps the result.
@@ -183,8 +184,14 @@ fn Spool.history_folder(self) -> Path { "{@folder}/history" }
 
 fn Spool.history_file(self, name: Name) -> Path { "{@history_folder()}/{name}" }
 
+// The locks stay with a folder that's moved away, so they give no right to one in its place.
 fn Spool.lock_ledger(self) -> LedgerLock {
-  LedgerLock { _held: io.lock("{@folder}/instructions/") }
+  lock = io.lock("{@folder}/instructions/")
+  if not (io.stat(@folder) is some(now) and now.is_same_file(@opened)) {
+    fail error.other("{@folder.display()} was replaced while it was in use")
+  }
+
+  LedgerLock { _held: lock }
 }
 
 // This needs the ledger's lock, so that a command that looks for a worker can't be mistaken for
