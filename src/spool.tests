@@ -130,6 +130,14 @@ test "a held job whose stage is garbled isn't taken for a queued one" {
   })
 }
 
+test "a held job whose stage is missing isn't taken for a queued one" {
+  with_held_coat(() => {
+    saved = read_file("spool/ledger.json") else panic("there's a ledger")
+    write_file("spool/ledger.json", saved.replace(`"stage":{"held":"north"},`, ""))
+    for command in ["status", "run {north}"] { expect_failure(command, "is damaged") }
+  })
+}
+
 test "a worker that can't read the ledger fails, and leaves it as it is" {
   with_jobs([], () => {
     worker = start_worker(north)
