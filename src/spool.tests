@@ -138,6 +138,44 @@ test "a held job whose stage is missing isn't taken for a queued one" {
   })
 }
 
+// Each stage that follows the start command or a cancel, as it's saved and as it's shown.
+const later_stages: List<(Text, Text)> = [
+  (`{"cutting":"north"}`, "held"),
+  (`{"held":"north"}`, "held"),
+  (`"finished"`, "finished"),
+  (`"canceled"`, "canceled"),
+]
+
+test "whichever entries a job's record has lost, it's damaged or keeps its stage" {
+  (saved_stage, stage) = each(later_stages)
+  entries: List<Text> = [
+    `"instructions": {"size": 1, "checksum": 0}`,
+    `"stage": ` + saved_stage,
+    `"note": "stage"`,
+  ]
+
+  var kept = List<Text>()
+  for entry in entries {
+    if each(true, false) { kept.push(entry) }
+  }
+
+  record = "\{{kept.join(", ")}}"
+  with_jobs([], () => {
+    if stage == "held" {
+      whole = `{"instructions": {"size": 1, "checksum": 0}, "stage": "queued", "note": ""}`
+      write_file("spool/ledger.json", `{"jobs": {"stage": ` + whole + `, "coat": ` + record + "}}")
+    } else {
+      write_file("spool/history/coat", record)
+    }
+
+    if kept.has(entries[0]) and kept.has(entries[1]) {
+      expect stage_of("coat") == stage
+    } else {
+      expect_failure("status coat", "is damaged")
+    }
+  })
+}
+
 test "a worker that can't read the ledger fails, and leaves it as it is" {
   with_jobs([], () => {
     worker = start_worker(north)
