@@ -2,7 +2,7 @@
 
 ## Open questions
 - **What if a table answers the start command with a refusal or a fault?** SPEC.md only speaks of silence. The blade may have moved by then, so any answer but "finished" holds the job and the table. A table that wants a retry has to refuse before the start command.
-- **Should the ledger be guarded against edits by hand?** It has no checksum, so an edit that leaves it valid is believed. A held job whose whole `stage` entry is deleted counts as queued, and would be cut again. Refusing that would change the saved format, and older releases couldn't read it, so it's been left.
+- **Should the ledger be guarded against edits by hand?** It has no checksum, so an edit that leaves it valid is believed. Deleting a held job from it frees that table, and changing its stage to queued has it cut again. A checksum would stop that, but would change the saved format, and rule out mending a ledger by hand.
 - **When should retries stop?** SPEC.md gives no limit, so they don't. A job that no table accepts stays queued, with its latest failure on show, until an operator cancels it. It doesn't keep other jobs waiting for good.
 
 ## Rules that must always hold

@@ -9,7 +9,7 @@ import crc
 import error
 import io
 import json { Json }
-import ./ledger { Event, Fingerprint, Job, Ledger, Name, Refusal }
+import ./ledger { Event, Fingerprint, Job, Ledger, Name, Refusal, Stage }
 import ./schedule { Assignment }
 
 // `opened` is the folder that the path led to at first.
@@ -205,9 +205,9 @@ fn Spool.try_worker_lock(self, _lock: LedgerLock) -> io.Lock? {
 // If no worker is running, any cut that one left behind is held, whoever is the first to look.
 fn Spool.load(self, lock: LedgerLock) -> Ledger {
   // The result is what the file says, with every hold and every open job.
-  claim before decode<Ledger>(_, saved) { is_read(@ledger_file(), saved) }
+  claim before decode<Ledger, StagedJobs>(_, saved) { is_read(@ledger_file(), saved) }
   claim if succeeds {
-    any decode<Ledger>(_, _) returned read {
+    any decode<Ledger, StagedJobs>(_, _) returned read {
       every name, job in read.jobs {
         match job.stage {
           :cutting(table_name) =>
@@ -223,7 +223,7 @@ fn Spool.load(self, lock: LedgerLock) -> Ledger {
   claim before Ledger.recover(_) { Spool.try_worker_lock returned some(_) }
   claim if succeeds { Ledger.recover called or Spool.try_worker_lock returned none }
 
-  var ledger = decode<Ledger>(@ledger_file(), io.read(@ledger_file()))
+  var ledger = decode<Ledger, StagedJobs>(@ledger_file(), io.read(@ledger_file()))
   if @try_worker_lock(lock) is not none { ledger.recover() }
   ledger
 }
@@ -242,11 +242,24 @@ fn Spool.load_closed_job(self, _lock: LedgerLock, name: Name) -> Job? {
     return none
   }
 
-  decode<Job>(@history_file(name), saved)
+  decode<Job, Staged>(@history_file(name), saved)
 }
 
-fn decode<T: Json + Owned>(file: Path, saved: [u8]) -> T {
-  json.decode_saved<T>(saved) catch e { fail error.other("{file.display()} is damaged: {e}") }
+// A Job that has lost its stage would be read as queued, and the saved format can't give up that
+// default. But the stage is always written, so a file has to fit one of these too.
+data Staged { stage: Stage }
+data StagedJobs { jobs: Map<Text, Staged> }
+
+Staged is Json
+StagedJobs is Json
+
+fn decode<T: Json + Owned, Required: Json + Owned>(file: Path, saved: [u8]) -> T {
+  {
+    _ = json.decode<Required>(saved)
+    json.decode_saved<T>(saved)
+  } catch e {
+    fail error.other("{file.display()} is damaged: {e}")
+  }
 }
 
 // Saving the ledger is what makes a change count. A crash before that may leave a job in the

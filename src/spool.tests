@@ -121,7 +121,6 @@ test "whatever befell a change, a power cut doesn't take back what the status th
   })
 }
 
-// A job's stage has a default, so a reader that skipped unknown names would queue this job again.
 test "a held job whose stage is garbled isn't taken for a queued one" {
   with_held_coat(() => {
     saved = read_file("spool/ledger.json") else panic("there's a ledger")
