@@ -20,6 +20,10 @@ claim never uses protocol.Link.start except [attempt.run]
 // Only an attempt or an operator's command records an event, so the worker never ends a hold.
 claim never uses Spool.record except [attempt.run, decide]
 
+// Each of those has one caller, whose claims say what it's called for.
+claim never uses attempt.run except [worker.carry_out]
+claim never uses decide except [run]
+
 // Each way to change the spool has claims of its own, and there's no other.
 claim never uses Spool.save except [
   Spool.create,

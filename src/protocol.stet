@@ -44,6 +44,9 @@ pub fn Link.load(edit self, job: Name, instructions: [u8]) fails Fault {
       and Link.exchange(_, _, "READY {job}") returned _
   }
 
+  // Loading never sends the start command.
+  claim before Link.send(_, message) { message.first() != 'S' }
+
   chunk_count = instructions.size.ceil_div(chunk_bytes)
   checksum = Int(crc.crc32(0, instructions)).hex(8)
   @exchange("JOB {job} {chunk_count} {checksum}\n", "ACCEPT {job}")

@@ -103,6 +103,9 @@ pub fn Spool.submit(self, name: Name, instructions: [u8]) {
 
   claim if succeeds { Spool.save returned _ }
 
+  // It removes nothing by itself.
+  claim never uses files except [files.read, io.lock, io.save, Spool.save]
+
   fingerprint = fingerprint_of(instructions)
   lock = @lock_ledger()
   var ledger = @load(lock)
@@ -216,6 +219,13 @@ fn Spool.load(self, lock: LedgerLock) -> Ledger {
           :queued | :held(_) | :finished | :canceled => result.jobs.get(name) == job
         }
       }
+    }
+  }
+
+  // It has no job that the file lacks.
+  claim if succeeds {
+    any decode<Ledger, StagedJobs>(_, _) returned read {
+      every name: Name { result.jobs.has(name) == read.jobs.has(name) }
     }
   }
 

@@ -145,6 +145,9 @@ fn carry_out(spool: Spool, assignment: Assignment, settings: Settings) -> Outcom
     job == assignment.job and cutter.name == assignment.table_name
   }
 
+  // A second attempt could reach a table that the first left held.
+  claim attempt.run.calls.size <= 1
+
   cutter = settings.cutters.first_where(known => known.name == assignment.table_name)
     else panic("only known tables are picked")
   attempt.run(spool, assignment.job, cutter, settings.timeouts)
