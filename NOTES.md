@@ -3,7 +3,9 @@
 ## Open questions
 - **What if a table answers the start command with a refusal or a fault?** SPEC.md only speaks of silence. The blade may have moved by then, so any answer but "finished" holds the job and the table. A table that wants a retry has to refuse before the start command.
 - **Should the ledger be guarded against edits by hand?** It has no checksum, so an edit that leaves it valid is believed. Deleting a held job from it frees that table, and changing its stage to queued has it cut again. A checksum would stop that, but would change the saved format, and rule out mending a ledger by hand.
-- **When should retries stop?** SPEC.md gives no limit, so they don't. A job that no table accepts stays queued, with its latest failure on show, until an operator cancels it. It doesn't keep other jobs waiting for good.
+- **Should an old copy of the spool be believed?** It is. If a backup is put back, the jobs that were queued in it are cut again, even if they've been finished since. Likewise, deleting a job's history record lets its name be submitted and cut again. The alternative is for the tables to remember what they've cut, and refuse a repeat.
+- **Should canceling a held job need a flag?** One command cancels both a queued job and a held one. If the job became held after the operator last looked, its table is freed though nobody has inspected it.
+- **When should retries stop?** SPEC.md gives no limit, so they don't. A job that no table accepts stays queued, with its latest failure on show, until an operator cancels it. It doesn't keep other jobs waiting for good, but it's tried again after every cut, with a pause each time. So 20 such jobs idle a table for over 20 seconds between cuts. The alternative is to set a job aside after some number of refusals.
 
 ## Rules that must always hold
 1. No job is cut twice, unless an operator requeues it.

@@ -17,12 +17,12 @@ A worker that streams queued jobs to networked cutting tables, one job per table
 
 ## Commands
 
-Each is `spooler SPOOL COMMAND`, where SPOOL is a folder on a local disk. They work whether or not the worker is running. The exit code is 1 for a refusal or a failure, and 2 for a wrong command line.
+Each is `spooler SPOOL COMMAND`, where SPOOL is a folder on a local disk. They work whether or not the worker is running, but stop the worker before you move or copy the spool. The exit code is 1 for a refusal or a failure, and 2 for a wrong command line.
 
 | Command | What it does |
 |-|-|
 | `init` | Makes an empty spool |
-| `run --table NAME=HOST:PORT …` | Feeds the tables, and logs to standard error. A spool has one worker at a time |
+| `run --table NAME=HOST:PORT …` | Feeds the tables, and logs to standard error, stalling if nothing reads that. A spool has one worker at a time |
 | `submit JOB FILE` | Queues a copy of a file of instructions. A job's name can only ever be used once, so it's safe to submit again when in doubt |
 | `status [JOB]` | Lists the open jobs, with their tables and latest trouble, or shows any one job, even a closed one |
 | `finish JOB` | Marks a held job as cut, and frees its table |
@@ -70,24 +70,25 @@ Any other answer, a timeout or a disconnection ends the attempt. Before `START` 
 **An attempt**
 - It connects to the table that its job was assigned to, which has to give that name. It loads the table with the bytes of that job's file.
 - Loading only succeeds once the table has accepted the job, answered each chunk with that chunk's own number, and said that it's ready.
-- It calls for the start command at most once, and only after loading has succeeded, the spool has recorded the start, and a look after that found no shutdown and no sign that the table had backed out. Nothing else calls for it.
+- It calls for the start command at most once, and only after loading has succeeded and the spool has recorded the start. After that save, it first checks for a shutdown and for a table that has backed out. Neither loading nor anything else calls for the command.
 - Only this job's `DONE` finishes a cut, and only this job's `CUTTING` extends the wait.
 - It never puts its job back in the queue once it has called for the start command. Unless the spool fails, it leaves a started job finished or held. It puts any other back in the queue, unless the ledger refuses, as after a cancel.
 
-**Where the proofs stop.** Each is about one change or one attempt, so "no job is cut twice" across restarts rests on tests too. They end at the calls that read and write files and sockets, and assume that no task is canceled, so a shutdown's interruptions are only tested. They take the files' names, the checksum, and what counts as a busy or resting table from the code.
+**Where the proofs stop.** Each is about one change or one attempt, so "no job is cut twice" across restarts rests on tests too. They end at the calls that read and write files and sockets, and assume that no task is canceled, so a shutdown's interruptions are only tested. They take the files' names, the checksum, and what counts as a busy, resting or backed-out table from the code. The ledger doesn't know which worker an event comes from, so they also rely on there being only one.
 
 ## What's checked at run time
 
 - Saved instructions are checked against their size and checksum before each attempt sends them.
-- The ledger is checked each time that it's read, for its form and for two jobs on one table. It has no checksum, so an edit that leaves it valid isn't noticed. Nor is the deletion of a single history record, which frees that job's name.
+- The ledger is checked each time that it's read, for its form, for a job with no stage and for two jobs on one table. It has no checksum, so an edit that leaves it valid isn't noticed. Nor is the deletion of a single history record, which frees that job's name.
+- Before each use of the ledger, the spool's folder is checked to be the one that was opened.
 
 ## What's only tested
 
 - The bytes on the wire, and every timeout, with its default.
-- That saves survive a power cut, and that the locks keep commands and workers apart. The compiler only checks that the ledger isn't loaded or saved without its lock.
+- That saves, and what an operator is told, survive a power cut, and that the locks keep commands and workers apart. The compiler only checks that the ledger isn't loaded or saved without its lock.
 - That a missing or damaged ledger is an error, which `init` doesn't paper over.
 - The handing of jobs to the worker's tasks, the order and pace of retries, and the timing of a shutdown.
 
-The tests play tables that stall, refuse, disconnect, stop reading or give another step's reply, and that fail the test at a second cut. They also inject kills, power cuts and disk faults, and generate stories of operators' decisions and restarts. test/run.sh tries the built program with real sockets and signals.
+The tests play tables that stall, refuse, disconnect, back out, stop reading or give another step's reply, and that fail the test at a second cut. They also inject kills, power cuts and disk faults, replace the spool under its worker, and generate stories of operators' decisions and restarts. test/run.sh tries the built program with real sockets and signals.
 
-A job's instructions are held in memory while they're sent. By hand, a backlog of 5,000 jobs went through 8 pretend tables in 40 seconds, and a job of 1 GB took 8.
+A job's instructions are held in memory while they're sent. By hand, a backlog of 5,000 jobs went through 8 pretend tables in 50 seconds, and a job of 1 GB took 8.
