@@ -1,7 +1,9 @@
 // A decision only ends the hold that its operator saw.
-import server/scenarios { run_command, wait }
+import unix
+import server/scenarios { HostProcess, power_loss, read_file, run_command, wait }
 import ./factory { command_for, north, stage_of, start_worker, status_of, with_jobs }
 import ./fake_tables { Factory, Floor, started_cuts }
+import ./ledger { Decision }
 
 with scenarios, Factory = Floor.new()
 
@@ -33,5 +35,76 @@ test "a requeue that's given twice doesn't end the next hold too" {
     expect run_command(requeue).exit_code == 1
     wait(7s)
     expect stage_of("coat") == "held" and started_cuts().size == 2
+  })
+}
+
+// The stages of a coat that's held, requeued, held again and finished.
+const life: List<Text> = [
+  "queued", "sending", "cutting", "held", "queued", "sending", "cutting", "held", "finished",
+]
+
+type Cause = hang_up | kill | power_cut | shutdown
+
+// Takes the coat to the next stage of that life. Each hold has this cause.
+fn advance(edit worker: HostProcess?, stage: Str, cause: Cause) {
+  match stage {
+    "sending" => {
+      Factory.plan_trouble("north", :ready, :stall)
+      worker = start_worker("{north} --grace 0s")
+      wait(500ms)
+    }
+    "cutting" => wait(4s)
+    "held" => {
+      match cause {
+        :hang_up => Factory.plan_trouble("north", :done, :disconnect)
+        :kill => stop(edit worker, :kill)
+        :shutdown => stop(edit worker, :term)
+        :power_cut => {
+          power_loss()
+          worker = none
+        }
+      }
+
+      wait(5s)
+    }
+    else => {
+      stop(edit worker, :term)
+      lay_out_new_cloth()
+      decision = if stage == "queued" { "requeue" } else { "finish" }
+      expect run_command(command_for(decision, "coat", status_of("coat"))).exit_code == 0
+    }
+  }
+
+  expect stage_of("coat") == stage
+}
+
+fn stop(edit worker: HostProcess?, signal: unix.SignalKind) {
+  running = worker.take() else return
+  running.signal(signal)
+  expect running.wait_for_exit(2s) is not none
+}
+
+test "however late a decision comes, it does what its operator meant or changes nothing" {
+  set_time_limit(120s)
+  seen_at = each(0..life.size)
+  given_at = each(seen_at..life.size)
+  decision = each(Decision.all)
+  is_held = life[given_at] == "held"
+  cause = if is_held { each(Cause.all) } else { Cause.hang_up }
+  with_jobs(["coat"], () => {
+    var worker: HostProcess? = none
+    for at in 1..=seen_at { advance(edit worker, life[at], cause) }
+    command = command_for(decision.name, "coat", status_of("coat"))
+    for at in seen_at + 1..=given_at { advance(edit worker, life[at], cause) }
+
+    is_as_meant = if life[seen_at] == "held" {
+      given_at == seen_at
+    } else {
+      decision is :cancel and life[given_at] is "queued" | "sending"
+    }
+
+    saved = read_file("spool/ledger.json")
+    expect run_command(command).exit_code == if is_as_meant { 0 } else { 1 }
+    expect (read_file("spool/ledger.json") != saved) == is_as_meant
   })
 }
