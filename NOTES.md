@@ -4,7 +4,6 @@
 - **What if a table answers the start command with a refusal or a fault?** SPEC.md only speaks of silence. The blade may have moved by then, so any answer but "finished" holds the job and the table. A table that wants a retry has to refuse before the start command.
 - **Should the ledger be guarded against edits by hand?** It has no checksum, so an edit that leaves it valid is believed. Deleting a held job from it frees that table, and changing its stage to queued has it cut again. A checksum would stop that, but would change the saved format, and rule out mending a ledger by hand.
 - **Should an old copy of the spool be believed?** It is. If a backup is put back, the jobs that were queued in it are cut again, even if they've been finished since. Likewise, deleting a job's history record lets its name be submitted and cut again. The alternative is for the tables to remember what they've cut, and refuse a repeat.
-- **Should canceling a held job need a flag?** One command cancels both a queued job and a held one. If the job became held after the operator last looked, its table is freed though nobody has inspected it.
 - **When should retries stop?** SPEC.md gives no limit, so they don't. A job that no table accepts stays queued, with its latest failure on show, until an operator cancels it. It doesn't keep other jobs waiting for good, but it's tried again after every cut, with a pause each time. So 20 such jobs idle a table for over 20 seconds between cuts. The alternative is to set a job aside after some number of refusals.
 
 ## Rules that must always hold
@@ -14,12 +13,17 @@
 4. A table is only told to start once it has acknowledged all of the job's instructions.
 5. No job is lost. It only counts as finished if its table or an operator says so, and a failure before the start command puts it back in the queue.
 6. Once shutdown has begun, no cut starts, and the worker ends in a limited time.
+7. A hold only ends by a decision that names that very hold. It keeps its number through any restart, crash or power cut, and a job never reuses one.
+8. Giving a decision again, after it has succeeded, never changes anything, however late it comes.
 
 ## Other rules
 - Jobs go oldest first, and a requeued job keeps its place. A job that failed prefers another table, and lets other jobs pass on that table until its next cut. A new worker forgets those failures and the pauses.
 - A name has 1 to 64 ASCII letters, digits, dots, dashes or underscores, and begins with a letter or a digit. Case matters, so the spool needs a disk on which it does too.
 - An empty file of instructions is refused.
 - Nobody can finish, requeue or cancel a job while the worker is waiting for its cut.
+- A refused decision changes nothing, and names the job and any stage that it has. For a held job, it also gives the table and the `--hold N` that's needed.
+- An N that isn't a whole number from 1 up is a wrong command line, and so is one of 2^63 or more.
+- A job that was saved with no hold number is in hold 1 if it's held, and otherwise its next hold is 1.
 - A table that recovers, or would have reported `DONE` late, doesn't end a hold.
 - A job whose saved instructions are damaged or missing is never sent. It stays queued, with the reason, until it's canceled or the file is restored.
 - A missing or damaged ledger is an error, and is never taken for an empty one. `init` refuses a folder that has lost its ledger and still has jobs' instructions.

@@ -11,8 +11,8 @@ A worker that streams queued jobs to networked cutting tables, one job per table
     ./spooler spool run --table north=127.0.0.1:7001 &
     ./spooler spool submit coat coat.cut
     ./spooler spool submit jammed coat.cut    # the pretend table hangs up during this cut
-    sleep 5; ./spooler spool status           # jammed is held on north
-    ./spooler spool finish jammed
+    sleep 5; ./spooler spool status           # jammed is held on north, as hold 1
+    ./spooler spool finish jammed --hold 1
     kill %2 %1
 
 ## Commands
@@ -25,9 +25,12 @@ Each is `spooler SPOOL COMMAND`, where SPOOL is a folder on a local disk. They w
 | `run --table NAME=HOST:PORT …` | Feeds the tables, and logs to standard error, stalling if nothing reads that. A spool has one worker at a time |
 | `submit JOB FILE` | Queues a copy of a file of instructions. A job's name can only ever be used once, so it's safe to submit again when in doubt |
 | `status [JOB]` | Lists the open jobs, with their tables and latest trouble, or shows any one job, even a closed one |
-| `finish JOB` | Marks a held job as cut, and frees its table |
-| `requeue JOB` | Queues a held job **to be cut again**, and frees its table |
-| `cancel JOB` | Drops a job that hasn't started, or a held one, which frees its table |
+| `finish JOB --hold N` | Marks a held job as cut, and frees its table |
+| `requeue JOB --hold N` | Queues a held job **to be cut again**, and frees its table |
+| `cancel JOB --hold N` | Drops a held job, and frees its table |
+| `cancel JOB` | Drops a job that's queued or being sent |
+
+Each job's holds are numbered from 1, and `status` and the log give the number. A decision with `--hold N` is refused unless the job is now in hold N, so it can't end a hold that you haven't seen, and it's safe to give again when in doubt. A build from before holds had numbers drops them when it saves, so stop its worker before you use this one.
 
 | Option of `run` | Default | What it sets |
 |-|-|-|
@@ -59,13 +62,14 @@ Any other answer, a timeout or a disconnection ends the attempt. Before `START` 
 **The ledger**
 - It never has two jobs on one table, counting held ones, and never loses an open job.
 - Each event is accepted at exactly the stages that it's meant for. A job only finishes after it was started, on its table's `DONE` or an operator's `finish`, and no operator can decide it during its cut.
-- Only an operator's decision ends a hold, and only `requeue` queues a held job again. A finished or canceled job accepts no further event. Recovery from a crash holds every cut that may have begun, and keeps every hold.
+- A job's hold number starts at 1, goes up by one when a hold ends, and never changes otherwise. A decision that succeeds closes its job or uses up its number.
+- Only a decision that names a hold's number ends that hold, and only `requeue` queues a held job again. A finished or canceled job accepts no further event. Recovery from a crash holds every cut that may have begun, and keeps every hold.
 - The schedule only picks a queued job and a table that has none. It always picks something if a job is queued and such a table isn't busy or resting.
 
 **The spool**
 - An assignment, an event or a submission saves the ledger that was just loaded, with that one change, and only succeeds once the save has. A closed job leaves the ledger only after it's in the history, and loses its instructions only after that.
 - A name is only accepted if the ledger lacks it and its history record is missing, rather than damaged or unreadable. The job's instructions are saved before the ledger lists it.
-- A decision is only recorded by the command of that name, for the job that it names.
+- A decision is only recorded by the command of that name, for the job and the hold that it names.
 
 **An attempt**
 - It connects to the table that its job was assigned to, which has to give that name. It loads the table with the bytes of that job's file.
@@ -86,6 +90,7 @@ Any other answer, a timeout or a disconnection ends the attempt. Before `START` 
 
 - The bytes on the wire, and every timeout, with its default.
 - That saves, and what an operator is told, survive a power cut, and that the locks keep commands and workers apart. The compiler only checks that the ledger isn't loaded or saved without its lock.
+- That `status`, the log and refusals give the right hold number, and that spools from before holds had numbers still open.
 - That a missing or damaged ledger is an error, which `init` doesn't paper over.
 - The handing of jobs to the worker's tasks, the order and pace of retries, and the timing of a shutdown.
 

@@ -7,6 +7,7 @@ import ./protocol { Cutter, Fault, Link }
 import ./schedule { Outcome }
 import ./shutdown { Phase, Shutdown }
 import ./spool { Spool }
+import ./status
 
 pub data Timeouts { reply: Duration, cut: Duration }
 
@@ -39,7 +40,7 @@ pub fn run(spool: Spool, job: Name, cutter: Cutter, timeouts: Timeouts) -> Outco
       :start | :release => not Link.start called
       :lose_track => Link.start called
       :done => Link.start called and Link.wait_for_done(_, job, _) returned _
-      :assign(_) | :decide(_) => false
+      :assign(_) | :decide(_, _) => false
     }
   }
 
@@ -97,10 +98,10 @@ pub fn run(spool: Spool, job: Name, cutter: Cutter, timeouts: Timeouts) -> Outco
     return :failed
   }
 
-  link.start(job) catch fault { return hold(spool, job, cutter, fault.reason) }
+  link.start(job) catch fault { return hold(spool, job, fault.reason) }
   Log.line("job {job}: started on {cutter.name}")
   until(:expired, () => link.wait_for_done(job, timeouts.cut)) catch fault {
-    return hold(spool, job, cutter, fault.reason)
+    return hold(spool, job, fault.reason)
   }
 
   spool.record(job, :done, "cut on {cutter.name}")
@@ -129,8 +130,8 @@ fn release(spool: Spool, job: Name, cutter: Cutter, reason: Str) {
   Log.line("job {job}: queued again, not started on {cutter.name}: {reason}")
 }
 
-fn hold(spool: Spool, job: Name, cutter: Cutter, reason: Str) -> Outcome {
-  spool.record(job, :lose_track, reason)
-  Log.line("job {job}: HELD on {cutter.name} for an operator: {reason}")
+fn hold(spool: Spool, job: Name, reason: Str) -> Outcome {
+  held = spool.record(job, :lose_track, reason)
+  status.log_if_held(job, held)
   :no_retry
 }

@@ -46,6 +46,6 @@ test "a shutdown waits 60 seconds for a running cut" {
     worker.signal(:term)
     expect worker.wait_for_exit(59s) is none
     expect worker.wait_for_exit(2s) == 0
-    expect status_of("coat") == "held north the worker shut down"
+    expect status_of("coat") == "held north hold 1: the worker shut down"
   })
 }

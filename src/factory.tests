@@ -35,6 +35,7 @@ pub fn status_of(job: Str) -> Text {
 }
 
 pub fn stage_of(job: Str) -> Text { status_of(job).cut(' ').0 }
+
 // Returns the command for a decision, as an operator would write it who had seen this status.
 pub fn command_for(decision: Str, job: Str, status: Str) -> Text {
   command = "spool {decision} {job}"

@@ -1,7 +1,9 @@
 // The whole program under crashes, power cuts, disk failures and a bad network. The fake tables
 // fail these tests if a job is cut twice, or a table that may be in use is offered another.
 import server/scenarios { run_command, wait }
-import ./factory { instructions_for, north, south, stage_of, start_worker, status_of, with_jobs }
+import ./factory {
+  command_for, instructions_for, north, south, stage_of, start_worker, status_of, with_jobs,
+}
 import ./fake_tables { Factory, Floor }
 
 with scenarios, Factory = Floor.new()
@@ -12,10 +14,11 @@ fn was_cut(job: Str) -> Bool { Factory.cuts().any(cut => cut.job == job) }
 fn settle_holds(jobs: [Str]) {
   for job in jobs {
     if stage_of(job) == "finished" { expect was_cut(job) }
-    if status_of(job).words().list() is ["held", table_name, ..] {
+    status = status_of(job)
+    if status.words().list() is ["held", table_name, ..] {
       Factory.inspect(table_name)
-      expect run_command("spool {if was_cut(job) { "finish" } else { "requeue" }} {job}").exit_code
-        == 0
+      decision = if was_cut(job) { "finish" } else { "requeue" }
+      expect run_command(command_for(decision, job, status)).exit_code == 0
     }
   }
 }

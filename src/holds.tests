@@ -32,9 +32,35 @@ test "a requeue that's given twice doesn't end the next hold too" {
     lay_out_new_cloth()
     expect run_command(requeue).exit_code == 0
     wait(7s)
-    expect run_command(requeue).exit_code == 1
+    again = run_command(requeue)
+    expect again.exit_code == 1
+    expect again.stderr.contains("north") and again.stderr.contains("--hold 2")
     wait(7s)
     expect stage_of("coat") == "held" and started_cuts().size == 2
+  })
+}
+
+test "a kill after two holds leaves hold 3, and finishing that frees the table" {
+  with_jobs(["coat", "vest"], () => {
+    worker = start_worker(north)
+    for number in 1..=2 {
+      Factory.plan_trouble("north", :done, :disconnect)
+      wait(7s)
+      lay_out_new_cloth()
+      expect run_command("spool requeue coat --hold {number}").exit_code == 0
+    }
+
+    wait(1s)
+    worker.signal(:kill)
+    wait(1s)
+    expect status_of("coat") == "held north hold 3: the worker ended during the cut"
+    _ = start_worker(north)
+    wait(7s)
+    expect status_of("coat") == "held north hold 3: the worker ended during the cut"
+
+    expect run_command("spool finish coat --hold 3").exit_code == 0
+    wait(1s)
+    expect status_of("vest") == "cutting north"
   })
 }
 
@@ -106,5 +132,27 @@ test "however late a decision comes, it does what its operator meant or changes 
     saved = read_file("spool/ledger.json")
     expect run_command(command).exit_code == if is_as_meant { 0 } else { 1 }
     expect (read_file("spool/ledger.json") != saved) == is_as_meant
+  })
+}
+
+test "holds are numbered in order whatever their causes, and a restart keeps their numbers" {
+  with_jobs(["coat"], () => {
+    var worker: HostProcess? = none
+    for number in 1..=2 {
+      cause = each(Cause.all)
+      for stage in ["sending", "cutting", "held"] { advance(edit worker, stage, cause) }
+      logged = "job coat: HELD on north for an operator: hold {number}: "
+      if worker is some(running) { expect running.stderr().contains(logged) }
+      shown = status_of("coat")
+      expect shown.starts_with("held north hold {number}: ")
+
+      power_loss()
+      expect status_of("coat") == shown
+      worker = start_worker(north)
+      wait(1s)
+      expect status_of("coat") == shown
+      expect worker is some(restarted) and restarted.stderr().contains(logged)
+      advance(edit worker, "queued", cause)
+    }
   })
 }

@@ -34,6 +34,9 @@ pub fn Stage.table_name(self) -> Name? {
 
 pub fn Stage.is_closed(self) -> Bool { self is :finished | :canceled }
 
+// Each job's holds are numbered in order, so that a decision can say which one it's about.
+pub type HoldNumber = Int where it >= 1, "has to be 1 or more"
+
 pub table Decision | past_tense: Str {
   finish           | "finished"
   requeue          | "requeued"
@@ -41,32 +44,48 @@ pub table Decision | past_tense: Str {
 }
 
 pub type Event =
-  | assign(Name)      // The worker picked this table.
-  | release           // The worker gave up, and knows that it never sent the start command.
-  | start             // The worker is about to send the start command.
-  | done              // The table said that it finished.
-  | lose_track        // The table didn't say so.
-  | decide(Decision)  // An operator said what to do.
+  | assign(Name)                   // The worker picked this table.
+  | release                        // The worker gave up, and never sent the start command.
+  | start                          // The worker is about to send the start command.
+  | done                           // The table said that it finished.
+  | lose_track                     // The table didn't say so.
+  | decide(Decision, HoldNumber?)  // An operator said what to do, and about which hold.
 
 table next_stage(stage: Stage, event: Event) -> Stage? {
-  :queued                            | :assign(name)     => :sending(name)
-  :sending(_) or :cutting(_)         | :release          => :queued
-  :sending(name)                     | :start            => :cutting(name)
-  :cutting(_)                        | :done             => :finished
-  :cutting(name)                     | :lose_track       => :held(name)
-  :held(_)                           | :decide(:finish)  => :finished
-  :held(_)                           | :decide(:requeue) => :queued
-  :queued or :sending(_) or :held(_) | :decide(:cancel)  => :canceled
-  _                                  | _                 => none
+  :queued                            | :assign(name)        => :sending(name)
+  :sending(_) or :cutting(_)         | :release             => :queued
+  :sending(name)                     | :start               => :cutting(name)
+  :cutting(_)                        | :done                => :finished
+  :cutting(name)                     | :lose_track          => :held(name)
+  :held(_)                           | :decide(:finish, _)  => :finished
+  :held(_)                           | :decide(:requeue, _) => :queued
+  :queued or :sending(_) or :held(_) | :decide(:cancel, _)  => :canceled
+  _                                  | _                    => none
 }
 
 // The size and the CRC-32 of a job's instructions.
 pub data Fingerprint { size: Size, checksum: u32 }
 
-// `note` tells an operator how the job came to its stage.
-pub data Job { instructions: Fingerprint, stage: Stage = :queued, note: Text = "" }
+pub data Job {
+  instructions: Fingerprint,
+  stage: Stage = :queued,
+  // This tells an operator how the job came to its stage.
+  note: Text = "",
+  // The hold that the job is in, or else its next. It goes up when a hold ends, so that a hold
+  // that begins with a crash, when nothing can be saved, has its number already.
+  hold_number: HoldNumber = 1,
+}
 
 pub Job is Json { is_saved = true }
+
+// Fails unless the job is in this hold. With none, it mustn't be held.
+fn Job.require_hold(self, number: HoldNumber?) {
+  if @stage is :held(table_name) {
+    if number != @hold_number { fail Refusal.wrong_hold(table_name, @hold_number) }
+  } else if number is not none {
+    fail Refusal.wrong_stage(@stage)
+  }
+}
 
 // The jobs are in the order that they were submitted.
 pub type Ledger { pub readonly jobs: Map<Name, Job> }
@@ -85,6 +104,18 @@ pub type Ledger { pub readonly jobs: Map<Name, Job> }
       job.stage is :finished | :canceled or @jobs.get(name)?.instructions == job.instructions
     }
   }
+  // An open job's hold number goes up when a hold ends, and never changes otherwise.
+  claim every method {
+    every name, job in old @jobs {
+      job.stage is :finished | :canceled
+        or (@jobs.get(name) is some(now)
+          and if job.stage is :held(_) and now.stage != job.stage {
+            now.hold_number == job.hold_number + 1
+          } else {
+            now.hold_number == job.hold_number
+          })
+    }
+  }
   // It takes an event to end a hold, or to reopen a job whose cut may have begun.
   claim every method except [apply] {
     every name, job in old @jobs {
@@ -99,7 +130,12 @@ pub type Ledger { pub readonly jobs: Map<Name, Job> }
 
 pub Ledger is Json { is_saved = true }
 
-pub type Refusal = name_in_use | no_such_job | table_in_use | wrong_stage(Stage)
+pub type Refusal =
+  | name_in_use
+  | no_such_job
+  | table_in_use
+  | wrong_stage(Stage)
+  | wrong_hold(table_name: Name, needed: HoldNumber)
 
 pub fn Ledger.new() -> Ledger { Ledger { jobs: Map() } }
 
@@ -119,6 +155,7 @@ pub fn Ledger.submit(edit self, name: Name, instructions: Fingerprint) {
   claim fails == (old @jobs).has(name)
   claim if fails { identical(self, old self) } else { @stage_of(name) == :queued }
   claim if succeeds { @jobs.get(name)?.instructions == instructions }
+  claim if succeeds { @jobs.get(name)?.hold_number == 1 }
   claim every other: Name { other == name or @jobs.get(other) == (old @jobs).get(other) }
 
   if @jobs.has(name) { fail Refusal.name_in_use }
@@ -132,24 +169,25 @@ pub fn Ledger.apply(edit self, name: Name, event: Event, note: Str) {
 
   // Each event is accepted at just these stages.
   spec was = (old self).stage_of(name)
+  spec its_hold = (old @jobs).get(name)?.hold_number
   claim succeeds == match event {
     :assign(table_name) => was == :queued and (old self).is_table_free(table_name)
     :release => was is some(:sending(_) | :cutting(_))
     :start => was is some(:sending(_))
     :done | :lose_track => was is some(:cutting(_))
-    :decide(:finish | :requeue) => was is some(:held(_))
-    :decide(:cancel) => was is some(:queued | :sending(_) | :held(_))
+    :decide(_, some(number)) => was is some(:held(_)) and its_hold == number
+    :decide(decision, none) => decision is :cancel and was is some(:queued | :sending(_))
   }
 
   // It then has just this effect, and a job stays on the table that it was given.
   claim if succeeds {
     match event {
       :assign(table_name) => @stage_of(name) == :sending(table_name)
-      :release | :decide(:requeue) => @stage_of(name) == :queued
+      :release | :decide(:requeue, _) => @stage_of(name) == :queued
       :start => was is some(:sending(table_name)) and @stage_of(name) == :cutting(table_name)
       :lose_track => was is some(:cutting(table_name)) and @stage_of(name) == :held(table_name)
-      :done | :decide(:finish) => @stage_of(name) == :finished
-      :decide(:cancel) => @stage_of(name) == :canceled
+      :done | :decide(:finish, _) => @stage_of(name) == :finished
+      :decide(:cancel, _) => @stage_of(name) == :canceled
     }
   }
 
@@ -157,32 +195,49 @@ pub fn Ledger.apply(edit self, name: Name, event: Event, note: Str) {
 
   // Nothing counts as cut that was never started, and no operator frees a table during its cut.
   claim if succeeds and @stage_of(name) == :finished { was is some(:cutting(_) | :held(_)) }
-  claim if was is some(:cutting(_)) and event is :decide(_) { fails }
+  claim if was is some(:cutting(_)) and event is :decide(_, _) { fails }
 
   // A cut that may have begun ends as finished or held, unless its start command never went out.
   claim if was is some(:cutting(table_name)) and succeeds {
     event is :release or @stage_of(name) == :finished or @stage_of(name) == :held(table_name)
   }
 
-  // Only an operator ends a hold, and an operator always can.
-  claim if was is some(:held(_)) { succeeds == (event is :decide(_)) }
+  // Only a decision that names this very hold ends it, and any such decision does.
+  claim if was is some(:held(_)) {
+    succeeds == (event is :decide(_, named) and named == its_hold)
+  }
+
   claim if was is some(:held(_)) and succeeds {
-    if event is :decide(:requeue) {
+    if event is :decide(:requeue, _) {
       @stage_of(name) == :queued
     } else {
       @stage_of(name) is some(:finished | :canceled)
     }
   }
 
+  // A decision can't be accepted twice, since it closes its job or leaves its number behind.
+  claim if succeeds and event is :decide(_, named) {
+    @stage_of(name) is some(:finished | :canceled)
+      or (named is some(number) and @jobs.get(name) is some(job) and job.hold_number > number)
+  }
+
   // A job is only finished or canceled on someone's word, and then it never changes.
-  claim if succeeds and @stage_of(name) == :finished { event is :done | :decide(:finish) }
-  claim if succeeds and @stage_of(name) == :canceled { event is :decide(:cancel) }
+  claim if succeeds and @stage_of(name) == :finished { event is :done | :decide(:finish, _) }
+  claim if succeeds and @stage_of(name) == :canceled { event is :decide(:cancel, _) }
   claim if was is some(:finished | :canceled) { fails }
 
   job = @jobs.get(name) else fail Refusal.no_such_job
   stage = next_stage(job.stage, event) else fail Refusal.wrong_stage(job.stage)
   if event is :assign(table_name) and not @is_table_free(table_name) { fail Refusal.table_in_use }
-  @jobs[name] = Job { instructions: job.instructions, stage, note }
+  if event is :decide(_, named) { job.require_hold(named) }
+
+  hold_number = if job.stage is :held(_) {
+    job.hold_number.checked_add(1) else panic("a job never runs out of hold numbers")
+  } else {
+    job.hold_number
+  }
+
+  @jobs[name] = Job { instructions: job.instructions, stage, note, hold_number }
 }
 
 // Settles the jobs that were in a worker's hands when it ended.

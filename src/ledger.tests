@@ -24,20 +24,21 @@ test "a job is sent, cut and finished" {
 }
 
 test "a job that's canceled while it's being sent can't start" {
-  expect stage_after([:assign("north"), :decide(:cancel), :start]) fails :wrong_stage(:canceled)
+  expect stage_after([:assign("north"), :decide(:cancel, none), :start]) fails :wrong_stage(
+    :canceled
+  )
 }
 
 test "an operator can't decide a cut that's still running" {
-  expect stage_after([:assign("north"), :start, :decide(each(Decision.all))]) fails :wrong_stage(
-    :cutting(_)
-  )
+  decision = Event.decide(each(Decision.all), each(some(1), none))
+  expect stage_after([:assign("north"), :start, decision]) fails :wrong_stage(:cutting(_))
 }
 
 test "a held table gets no job until an operator decides" {
   var ledger = ledger_after([:assign("north"), :start, :lose_track])
   expect ledger.apply("skirt", :assign("north"), "") fails :table_in_use
 
-  ledger.apply("coat", :decide(each(Decision.all)), "")
+  ledger.apply("coat", :decide(each(Decision.all), 1), "")
   ledger.apply("skirt", :assign("north"), "")
   expect ledger.stage_of("skirt") == :sending("north")
 }

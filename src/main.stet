@@ -8,7 +8,7 @@ import error
 import io
 import settings
 import ./attempt { Timeouts }
-import ./ledger { Decision, Name, Refusal }
+import ./ledger { Decision, HoldNumber, Name, Refusal }
 import ./protocol { Cutter }
 import ./spool { Spool }
 import ./status
@@ -48,13 +48,17 @@ claim never uses files except [
 data Options { spool: cli.File, command: Command }
 
 type Command =
-  | init                               // make an empty spool
-  | submit(job: Name, file: cli.File)  // queue a file of cutting instructions
-  | status(job: Name?)                 // list the open jobs, or show any one job
-  | finish(job: Name)                  // mark a held job as cut, and free its table
-  | requeue(job: Name)                 // cut a held job again, and free its table
-  | cancel(job: Name)                  // drop a job that's held or hasn't started
-  | run(RunOptions)                    // feed the tables until stopped
+  | init                                 // make an empty spool
+  | submit(job: Name, file: cli.File)    // queue a file of cutting instructions
+  | status(job: Name?)                   // list the open jobs, or show any one job
+  | finish(job: Name, DecisionOptions)   // mark a held job as cut, and free its table
+  | requeue(job: Name, DecisionOptions)  // cut a held job again, and free its table
+  | cancel(job: Name, DecisionOptions)   // drop a job that's held or hasn't started
+  | run(RunOptions)                      // feed the tables until stopped
+
+data DecisionOptions {
+  hold: HoldNumber?,  // the hold to end, as status numbers it; a held job needs this
+}
 
 data RunOptions {
   tables: List<(Name, settings.Peer)>,  // a table to feed, given once for each
@@ -70,6 +74,7 @@ type Timeout = Duration where it > 0s, "has to be more than 0s"
 type Grace = Duration where it >= 0s, "can't be negative"
 
 Options is cli.Cli { spool as "SPOOL", command as "COMMAND" }
+DecisionOptions is cli.Cli { hold as "--hold N" }
 RunOptions is cli.Cli { tables as "--table NAME=HOST:PORT" }
 
 fn RunOptions.worker_settings(self) -> worker.Settings {
@@ -99,20 +104,22 @@ fn print_status(spool: Spool, job: Name?) {
   io.write_stdout(status.job_table(jobs))
 }
 
-fn decide(spool: Spool, job: Name, decision: Decision) {
-  claim before Spool.record(_, decided, event, _) { decided == job and event == :decide(decision) }
+fn decide(spool: Spool, job: Name, decision: Decision, hold: HoldNumber?) {
+  claim before Spool.record(_, decided, event, _) {
+    decided == job and event == :decide(decision, hold)
+  }
 
-  spool.record(job, :decide(decision), "{decision.past_tense} by an operator")
+  spool.record(job, :decide(decision, hold), "{decision.past_tense} by an operator")
   Console.print("{job} is {decision.past_tense}")
 }
 
 fn run(options: Options) {
-  // A decision is only made by the command of that name, for the job that it names.
-  claim before decide(_, job, decision) {
+  // A decision is only made by the command of that name, for the job and the hold that it names.
+  claim before decide(_, job, decision, hold) {
     match decision {
-      :finish => options.command is :finish(named) and named == job
-      :requeue => options.command is :requeue(named) and named == job
-      :cancel => options.command is :cancel(named) and named == job
+      :finish => options.command is :finish(named, given) and named == job and given.hold == hold
+      :requeue => options.command is :requeue(named, given) and named == job and given.hold == hold
+      :cancel => options.command is :cancel(named, given) and named == job and given.hold == hold
     }
   }
 
@@ -121,9 +128,9 @@ fn run(options: Options) {
     :init => Spool.create(folder)
     :submit(job, file) => submit(Spool.open(folder), job, file.path())
     :status(job) => print_status(Spool.open(folder), job)
-    :finish(job) => decide(Spool.open(folder), job, :finish)
-    :requeue(job) => decide(Spool.open(folder), job, :requeue)
-    :cancel(job) => decide(Spool.open(folder), job, :cancel)
+    :finish(job, given) => decide(Spool.open(folder), job, :finish, given.hold)
+    :requeue(job, given) => decide(Spool.open(folder), job, :requeue, given.hold)
+    :cancel(job, given) => decide(Spool.open(folder), job, :cancel, given.hold)
     :run(given) => worker.run(Spool.open(folder), given.worker_settings())
   } catch Refusal(refusal) {
     // A refusal can tell an operator that their earlier try worked.
@@ -132,11 +139,19 @@ fn run(options: Options) {
   }
 }
 
+fn report_refusal(command: Command, refusal: Refusal) -> u8 {
+  if command is :finish(job, _) | :requeue(job, _) | :cancel(job, _) {
+    io.report(1, "spooler: {job}: {status.explain(refusal)}")
+  } else {
+    io.report(1, "spooler: {status.explain(refusal)}")
+  }
+}
+
 fn main() -> u8 {
   options = cli.read<Options>("spooler") catch e { return cli.report(e) }
   run(options) catch e {
     return match e {
-      Refusal(refusal) => io.report(1, "spooler: {status.explain(refusal)}")
+      Refusal(refusal) => report_refusal(options.command, refusal)
       io.Error(reason) => io.report(1, "spooler: {reason}")
       error.Error(reason) => io.report(1, "spooler: {reason}")
     }

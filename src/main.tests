@@ -52,13 +52,68 @@ test "mistakes on the command line are refused" {
 
 test "a queued job can be canceled, but not finished or requeued" {
   with_spool(() => {
-    expect run_command("spool cancel coat") == refused("there's no such job")
+    expect run_command("spool cancel coat") == refused("coat: there's no such job")
     expect run_command("spool submit coat a.cut").exit_code == 0
     expect run_command("spool {each("finish", "requeue")} coat")
-      == refused("not possible, because the job is queued")
+      == refused("coat: not possible, because the job is queued")
     expect run_command("spool cancel coat") == CommandResult { stdout: "coat is canceled\n" }
-    expect run_command("spool requeue coat") == refused("not possible, because the job is canceled")
+    expect run_command("spool requeue coat")
+      == refused("coat: not possible, because the job is canceled")
     expect run_command("spool submit coat a.cut") == refused("that job has been submitted already")
+  })
+}
+
+// Has the coat held and the vest queued, as they were saved before holds had numbers.
+fn with_old_spool(scene: fn()) {
+  with_spool(() => {
+    start = `{"instructions":{"size":5,"checksum":1509581228},`
+    coat = start + `"stage":{"held":"north"},"note":"no DONE coat: disconnected"}`
+    vest = start + `"stage":"queued","note":""}`
+    write_file("spool/ledger.json", `{"jobs":{"coat":` + coat + `,"vest":` + vest + "}}")
+    write_file("spool/history/cuff", start + `"stage":"finished","note":"cut on north"}`)
+    for job in ["coat", "vest"] { write_file("spool/instructions/{job}", "X0Y0*") }
+    scene()
+  })
+}
+
+test "a decision that doesn't name its job's hold is refused, says why and changes nothing" {
+  held = "the job is held on north, so check that table and then decide with --hold 1"
+  (job, option, reason) = each(
+    ("coat", "", held),
+    ("coat", "--hold 2", held),
+    ("vest", "--hold 1", "not possible, because the job is queued"),
+    ("cuff", "--hold 1", "not possible, because the job is finished"),
+    ("cape", "--hold 1", "there's no such job"),
+  )
+
+  with_old_spool(() => {
+    saved = read_file("spool/ledger.json")
+    expect run_command("spool {each(Decision.all).name} {job} {option}")
+      == refused("{job}: {reason}")
+    expect read_file("spool/ledger.json") == saved
+  })
+}
+
+test "a job that's held in an old spool is in hold 1" {
+  with_old_spool(() => {
+    expect run_command("spool status coat").stdout == """
+      JOB   STAGE  TABLE  NOTE
+      coat  held   north  hold 1: no DONE coat: disconnected
+
+      """
+    decision = each(Decision.all)
+    expect run_command("spool {decision.name} coat --hold 1")
+      == CommandResult { stdout: "coat is {decision.past_tense}\n" }
+    if decision is :requeue {
+      expect run_command("spool cancel coat") == CommandResult { stdout: "coat is canceled\n" }
+    }
+  })
+}
+
+test "a hold's number has to be a whole number from 1 up" {
+  with_old_spool(() => {
+    number = each("0", "-1", "1.5", "one", "")
+    expect run_command("spool {each(Decision.all).name} coat --hold {number}").exit_code == 2
   })
 }
 

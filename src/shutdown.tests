@@ -34,7 +34,7 @@ test "a cut that outlasts the grace period is held, and one that doesn't is fini
     worker.signal(:term)
     expect worker.wait_for_exit(9s) is none
     expect worker.wait_for_exit(2s) == 0
-    expect status_of("long-coat") == "held north the worker shut down"
+    expect status_of("long-coat") == "held north hold 1: the worker shut down"
     expect stage_of("skirt") == "finished"
   })
 }
@@ -48,7 +48,7 @@ test "Ctrl-C ends the grace period, and other signals don't" {
     }
 
     expect worker.wait_for_exit(1s) == 0
-    expect status_of("long-coat") == "held north the worker shut down"
+    expect status_of("long-coat") == "held north hold 1: the worker shut down"
   })
 }
 
@@ -115,6 +115,6 @@ test "the last saves may wait for the ledger's lock for up to 5 seconds" {
     })
 
     expect worker.wait_for_exit(1s) == 0
-    expect status_of("coat") == "held north the worker shut down"
+    expect status_of("coat") == "held north hold 1: the worker shut down"
   })
 }

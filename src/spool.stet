@@ -135,8 +135,8 @@ pub fn Spool.assign(self, pick: fn(Ledger) -> Assignment?) -> Assignment? {
   assignment
 }
 
-// If this returns, the event will survive a power cut.
-pub fn Spool.record(self, name: Name, event: Event, note: Str) {
+// Returns the job as the event left it. If this returns, the event will survive a power cut.
+pub fn Spool.record(self, name: Name, event: Event, note: Str) -> ignorable Job {
   claim if succeeds {
     Ledger.apply(_, name, event, _) returned _ and Spool.save returned _
   }
@@ -155,7 +155,9 @@ pub fn Spool.record(self, name: Name, event: Event, note: Str) {
   }
 
   ledger.apply(name, event, note)
+  changed = copy (ledger.jobs.get(name) else panic("an event leaves its job in the ledger"))
   @save(lock, ledger)
+  changed
 }
 
 // Fails unless they're the ones that were submitted, since damaged instructions ruin cloth too.
@@ -222,10 +224,13 @@ fn Spool.load(self, lock: LedgerLock) -> Ledger {
     }
   }
 
-  // It has no job that the file lacks.
+  // It has no job that the file lacks, and no hold is renumbered.
   claim if succeeds {
     any decode<Ledger, StagedJobs>(_, _) returned read {
-      every name: Name { result.jobs.has(name) == read.jobs.has(name) }
+      every name: Name {
+        result.jobs.has(name) == read.jobs.has(name)
+          and result.jobs.get(name)?.hold_number == read.jobs.get(name)?.hold_number
+      }
     }
   }
 

@@ -85,7 +85,7 @@ test "whatever fails, a hold is decided or stays as it was" {
     decision = each("finish", "requeue")
     left_over: List<Text> = if decision == "finish" { ["spool/instructions/coat"] } else { [] }
     check_all_or_nothing(
-      "spool {decision} coat",
+      "spool {decision} coat --hold 1",
       reads: ["spool status", "spool status coat"],
       ignored_files: left_over,
     )
@@ -95,9 +95,9 @@ test "whatever fails, a hold is decided or stays as it was" {
 // Each change that an operator can make, with its job and the stage that it leads to.
 const changes: List<(Text, Text, Text)> = [
   ("submit skirt coat.cut", "skirt", "queued"),
-  ("finish coat", "coat", "finished"),
-  ("requeue coat", "coat", "queued"),
-  ("cancel coat", "coat", "canceled"),
+  ("finish coat --hold 1", "coat", "finished"),
+  ("requeue coat --hold 1", "coat", "queued"),
+  ("cancel coat --hold 1", "coat", "canceled"),
 ]
 
 test "whatever befell a change, it survives a power cut once it has been repeated" {

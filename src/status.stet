@@ -17,14 +17,23 @@ pub fn explain(refusal: Refusal) -> LogLine {
     :no_such_job => "there's no such job"
     :table_in_use => "the table has another job"
     :wrong_stage(stage) => "not possible, because the job is {stage_word(stage)}"
+    :wrong_hold(table_name, needed) =>
+      "the job is held on {table_name}, so check that table and then decide with --hold {needed}"
   }
 }
 
 pub fn job_table(jobs: Map<Name, Job>) -> Text {
   var rows: List<List<Text>> = [["JOB", "STAGE", "TABLE", "NOTE"]]
   for name, job in jobs {
-    rows.push([name, "{stage_word(job.stage)}", job.stage.table_name() else "-", job.note])
+    note = if job.stage is :held(_) { "hold {job.hold_number}: {job.note}" } else { job.note }
+    rows.push([name, "{stage_word(job.stage)}", job.stage.table_name() else "-", note])
   }
 
   unicode.format_table(rows, [])
+}
+
+pub fn log_if_held(name: Name, job: Job) {
+  if job.stage is :held(table_name) {
+    Log.line("job {name}: HELD on {table_name} for an operator: hold {job.hold_number}: {job.note}")
+  }
 }

@@ -1,7 +1,7 @@
 // Generated stories in which operators, failing tables and restarts take turns. The fake tables
 // fail one if cloth would be ruined, and a Story checks what the operators are told.
 import server/scenarios { HostProcess, power_loss, run_command, wait, write_file }
-import ./factory { instructions_for, north, south, start_worker, status_of, with_jobs }
+import ./factory { command_for, instructions_for, north, south, start_worker, status_of, with_jobs }
 import ./fake_tables { Factory, Floor, Step, Trouble }
 import ./ledger { Decision }
 
@@ -14,14 +14,16 @@ type Stop = kill | power_cut | shutdown
 type Action =
   | submit(Garment)
   | decide(Garment, Decision)
+  | repeat_decisions
   | plan_trouble(Table, Step, Trouble)
   | restart(Stop)
   | wait_for_a_cut
 
 type Actions = List<Action> where it.size <= 16
 
-// `seen` has the latest status of each job that has been submitted.
-type Story { worker: HostProcess, seen: Map<Text, Text> }
+// `seen` has the latest status of each job that has been submitted, and `accepted` has each
+// decision that has succeeded.
+type Story { worker: HostProcess, seen: Map<Text, Text>, accepted: List<Text> = [] }
 
 fn start() -> HostProcess {
   start_worker("{north} {south} --retry-pause 100ms --grace 1s")
@@ -40,6 +42,7 @@ fn Story.act(edit self, action: Action) {
   match action {
     :submit(garment) => @submit(garment.name)
     :decide(garment, decision) => @decide(garment.name, decision)
+    :repeat_decisions => for command in @accepted { expect run_command(command).exit_code == 1 }
     :plan_trouble(at, step, trouble) => Factory.plan_trouble(at.name, step, trouble)
     :restart(stop) => @restart(stop)
     :wait_for_a_cut => wait(6s)
@@ -65,7 +68,8 @@ fn Story.decide(edit self, job: Str, decision: Decision) {
     if decision is :requeue { Factory.allow_another_cut(job) }
   }
 
-  was_accepted = run_command("spool {decision.name} {job}").exit_code == 0
+  command = command_for(decision.name, job, status)
+  was_accepted = run_command(command).exit_code == 0
   if table_name is not none {
     expect was_accepted
   } else if is_closed(status) or decision is not :cancel {
@@ -73,6 +77,7 @@ fn Story.decide(edit self, job: Str, decision: Decision) {
   }
 
   if not was_accepted { return }
+  @accepted.push(command)
   status = if decision is :requeue {
     "queued"
   } else {

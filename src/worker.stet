@@ -10,6 +10,7 @@ import ./protocol { Cutter }
 import ./schedule { Assignment, Outcome, Schedule }
 import ./shutdown { Progress, Shutdown }
 import ./spool { Spool }
+import ./status
 
 // How often to look for a new job, an operator's decision or the end of a pause.
 const poll_interval = 250ms
@@ -42,7 +43,7 @@ fn reports(take request: queue.Request<Report>) -> queue.Response<Report> {
 // Feeds the tables until a signal arrives or the spool fails.
 pub fn run(spool: Spool, settings: Settings) {
   _lock = spool.take_over()
-  log_holds(spool)
+  for name, job in spool.read().jobs { status.log_if_held(name, job) }
   with Shutdown = Progress.new() {
     was_orderly = sockets.receive_signals([:term, :int, :hup], signals => {
       tasks.cancel_when(
@@ -105,14 +106,6 @@ fn shut_down_on_failure(work: fn() fails io.Error | error.Error | Refusal) -> Bo
   }
 
   true
-}
-
-fn log_holds(spool: Spool) {
-  for name, job in spool.read().jobs {
-    if job.stage is :held(table_name) {
-      Log.line("job {name}: HELD on {table_name} for an operator: {job.note}")
-    }
-  }
 }
 
 fn dispatch(spool: Spool, settings: Settings) {

@@ -155,7 +155,7 @@ test "any trouble after the start holds the job and its table, and the other tab
     Factory.plan_trouble("north", :done, each(Trouble.all))
     _ = start_worker("{north} {south}")
     wait(30s)
-    expect status_of("coat").starts_with("held north no DONE coat: ")
+    expect status_of("coat").starts_with("held north hold 1: no DONE coat: ")
     expect started_cuts().sorted() == ["coat on north", "skirt on south", "vest on south"]
     expect Factory.visits() == 3
   })
@@ -172,7 +172,7 @@ test "a table that finishes after the cut timeout stays held" {
   with_jobs(["coat", "skirt"], () => {
     _ = start_command("spool run {north} --cut-timeout 3s")
     wait(20s)
-    expect status_of("coat") == "held north no DONE coat: silent for 3s"
+    expect status_of("coat") == "held north hold 1: no DONE coat: silent for 3s"
     expect Factory.visits() == 1
   })
 }
@@ -185,7 +185,7 @@ test "a hold survives a power cut" {
     power_loss()
     restarted = start_worker(north)
     wait(10s)
-    expect status_of("coat") == "held north no DONE coat: disconnected"
+    expect status_of("coat") == "held north hold 1: no DONE coat: disconnected"
     expect Factory.visits() == 1 and restarted.stderr().contains("job coat: HELD on north")
   })
 }
@@ -197,7 +197,7 @@ test "a crash holds the job that was being cut, and requeues the one that was be
     wait(1s)
     if each(true, false) { power_loss() } else { crashing.signal(:kill) }
     wait(1s)
-    expect status_of("coat") == "held north the worker ended during the cut"
+    expect status_of("coat") == "held north hold 1: the worker ended during the cut"
     expect status_of("skirt") == "queued - not started on south: the worker ended"
 
     _ = start_worker("{north} {south}")
@@ -243,7 +243,8 @@ fn with_held_coat(scene: fn()) {
 test "finishing or canceling a held job frees its table, and doesn't cut it again" {
   (command, stage) = each(("finish", "finished"), ("cancel", "canceled"))
   with_held_coat(() => {
-    expect run_command("spool {command} coat") == CommandResult { stdout: "coat is {stage}\n" }
+    expect run_command("spool {command} coat --hold 1")
+      == CommandResult { stdout: "coat is {stage}\n" }
     wait(12s)
     expect status_of("coat") == "{stage} - {stage} by an operator"
     expect started_cuts() == ["coat on north", "skirt on north"]
@@ -253,7 +254,8 @@ test "finishing or canceling a held job frees its table, and doesn't cut it agai
 test "a requeued job is cut once more, in its old place in the queue" {
   with_held_coat(() => {
     Factory.allow_another_cut("coat")
-    expect run_command("spool requeue coat") == CommandResult { stdout: "coat is requeued\n" }
+    expect run_command("spool requeue coat --hold 1")
+      == CommandResult { stdout: "coat is requeued\n" }
     wait(20s)
     expect started_cuts() == ["coat on north", "coat on north", "skirt on north"]
   })
@@ -263,10 +265,12 @@ test "a cut that a crash interrupted can be decided with no worker running" {
   with_jobs(["coat"], () => {
     _ = start_worker(north)
     wait(1s)
-    expect run_command("spool {each("finish", "requeue", "cancel")} coat").stderr
-      == "spooler: not possible, because the job is cutting\n"
+    expect run_command(
+      "spool {each("finish", "requeue", "cancel")} coat {each("", "--hold 1")}"
+    ).stderr == "spooler: coat: not possible, because the job is cutting\n"
     power_loss()
-    expect run_command("spool finish coat").exit_code == 0 and stage_of("coat") == "finished"
+    expect run_command("spool finish coat --hold 1").exit_code == 0
+      and stage_of("coat") == "finished"
   })
 }
 
@@ -289,7 +293,10 @@ test "of two operators who decide one hold at once, only one succeeds" {
   with_held_coat(() => {
     (finish, requeue) = simulate(only: [], () => {
       Factory.allow_another_cut("coat")
-      tasks.all(() => run_command("spool finish coat"), () => run_command("spool requeue coat"))
+      tasks.all(
+        () => run_command("spool finish coat --hold 1"),
+        () => run_command("spool requeue coat --hold 1"),
+      )
     })
 
     expect finish.exit_code + requeue.exit_code == 1

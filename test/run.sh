@@ -68,10 +68,11 @@ echo "A table that hangs up during a cut holds its job, until an operator decide
 spooler submit jammed small.cut
 eventually has_stage jammed held
 expect_cuts jammed 1
-spooler requeue jammed
+spooler requeue jammed --hold 1
 eventually has_stage jammed held
 expect_cuts jammed 2
-spooler cancel jammed
+spooler requeue jammed --hold 1 2>&1 | grep -q -e '--hold 2'
+spooler cancel jammed --hold 2
 stop_worker
 
 echo "A cut that outlasts a shutdown is held, and stays held after a restart and a kill."
@@ -88,5 +89,5 @@ wait "$worker" || true
 worker=""
 has_stage coat held
 expect_cuts coat 1
-spooler finish coat
+spooler finish coat --hold 1
 is_drained
