@@ -1,0 +1,44 @@
+// The order in which a table is offered jobs, when it refuses some of them.
+import server/scenarios { run_command, wait, wait_for }
+import ./factory { north, start_worker, with_jobs }
+import ./fake_tables { Factory, Floor, cut_time }
+
+with scenarios, Factory = Floor.new()
+
+const mixed_jobs: [Str] = ["bad1", "bad2", "bad3", "good1", "good2", "good3", "good4", "good5"]
+
+// Waits for this many cuts to begin, and returns the jobs that have been offered by then.
+fn offers_until_cut(count: Int) -> Text {
+  wait_for(1m, () => Factory.cuts().size == count)
+  Factory.offers().map(offer => "{offer.cut(' ').0}").join(" ")
+}
+
+test "20 refused jobs cost a table one pause between cuts" {
+  refused = List.filled_by(20, index => "bad{index}")
+  with_jobs(refused.map(job => job[..]) + ["good1", "good2", "good3"], () => {
+    for job in refused { Factory.refuse_always(job) }
+    _ = start_worker(north)
+    wait_for(26s, () => Factory.cuts().size == 1)
+    wait((cut_time + 1500ms) * 2)
+    expect Factory.cuts().size == 3
+  })
+}
+
+test "refused jobs take turns, one between each cut and the next" {
+  with_jobs(mixed_jobs, () => {
+    for job in mixed_jobs[..3] { Factory.refuse_always(job) }
+    _ = start_worker(north)
+    expect offers_until_cut(5) == "bad1 bad2 bad3 good1 bad1 good2 bad2 good3 bad3 good4 bad1 good5"
+  })
+}
+
+test "a canceled job's turn goes to the next, and a turn that ends in a cut earns another" {
+  with_jobs(mixed_jobs, () => {
+    for job in ["bad1", "bad3"] { Factory.refuse_always(job) }
+    Factory.plan_trouble("north", :accept, :refuse)  // This one befalls bad2.
+    _ = start_worker(north)
+    expect offers_until_cut(1) == "bad1 bad2 bad3 good1"
+    expect run_command("spool cancel bad1").exit_code == 0
+    expect offers_until_cut(4) == "bad1 bad2 bad3 good1 bad2 bad3 good2 bad3 good3"
+  })
+}
