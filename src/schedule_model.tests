@@ -1,0 +1,85 @@
+// Compares one table's schedule with a model, which works each answer out from the whole history.
+import ./ledger { Event, Fingerprint, Ledger, Name }
+import ./schedule { Outcome, Schedule }
+
+// How an attempt can end.
+table Ending | outcome: Outcome {
+  refused    | :failed
+  finished   | :no_retry
+  requeued   | :no_retry
+  canceled   | :no_retry
+  unanswered | :unreachable
+}
+
+// `refuse` is an attempt too. It has a case of its own so that refusals are drawn more often.
+type Step = attempt(Ending) | refuse | submit | cancel(place: u8)
+type Steps = List<Step> where it.size <= 60
+
+// `was_turn` says that this was the one try that follows a cut.
+data Attempt { job: Name, ending: Ending, was_turn: Bool }
+
+fn Attempt.is_cut(self) -> Bool { @ending is :finished | :requeued }
+
+// Returns the position of the job's latest failure, unless the table has started it since.
+fn latest_failure(history: [Attempt], job: Name) -> Int? {
+  at = try history.find_last_where(past => past.job == job and past.ending is not :unanswered)
+  if history[at].ending is :refused { at } else { none }
+}
+
+fn whose_turn(history: [Attempt], queued: [Name]) -> Name? {
+  last_cut = try history.find_last_where(past => past.is_cut())
+  if history[last_cut + 1..].any(past => past.was_turn) { return none }
+  longest_ago = try queued.filter_map(job => latest_failure(history, job)).min()
+  if longest_ago < last_cut { history[longest_ago].job } else { none }
+}
+
+fn next_job(history: [Attempt], queued: [Name]) -> Name? {
+  if queued.any(job => latest_failure(history, job) is none) {
+    turn = whose_turn(history, queued)
+    return queued.first_where(job => latest_failure(history, job) is none or job == turn)
+  }
+
+  fresh_start = history.find_last_where(past => past.is_cut() or past.ending is :canceled) else 0
+  queued.min_by(
+    job => history[fresh_start..].count(past => past.job == job and past.ending is :refused)
+  )
+}
+
+fn end_attempt(edit ledger: Ledger, job: Name, ending: Ending) {
+  events: List<Event> = match ending {
+    :refused | :unanswered => [:release]
+    :finished => [:start, :done]
+    :requeued => [:start, :lose_track, :decide(:requeue, ledger.jobs[job].hold_number)]
+    :canceled => [:decide(:cancel, none)]
+  }
+
+  ledger.apply(job, :assign("north"), "")
+  for event in events { ledger.apply(job, event, "") }
+}
+
+test "whatever befalls its attempts, a table is offered jobs in the model's order" (steps: Steps) {
+  var schedule = Schedule.new(["north"], 1s), ledger = Ledger.new(), history = List<Attempt>()
+  for at, step in List.filled(6, Step.submit) + steps {
+    now = Clock.monotonic() + 1m * at
+    ledger.drop_closed_jobs()
+    queued = ledger.jobs.keys()
+    picked = schedule.pick(ledger, now)
+    expect picked?.job == next_job(history, queued)
+
+    match step {
+      :submit => ledger.submit("job{at}", Fingerprint { size: 1, checksum: 0 })
+      :cancel(place) => if not queued.is_empty() {
+        ledger.apply(queued[place % queued.size], :decide(:cancel, none), "")
+      }
+      :attempt(_) | :refuse => if picked is some(assignment) {
+        ending = if step is :attempt(drawn) { drawn } else { Ending.refused }
+        job = assignment.job
+        was_turn = job == whose_turn(history, queued) and ending is not :unanswered
+        history.push(Attempt { job, ending, was_turn })
+        schedule.begin(assignment)
+        end_attempt(edit ledger, job, ending)
+        schedule.end(assignment, ending.outcome, now)
+      }
+    }
+  }
+}
