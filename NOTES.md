@@ -4,7 +4,6 @@
 - **What if a table answers the start command with a refusal or a fault?** SPEC.md only speaks of silence. The blade may have moved by then, so any answer but "finished" holds the job and the table. A table that wants a retry has to refuse before the start command.
 - **Should the ledger be guarded against edits by hand?** It has no checksum, so an edit that leaves it valid is believed. Deleting a held job from it frees that table, and changing its stage to queued has it cut again. A checksum would stop that, but would change the saved format, and rule out mending a ledger by hand.
 - **Should an old copy of the spool be believed?** It is. If a backup is put back, the jobs that were queued in it are cut again, even if they've been finished since. Likewise, deleting a job's history record lets its name be submitted and cut again. The alternative is for the tables to remember what they've cut, and refuse a repeat.
-- **When should retries stop?** SPEC.md gives no limit, so they don't. A job that no table accepts stays queued, with its latest failure on show, until an operator cancels it. It doesn't keep other jobs waiting for good, but it's tried again after every cut, with a pause each time. So 20 such jobs idle a table for over 20 seconds between cuts. The alternative is to set a job aside after some number of refusals.
 
 ## Rules that must always hold
 1. No job is cut twice, unless an operator requeues it.
@@ -17,7 +16,12 @@
 8. Giving a decision again, after it has succeeded, never changes anything, however late it comes.
 
 ## Other rules
-- Jobs go oldest first, and a requeued job keeps its place. A job that failed prefers another table, and lets other jobs pass on that table until its next cut. A new worker forgets those failures and the pauses.
+- Jobs go oldest first, and a requeued job keeps its place.
+- Retries never stop. A job that no table accepts stays queued, with its latest failure on show, until an operator cancels it.
+- A job that has failed on a table prefers another. On that table it lets pass every job that hasn't failed there, until the table starts it. A table that doesn't answer at all counts against no job.
+- Each cut on a table, even one that's held, gives one turn there: of the queued jobs that had failed there by then, the one whose latest failure is longest ago regains its place for one try. Turns aren't saved up, and one isn't used up if the table doesn't answer.
+- When only jobs that have failed on a table are queued, it's offered the one with the fewest failures, and on a tie the oldest. Those counts and the pauses start afresh after a cut, or after a job that was fully sent turns out to be canceled.
+- A new worker forgets the failures and the pauses.
 - A name has 1 to 64 ASCII letters, digits, dots, dashes or underscores, and begins with a letter or a digit. Case matters, so the spool needs a disk on which it does too.
 - An empty file of instructions is refused.
 - Nobody can finish, requeue or cancel a job while the worker is waiting for its cut.

@@ -65,6 +65,7 @@ Any other answer, a timeout or a disconnection ends the attempt. Before `START` 
 - A job's hold number starts at 1, goes up by one when a hold ends, and never changes otherwise. A decision that succeeds closes its job or uses up its number.
 - Only a decision that names a hold's number ends that hold, and only `requeue` queues a held job again. A finished or canceled job accepts no further event. Recovery from a crash holds every cut that may have begun, and keeps every hold.
 - The schedule only picks a queued job and a table that has none. It always picks something if a job is queued and such a table isn't busy or resting.
+- A job that the schedule has down as failed on a table only goes ahead of one that isn't by taking a turn there. A cut gives one turn, and a try that the table answers uses it up. Whose turn it is is only tested.
 
 **The spool**
 - An assignment, an event or a submission saves the ledger that was just loaded, with that one change, and only succeeds once the save has. A closed job leaves the ledger only after it's in the history, and loses its instructions only after that.

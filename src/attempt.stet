@@ -84,13 +84,13 @@ pub fn run(spool: Spool, job: Name, cutter: Cutter, timeouts: Timeouts) -> Outco
   // This has to be on the disk before the command goes out, or a crash could lead to a second cut.
   spool.record(job, :start, "") catch Refusal(_) {
     Log.line("job {job}: not started on {cutter.name}, because it was canceled")
-    return :no_retry
+    return :withdrawn
   }
 
   // That save can be slow, so these two tests come after it.
   if Shutdown.has_reached(:draining) {
     release(spool, job, cutter, shutting_down)
-    return :no_retry
+    return :withdrawn
   }
 
   link.require_silence() catch fault {
@@ -106,7 +106,7 @@ pub fn run(spool: Spool, job: Name, cutter: Cutter, timeouts: Timeouts) -> Outco
 
   spool.record(job, :done, "cut on {cutter.name}")
   Log.line("job {job}: finished on {cutter.name}")
-  :no_retry
+  :cut
 }
 
 // Runs `talk`, and makes it fail if a shutdown reaches this phase first.
@@ -133,5 +133,5 @@ fn release(spool: Spool, job: Name, cutter: Cutter, reason: Str) {
 fn hold(spool: Spool, job: Name, reason: Str) -> Outcome {
   held = spool.record(job, :lose_track, reason)
   status.log_if_held(job, held)
-  :no_retry
+  :cut
 }

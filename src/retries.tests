@@ -1,5 +1,5 @@
 // The order in which a table is offered jobs, when it refuses some of them.
-import server/scenarios { run_command, wait, wait_for }
+import server/scenarios { power_loss, run_command, wait, wait_for }
 import ./factory { north, start_worker, with_jobs }
 import ./fake_tables { Factory, Floor, cut_time }
 
@@ -40,5 +40,16 @@ test "a canceled job's turn goes to the next, and a turn that ends in a cut earn
     expect offers_until_cut(1) == "bad1 bad2 bad3 good1"
     expect run_command("spool cancel bad1").exit_code == 0
     expect offers_until_cut(4) == "bad1 bad2 bad3 good1 bad2 bad3 good2 bad3 good3"
+  })
+}
+
+test "a new worker forgets the failures" {
+  with_jobs(mixed_jobs, () => {
+    for job in mixed_jobs[..3] { Factory.refuse_always(job) }
+    _ = start_worker(north)
+    wait(1500ms)
+    power_loss()
+    _ = start_worker(north)
+    expect offers_until_cut(1) == "bad1 bad2 bad1 bad2 bad3 good1"
   })
 }

@@ -4,11 +4,13 @@ import ./ledger { Ledger, Name }
 // The pause doubles with each repeated failure, at most this many times.
 const max_doublings = 5
 
-pub data Assignment { job: Name, table_name: Name }
+// `is_turn` says that the job has failed on this table, and has regained its place for one try.
+pub data Assignment { job: Name, table_name: Name, is_turn: Bool = false }
 
 // How an attempt ended, as far as retries are concerned.
 pub type Outcome =
-  | no_retry     // The cut began, or the job was withdrawn.
+  | cut          // The cut may have begun.
+  | withdrawn    // The job was canceled, or the worker is shutting down.
   | failed       // The table answered, but this job didn't get as far as starting.
   | unreachable  // The table didn't answer, which says nothing about the job.
 
@@ -17,8 +19,12 @@ type Track {
   is_busy: Bool = false,
   rests_until: MonotonicTime? = none,
   missed_connections: Size = 0,
-  // How often each job has failed here since the table's last cut.
+  // How often each job has failed here since the pauses last started afresh.
   failures: Map<Name, Size> = Map(),
+  // When each open job last failed here, unless the table has started it since.
+  failed_at: Map<Name, MonotonicTime> = Map(),
+  // Until it's taken, there's a turn for one of the jobs that had failed by this time.
+  turn_given_at: MonotonicTime? = none,
 }
 
 pub type Schedule { tracks: Map<Name, Track>, first_pause: Duration }
@@ -31,8 +37,13 @@ pub fn Schedule.has_idle_table(self, now: MonotonicTime) -> Bool {
   @tracks.any((_, track) => track.is_idle(now))
 }
 
-// Picks the job and the table with the fewest setbacks, and on a tie the oldest job. So a job that
-// failed prefers another table, and one that a table keeps refusing doesn't block the rest.
+// Forgets the jobs that have left the ledger, since a worker may run for years.
+pub fn Schedule.catch_up(edit self, ledger: Ledger) {
+  for _, edit track in @tracks { track.failed_at.retain((name, _) => ledger.jobs.has(name)) }
+}
+
+// Picks the table whose next job has the fewest setbacks there, so that a job that failed prefers
+// another table.
 pub fn Schedule.pick(self, ledger: Ledger, now: MonotonicTime) -> Assignment? {
   claim if result is some(picked) {
     ledger.stage_of(picked.job) == :queued and ledger.is_table_free(picked.table_name)
@@ -52,15 +63,24 @@ pub fn Schedule.pick(self, ledger: Ledger, now: MonotonicTime) -> Assignment? {
     }
   }
 
+  // A job that has failed on the table only goes ahead of one that hasn't by taking a turn.
+  claim if result is some(picked) and @tracks.get(picked.table_name) is some(track) {
+    if picked.is_turn {
+      track.turn_given_at is not none
+    } else if track.failed_at.has(picked.job) {
+      every name, job in ledger.jobs { job.stage is not :queued or track.failed_at.has(name) }
+    }
+  }
+
+  queued = ledger.jobs.keys().filter(name => ledger.stage_of(name) == :queued)
   var best: (Int, Assignment)? = none
   for table_name, track in @tracks {
     if not track.is_idle(now) or not ledger.is_table_free(table_name) { continue }
-    for name, job in ledger.jobs {
-      if job.stage is not :queued { continue }
-      setbacks = track.setbacks(name)
-      if best is some((fewest, _)) and fewest <= setbacks { continue }
-      best = (setbacks, Assignment { job: name, table_name })
-    }
+    turn = track.whose_turn(queued)
+    job = track.next_job(queued, turn) else continue
+    setbacks = track.setbacks(job)
+    if best is some((fewest, _)) and fewest <= setbacks { continue }
+    best = (setbacks, Assignment { job, table_name, is_turn: job == turn })
   }
 
   best.map(((_, assignment)) => assignment)
@@ -73,18 +93,35 @@ pub fn Schedule.begin(edit self, assignment: Assignment) {
 }
 
 pub fn Schedule.end(edit self, assignment: Assignment, outcome: Outcome, now: MonotonicTime) {
-  edit track = @tracks.get(assignment.table_name) else panic("only known tables are picked")
-  times_failed = match outcome {
-    :no_retry => {
-      track = Track {}
-      return
+  // A cut gives a turn, and a turn is for one try that the table answers.
+  spec was = (old @tracks).get(assignment.table_name)
+  claim if was is some(earlier) and @tracks.get(assignment.table_name) is some(later) {
+    if outcome is :cut {
+      later.turn_given_at == now
+    } else if assignment.is_turn and outcome is not :unreachable {
+      later.turn_given_at is none
+    } else {
+      later.turn_given_at == earlier.turn_given_at
     }
+  }
+
+  edit track = @tracks.get(assignment.table_name) else panic("only known tables are picked")
+  if assignment.is_turn and outcome is not :unreachable { track.turn_given_at = none }
+
+  times_failed = match outcome {
+    :cut => {
+      track.failed_at.swap_remove(assignment.job)
+      track.turn_given_at = now
+      return track.start_afresh()
+    }
+    :withdrawn => return track.start_afresh()
     :unreachable => {
       track.missed_connections += 1
       track.missed_connections
     }
     :failed => {
       track.missed_connections = 0
+      track.failed_at[assignment.job] = now
       edit count = track.failures.get_or_insert(assignment.job, 0)
       count += 1
       count
@@ -95,8 +132,33 @@ pub fn Schedule.end(edit self, assignment: Assignment, outcome: Outcome, now: Mo
   track.is_busy = false
 }
 
+fn Track.start_afresh(edit self) {
+  @is_busy = false
+  @missed_connections = 0
+  @failures.clear()
+}
+
 fn Track.is_idle(self, now: MonotonicTime) -> Bool {
   not @is_busy and not (@rests_until is some(end) and now < end)
 }
 
-fn Track.setbacks(self, job: Name) -> Int { @missed_connections + (@failures.get(job) else 0) }
+// Returns the job that regains its place, if there's a turn to take.
+fn Track.whose_turn(self, queued: [Name]) -> Name? {
+  given_at = try @turn_given_at
+  waiting = queued.filter(job => @failed_at.get(job) is some(time) and time < given_at)
+  waiting.min_by(job => @failed_at[job])
+}
+
+fn Track.next_job(self, queued: [Name], turn: Name?) -> Name? {
+  if queued.all(job => @failed_at.has(job)) {
+    queued.min_by(job => @failures.get(job) else 0)
+  } else {
+    queued.first_where(job => not @failed_at.has(job) or job == turn)
+  }
+}
+
+// A job that has failed here still has one setback after the pauses start afresh.
+fn Track.setbacks(self, job: Name) -> Int {
+  failures = if @failed_at.has(job) { @failures.get(job) else 1 } else { 0 }
+  @missed_connections + failures
+}

@@ -27,12 +27,45 @@ test "a job that failed goes to another table, and every table gets a turn" {
 }
 
 test "a refused job lets the next one by, and is first again after that one's cut" {
-  expect picks(["a"], ["coat", "skirt"], [:failed, :no_retry, :failed])
+  expect picks(["a"], ["coat", "skirt"], [:failed, :cut, :failed])
     == ["coat on a", "skirt on a", "coat on a"]
 }
 
+// Ends an attempt at each job on this table, a minute apart, and returns the time after them.
+fn Schedule.play(edit self, table_name: Name, attempts: [(Name, Outcome)]) -> MonotonicTime {
+  var now = Clock.monotonic()
+  for (job, outcome) in attempts {
+    @end(Assignment { job, table_name }, outcome, now)
+    now += 1m
+  }
+
+  now
+}
+
+test "a job that has its turn still prefers another table, and then the turn passes on" {
+  var schedule = Schedule.new(["a", "b"], 1s), jobs = queue_of(["coat", "skirt", "vest"])
+  now = schedule.play("a", [("coat", :failed), ("skirt", :failed), ("cuff", :cut)])
+  expect schedule.pick(jobs, now) == Assignment { job: "coat", table_name: "b" }
+  jobs.apply("coat", :assign("b"), "")
+  expect schedule.pick(jobs, now) == Assignment { job: "skirt", table_name: "a", is_turn: true }
+}
+
+test "the pause starts afresh after a cut" {
+  var schedule = Schedule.new(["a"], 1s)
+  now = schedule.play("a", [("coat", :failed), ("coat", :failed), ("cuff", :cut)])
+  schedule.end(Assignment { job: "coat", table_name: "a" }, :failed, now)
+  expect not schedule.has_idle_table(now + 999ms) and schedule.has_idle_table(now + 1s)
+}
+
+test "a job's failure is forgotten once it has left the ledger" {
+  var schedule = Schedule.new(["a"], 1s)
+  _ = schedule.play("a", [("coat", :failed), ("skirt", :failed)])
+  schedule.catch_up(queue_of(["skirt"]))
+  expect schedule.tracks["a"].failed_at.keys() == ["skirt"]
+}
+
 test "a table that's down doesn't change the order of the jobs" {
-  expect picks(["a"], ["coat", "skirt"], [:unreachable, :no_retry]) == ["coat on a", "coat on a"]
+  expect picks(["a"], ["coat", "skirt"], [:unreachable, :cut]) == ["coat on a", "coat on a"]
 }
 
 test "a table that answers again has its missed connections forgiven" {

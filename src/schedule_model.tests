@@ -5,9 +5,9 @@ import ./schedule { Outcome, Schedule }
 // How an attempt can end.
 table Ending | outcome: Outcome {
   refused    | :failed
-  finished   | :no_retry
-  requeued   | :no_retry
-  canceled   | :no_retry
+  finished   | :cut
+  requeued   | :cut
+  canceled   | :withdrawn
   unanswered | :unreachable
 }
 
@@ -63,6 +63,7 @@ test "whatever befalls its attempts, a table is offered jobs in the model's orde
     now = Clock.monotonic() + 1m * at
     ledger.drop_closed_jobs()
     queued = ledger.jobs.keys()
+    schedule.catch_up(ledger)
     picked = schedule.pick(ledger, now)
     expect picked?.job == next_job(history, queued)
 

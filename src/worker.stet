@@ -111,7 +111,7 @@ fn shut_down_on_failure(work: fn() fails io.Error | error.Error | Refusal) -> Bo
 fn dispatch(spool: Spool, settings: Settings) {
   var schedule = Schedule.new(settings.cutters.map(cutter => cutter.name), settings.retry_pause)
   while not Shutdown.has_reached(:draining) {
-    if assign_next(spool, schedule) is some(assignment) {
+    if assign_next(spool, edit schedule) is some(assignment) {
       schedule.begin(assignment)
       _ = queue.put(assignments, assignment)
     } else if tasks.limit_waits(poll_interval, () => queue.pop(reports)) is :ok(report) {
@@ -120,10 +120,13 @@ fn dispatch(spool: Spool, settings: Settings) {
   }
 }
 
-fn assign_next(spool: Spool, schedule: Schedule) -> Assignment? {
+fn assign_next(spool: Spool, edit schedule: Schedule) -> Assignment? {
   now = Clock.monotonic()
   if not schedule.has_idle_table(now) { return none }
-  spool.assign(ledger => schedule.pick(ledger, now))
+  spool.assign(ledger => {
+    schedule.catch_up(ledger)
+    schedule.pick(ledger, now)
+  })
 }
 
 fn carry_out_assignments(spool: Spool, settings: Settings) {
