@@ -1,6 +1,6 @@
 // The order in which a table is offered jobs, when it refuses some of them.
 import server/scenarios { power_loss, run_command, wait, wait_for }
-import ./factory { north, start_worker, with_jobs }
+import ./factory { north, start_worker, submit, with_jobs }
 import ./fake_tables { Factory, Floor, cut_time }
 
 with scenarios, Factory = Floor.new()
@@ -51,5 +51,20 @@ test "a new worker forgets the failures" {
     power_loss()
     _ = start_worker(north)
     expect offers_until_cut(1) == "bad1 bad2 bad1 bad2 bad3 good1"
+  })
+}
+
+test "a failed job is tried again, even if refused jobs keep arriving and nothing is cut" {
+  set_time_limit(120s)
+  with_jobs(["coat"], () => {
+    Factory.plan_trouble("north", :accept, :refuse)
+    _ = start_worker(north)
+    for number in 1..=120 {
+      Factory.refuse_always("bad{number}")
+      submit("bad{number}")
+      wait_for(1m, () => Factory.offers().size >= number)
+    }
+
+    expect Factory.cuts().map(cut => cut.job) == ["coat"]
   })
 }
