@@ -92,3 +92,42 @@ test "a table that's busy or held isn't picked" {
   schedule.begin(Assignment { job: "canceled", table_name: "b" })
   expect schedule.pick(jobs, Clock.monotonic()) == Assignment { job: "skirt", table_name: "c" }
 }
+
+// Some jobs arrive, and then there's an attempt. If that's at one of the new jobs, it has this
+// outcome.
+data Round { arrivals: Few, outcome: Answered }
+
+type Few = Int where 0 <= it <= 2
+type Answered = Outcome where it is not :unreachable
+type Rounds = List<Round> where 1 <= it.size <= 4
+
+test "however new jobs keep arriving, each failed job is tried again" (
+  rounds: Rounds,
+  has_two_tables: Bool,
+) {
+  set_time_limit(120s)
+  table_names: List<Name> = if has_two_tables { ["a", "b"] } else { ["a"] }
+  refused: List<Name> = ["tent", "sail"]
+  var schedule = Schedule.new(table_names, 1s), jobs = queue_of(refused), tried = List<Name>()
+  for at in 0..2000 {
+    round = rounds[at % rounds.size]
+    for index in 0..round.arrivals {
+      jobs.submit("job{at}-{index}", Fingerprint { size: 1, checksum: 0 })
+    }
+
+    now = Clock.monotonic() + 1m * at
+    schedule.catch_up(jobs)
+    picked = schedule.pick(jobs, now) else panic("a job is waiting")
+    outcome: Outcome = if refused.has(picked.job) { :failed } else { round.outcome }
+    schedule.end(picked, outcome, now)
+    if outcome is not :failed {
+      jobs.apply(picked.job, :decide(:cancel, none), "")
+      jobs.drop_closed_jobs()
+    }
+
+    tried.push(picked.job)
+    if refused.all(job => tried.count(name => name == job) > table_names.size) { break }
+  }
+
+  for job in refused { expect tried.count(name => name == job) > table_names.size }
+}
