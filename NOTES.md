@@ -14,12 +14,14 @@
 6. Once shutdown has begun, no cut starts, and the worker ends in a limited time.
 7. A hold only ends by a decision that names that very hold. It keeps its number through any restart, crash or power cut, and a job never reuses one.
 8. Giving a decision again, after it has succeeded, never changes anything, however late it comes.
+9. A job that has failed is always tried again, even if new jobs never stop arriving.
 
 ## Other rules
 - Jobs go oldest first, and a requeued job keeps its place.
 - Retries never stop. A job that no table accepts stays queued, with its latest failure on show, until an operator cancels it.
 - A job that has failed on a table prefers another. On that table it lets pass every job that hasn't failed there, until the table starts it. A table that doesn't answer at all counts against no job.
 - Each cut on a table, even one that's held, gives one turn there: of the queued jobs that had failed there by then, the one whose latest failure is longest ago regains its place for one try. Turns aren't saved up, and one isn't used up if the table doesn't answer.
+- Rule 9 outranks "one turn for each cut" if new jobs keep arriving and none is cut. Once 100 jobs have had a first try on a table since its last turn was given, the next job to arrive gives another.
 - When only jobs that have failed on a table are queued, it's offered the one with the fewest failures, and on a tie the oldest. Those counts and the pauses start afresh after a cut, or after a job that was fully sent turns out to be canceled.
 - A new worker forgets the failures and the pauses.
 - A name has 1 to 64 ASCII letters, digits, dots, dashes or underscores, and begins with a letter or a digit. Case matters, so the spool needs a disk on which it does too.

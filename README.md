@@ -65,7 +65,7 @@ Any other answer, a timeout or a disconnection ends the attempt. Before `START` 
 - A job's hold number starts at 1, goes up by one when a hold ends, and never changes otherwise. A decision that succeeds closes its job or uses up its number.
 - Only a decision that names a hold's number ends that hold, and only `requeue` queues a held job again. A finished or canceled job accepts no further event. Recovery from a crash holds every cut that may have begun, and keeps every hold.
 - The schedule only picks a queued job and a table that has none. It always picks something if a job is queued and such a table isn't busy or resting.
-- A job that the schedule has down as failed on a table only goes ahead of one that isn't by taking a turn there. A cut gives one turn, and a try that the table answers uses it up. Whose turn it is is only tested.
+- A job that the schedule has down as failed on a table only goes ahead of one that isn't by taking a turn there. A cut gives one turn, and a try that the table answers uses it up. The choice of whose turn it is, and the extra turn in NOTES.md, are only tested.
 
 **The spool**
 - An assignment, an event or a submission saves the ledger that was just loaded, with that one change, and only succeeds once the save has. A closed job leaves the ledger only after it's in the history, and loses its instructions only after that.
@@ -93,7 +93,7 @@ Any other answer, a timeout or a disconnection ends the attempt. Before `START` 
 - That saves, and what an operator is told, survive a power cut, and that the locks keep commands and workers apart. The compiler only checks that the ledger isn't loaded or saved without its lock.
 - That `status`, the log and refusals give the right hold number, and that spools from before holds had numbers still open.
 - That a missing or damaged ledger is an error, which `init` doesn't paper over.
-- The handing of jobs to the worker's tasks, the order and pace of retries, and the timing of a shutdown.
+- The handing of jobs to the worker's tasks, the order and pace of retries, that a failed job is always tried again, and the timing of a shutdown.
 
 The tests play tables that stall, refuse, disconnect, back out, stop reading or give another step's reply, and that fail the test at a second cut. They also inject kills, power cuts and disk faults, replace the spool under its worker, and generate stories of operators' decisions and restarts. test/run.sh tries the built program with real sockets and signals.
 

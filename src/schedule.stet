@@ -4,6 +4,10 @@ import ./ledger { Ledger, Name }
 // The pause doubles with each repeated failure, at most this many times.
 const max_doublings = 5
 
+// If new jobs kept arriving and none was cut, a failed job would never get a turn. So once this
+// many have gone ahead in vain, the next arrival gives one.
+const tries_before_extra_turn = 100
+
 // `is_turn` says that the job has failed on this table, and has regained its place for one try.
 pub data Assignment { job: Name, table_name: Name, is_turn: Bool = false }
 
@@ -25,9 +29,11 @@ type Track {
   failed_at: Map<Name, MonotonicTime> = Map(),
   // Until it's taken, there's a turn for one of the jobs that had failed by this time.
   turn_given_at: MonotonicTime? = none,
+  // How many jobs have had their first try here since a turn was last given.
+  first_tries: Size = 0,
 }
 
-pub type Schedule { tracks: Map<Name, Track>, first_pause: Duration }
+pub type Schedule { tracks: Map<Name, Track>, first_pause: Duration, known_jobs: Set<Name> = Set() }
 
 pub fn Schedule.new(table_names: [Name], first_pause: Duration) -> Schedule {
   Schedule { tracks: Map.of(table_names, name => (name, Track {})), first_pause }
@@ -37,9 +43,14 @@ pub fn Schedule.has_idle_table(self, now: MonotonicTime) -> Bool {
   @tracks.any((_, track) => track.is_idle(now))
 }
 
-// Forgets the jobs that have left the ledger, since a worker may run for years.
-pub fn Schedule.catch_up(edit self, ledger: Ledger) {
-  for _, edit track in @tracks { track.failed_at.retain((name, _) => ledger.jobs.has(name)) }
+// Takes note of the jobs that have arrived, and forgets those that have left the ledger.
+pub fn Schedule.catch_up(edit self, ledger: Ledger, now: MonotonicTime) {
+  has_new_jobs = ledger.jobs.any((name, _) => not @known_jobs.has(name))
+  if has_new_jobs { @known_jobs = Set.of(ledger.jobs.keys()) }
+  for _, edit track in @tracks {
+    track.failed_at.retain((name, _) => ledger.jobs.has(name))
+    if has_new_jobs and track.first_tries >= tries_before_extra_turn { track.give_turn(now) }
+  }
 }
 
 // Picks the table whose next job has the fewest setbacks there, so that a job that failed prefers
@@ -106,12 +117,15 @@ pub fn Schedule.end(edit self, assignment: Assignment, outcome: Outcome, now: Mo
   }
 
   edit track = @tracks.get(assignment.table_name) else panic("only known tables are picked")
-  if assignment.is_turn and outcome is not :unreachable { track.turn_given_at = none }
+  if outcome is not :unreachable {
+    if assignment.is_turn { track.turn_given_at = none }
+    if not track.failed_at.has(assignment.job) { track.first_tries += 1 }
+  }
 
   times_failed = match outcome {
     :cut => {
       track.failed_at.swap_remove(assignment.job)
-      track.turn_given_at = now
+      track.give_turn(now)
       return track.start_afresh()
     }
     :withdrawn => return track.start_afresh()
@@ -130,6 +144,11 @@ pub fn Schedule.end(edit self, assignment: Assignment, outcome: Outcome, now: Mo
 
   track.rests_until = now + @first_pause * 2.pow(min(times_failed - 1, max_doublings))
   track.is_busy = false
+}
+
+fn Track.give_turn(edit self, now: MonotonicTime) {
+  @turn_given_at = now
+  @first_tries = 0
 }
 
 fn Track.start_afresh(edit self) {

@@ -59,8 +59,8 @@ test "the pause starts afresh after a cut" {
 
 test "a job's failure is forgotten once it has left the ledger" {
   var schedule = Schedule.new(["a"], 1s)
-  _ = schedule.play("a", [("coat", :failed), ("skirt", :failed)])
-  schedule.catch_up(queue_of(["skirt"]))
+  now = schedule.play("a", [("coat", :failed), ("skirt", :failed)])
+  schedule.catch_up(queue_of(["skirt"]), now)
   expect schedule.tracks["a"].failed_at.keys() == ["skirt"]
 }
 
@@ -116,7 +116,7 @@ test "however new jobs keep arriving, each failed job is tried again" (
     }
 
     now = Clock.monotonic() + 1m * at
-    schedule.catch_up(jobs)
+    schedule.catch_up(jobs, now)
     picked = schedule.pick(jobs, now) else panic("a job is waiting")
     outcome: Outcome = if refused.has(picked.job) { :failed } else { round.outcome }
     schedule.end(picked, outcome, now)
@@ -130,4 +130,17 @@ test "however new jobs keep arriving, each failed job is tried again" (
   }
 
   for job in refused { expect tried.count(name => name == job) > table_names.size }
+}
+
+test "with no cut, it takes 100 first tries and then a new job to give a turn" {
+  (tries, has_new_job) = (each(99, 100), each(true, false))
+  var schedule = Schedule.new(["a"], 1s), names: List<Name> = []
+  for index in 0..110 { names.push("job{index}") }
+  schedule.catch_up(queue_of(names), Clock.monotonic())
+  now = schedule.play("a", names[..tries].map(name => (name, Outcome.failed)))
+
+  if has_new_job { names.push("coat") }
+  schedule.catch_up(queue_of(names), now)
+  next = if tries == 100 and has_new_job { 0 } else { tries }
+  expect schedule.pick(queue_of(names), now)?.job == names[next]
 }

@@ -13,6 +13,8 @@ table Ending | outcome: Outcome {
 
 // `refuse` is an attempt too. It has a case of its own so that refusals are drawn more often.
 type Step = attempt(Ending) | refuse | submit | cancel(place: u8)
+
+// These are too few for an extra turn, which schedule.tests covers.
 type Steps = List<Step> where it.size <= 60
 
 // `was_turn` says that this was the one try that follows a cut.
@@ -63,7 +65,7 @@ test "whatever befalls its attempts, a table is offered jobs in the model's orde
     now = Clock.monotonic() + 1m * at
     ledger.drop_closed_jobs()
     queued = ledger.jobs.keys()
-    schedule.catch_up(ledger)
+    schedule.catch_up(ledger, now)
     picked = schedule.pick(ledger, now)
     expect picked?.job == next_job(history, queued)
 

@@ -124,7 +124,7 @@ fn assign_next(spool: Spool, edit schedule: Schedule) -> Assignment? {
   now = Clock.monotonic()
   if not schedule.has_idle_table(now) { return none }
   spool.assign(ledger => {
-    schedule.catch_up(ledger)
+    schedule.catch_up(ledger, now)
     schedule.pick(ledger, now)
   })
 }
