@@ -156,3 +156,19 @@ test "holds are numbered in order whatever their causes, and a restart keeps the
     }
   })
 }
+
+test "a cut is held even if its worker is killed while the next one is starting" {
+  with_jobs(["coat"], () => {
+    first = start_worker(north)
+    wait(1s)
+    delay = 1ms * each(0..30)
+    simulate(only: [], () => {
+      _ = start_worker(north)
+      wait(delay)
+      first.signal(:kill)
+      wait(1s)
+    })
+
+    expect status_of("coat") == "held north hold 1: the worker ended during the cut"
+  })
+}
