@@ -51,6 +51,11 @@ pub fn Spool.open(folder: Path) -> Spool {
 
 // Makes this process the spool's only worker, for as long as it keeps the result.
 pub fn Spool.take_over(self) -> io.Lock {
+  // No job is left in the last worker's hands.
+  claim before Spool.save(_, _, saved) {
+    every _, job in saved.jobs { job.stage is not (:sending(_) | :cutting(_)) }
+  }
+
   // The ledger is loaded while there's still no worker, so that what the last one left is settled.
   claim before Spool.load(_, _) { Spool.try_worker_lock never called }
   claim before Spool.save(_, _, saved) { is_loaded(saved) }
