@@ -69,6 +69,7 @@ Any other answer, a timeout or a disconnection ends the attempt. Before `START` 
 
 **The spool**
 - An assignment, an event or a submission saves the ledger that was just loaded, with that one change, and only succeeds once the save has. A closed job leaves the ledger only after it's in the history, and loses its instructions only after that.
+- A new worker saves the ledger with no job left as sending or cutting.
 - A name is only accepted if the ledger lacks it and its history record is missing, rather than damaged or unreadable. The job's instructions are saved before the ledger lists it.
 - A decision is only recorded by the command of that name, for the job and the hold that it names.
 

@@ -56,14 +56,18 @@ pub fn Spool.take_over(self) -> io.Lock {
     every _, job in saved.jobs { job.stage is not (:sending(_) | :cutting(_)) }
   }
 
-  // The ledger is loaded while there's still no worker, so that what the last one left is settled.
-  claim before Spool.load(_, _) { Spool.try_worker_lock never called }
-  claim before Spool.save(_, _, saved) { is_loaded(saved) }
+  claim before Spool.save(_, _, saved) {
+    last Spool.load returned loaded and identical(saved, recovered(loaded))
+  }
+
   claim if succeeds { Spool.save returned _ }
 
   lock = @lock_ledger()
-  ledger = @load(lock)
+  var ledger = @load(lock)
   worker_lock = @try_worker_lock(lock) else fail error.other("another worker is using this spool")
+
+  // The last worker may have ended only since the load.
+  ledger.recover()
   @save(lock, ledger)
   worker_lock
 }
@@ -346,6 +350,12 @@ fn Spool.write_closed_job(self, name: Name, job: Job) {
 // Whether this is the ledger as it was just loaded.
 spec fn is_loaded(ledger: Ledger) -> Bool {
   last Spool.load returned loaded and identical(loaded, ledger)
+}
+
+spec fn recovered(ledger: Ledger) -> Ledger {
+  var settled = ledger
+  settled.recover()
+  settled
 }
 
 // Whether this is the ledger as an event has just left it.
