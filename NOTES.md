@@ -1,10 +1,5 @@
 # Notes
 
-## Open questions
-- **What if a table answers the start command with a refusal or a fault?** SPEC.md only speaks of silence. The blade may have moved by then, so any answer but "finished" holds the job and the table. A table that wants a retry has to refuse before the start command.
-- **Should the ledger be guarded against edits by hand?** It has no checksum, so an edit that leaves it valid is believed. Deleting a held job from it frees that table, and changing its stage to queued has it cut again. A checksum would stop that, but would change the saved format, and rule out mending a ledger by hand.
-- **Should an old copy of the spool be believed?** It is. If a backup is put back, the jobs that were queued in it are cut again, even if they've been finished since. Likewise, deleting a job's history record lets its name be submitted and cut again. The alternative is for the tables to remember what they've cut, and refuse a repeat.
-
 ## Rules that must always hold
 1. No job is cut twice, unless an operator requeues it.
 2. A table has one job at a time, and a held table gets none.
@@ -30,8 +25,10 @@
 - A refused decision changes nothing, and names the job and any stage that it has. For a held job, it also gives the table and the `--hold N` that's needed.
 - An N that isn't a whole number from 1 up is a wrong command line, and so is one of 2^63 or more.
 - A job that was saved with no hold number is in hold 1 if it's held, and otherwise its next hold is 1.
+- After the start command, any answer but this job's `DONE` or `CUTTING` holds the job, even a refusal, since the blade may have moved.
 - A table that recovers, or would have reported `DONE` late, doesn't end a hold.
 - A job whose saved instructions are damaged or missing is never sent. It stays queued, with the reason, until it's canceled or the file is restored.
+- The spool is believed as it's found, even after a valid edit by hand, a deleted history record or a restored backup. The rules that must always hold go by what it says, so any of those can have a job cut again.
 - A missing or damaged ledger is an error, and is never taken for an empty one. `init` refuses a folder that has lost its ledger and still has jobs' instructions.
 - A closed job's record that's damaged or can't be read is an error too, and so is a missing history folder. Its name doesn't become free, unless someone deletes that one record.
 - If the worker can't read or save the ledger, or the spool's folder is replaced, it shuts down as it would at a signal, and exits with 1. A cut whose end it couldn't record is held.

@@ -41,6 +41,16 @@ Each job's holds are numbered from 1, and `status` and the log give the number. 
 
 SIGTERM, SIGHUP or Ctrl-C begins a shutdown. Jobs that are still being sent go back to the queue, and cuts that outlast the grace period are held. A further Ctrl-C ends that period early. After a crash or a power cut, any cut that may have been running is held too.
 
+## Restoring a backup
+
+**Restoring a backup can cut jobs again.** The spool is believed as it's found, and a backup knows nothing of the cuts, holds and decisions that came after it. Before you start the worker:
+
+1. Check and clear every table. One that was held after the backup now counts as free.
+2. Run `status`, and check each job that it lists against the cut cloth and the worker's log.
+3. `cancel JOB` each queued job that has since been cut, even in part, or canceled. If you can't tell, cancel it, and submit it under a new name once you know that it's needed.
+4. Decide each held job by what you found, with the `--hold N` that `status` gives now. Hold numbers go back with the backup, so don't repeat an earlier command.
+5. Check whether a job that's missing has been cut before you submit it again. A name that was first used after the backup is free again.
+
 ## Messages
 
 The worker opens a TCP connection for each attempt. A message is a line that ends in LF, and a table's may have up to 1,024 bytes, counting the LF.
