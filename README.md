@@ -72,7 +72,7 @@ Any other answer, a timeout or a disconnection ends the attempt. Before `START` 
 **The ledger**
 - It never has two jobs on one table, counting held ones, and never loses an open job.
 - Each event is accepted at exactly the stages that it's meant for. A job only finishes after it was started, on its table's `DONE` or an operator's `finish`, and no operator can decide it during its cut.
-- A job's hold number starts at 1, goes up by one when a hold ends, and never changes otherwise. A decision that succeeds closes its job or uses up its number.
+- An open job's hold number starts at 1, goes up by one when a hold ends, and never changes otherwise. A decision that succeeds closes its job or uses up its number.
 - Only a decision that names a hold's number ends that hold, and only `requeue` queues a held job again. A finished or canceled job accepts no further event. Recovery from a crash holds every cut that may have begun, and keeps every hold.
 - The schedule only picks a queued job and a table that has none. It always picks something if a job is queued and such a table isn't busy or resting.
 - A job that the schedule has down as failed on a table only goes ahead of one that isn't by taking a turn there. A cut gives one turn, and a try that the table answers uses it up. The choice of whose turn it is, and the extra turn in NOTES.md, are only tested.
@@ -108,4 +108,4 @@ Any other answer, a timeout or a disconnection ends the attempt. Before `START` 
 
 The tests play tables that stall, refuse, disconnect, back out, stop reading or give another step's reply, and that fail the test at a second cut. They also inject kills, power cuts and disk faults, replace the spool under its worker, and generate stories of operators' decisions and restarts. test/run.sh tries the built program with real sockets and signals.
 
-A job's instructions are held in memory while they're sent. By hand, a backlog of 5,000 jobs went through 8 pretend tables in 50 seconds, and a job of 1 GB took 8.
+A job's instructions are held in memory while they're sent. By hand, a backlog of 5,000 jobs went through 8 pretend tables in about 55 seconds, and a job of 1 GB took 8.

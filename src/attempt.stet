@@ -71,6 +71,10 @@ pub fn run(spool: Spool, job: Name, cutter: Cutter, timeouts: Timeouts) -> Outco
       or (Spool.record(_, job, :lose_track, _) returned _ and Link.wait_for_done never returned _)
   }
 
+  // The schedule hears of a cut, which gives a failed job a turn, exactly if there may have been
+  // one.
+  claim if succeeds { (result is :cut) == (Link.start called) }
+
   var link = until(:draining, () => Link.open(cutter, timeouts.reply)) catch fault {
     release(spool, job, cutter, fault.reason)
     return :unreachable

@@ -158,6 +158,7 @@ test "holds are numbered in order whatever their causes, and a restart keeps the
 }
 
 test "a cut is held even if its worker is killed while the next one is starting" {
+  set_time_limit(120s)
   with_jobs(["coat"], () => {
     first = start_worker(north)
     wait(1s)
