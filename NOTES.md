@@ -10,13 +10,23 @@
 7. A hold only ends by a decision that names that very hold. It keeps its number through any restart, crash or power cut, and a job never reuses one.
 8. Giving a decision again, after it has succeeded, never changes anything, however late it comes.
 9. A job that has failed is always tried again, even if new jobs never stop arriving.
+10. A job only becomes `cutting` on a table that, at that moment, may cut it and isn't disabled, however close in time the `route` or `disable` came.
+11. None of `route`, `disable`, `enable` and `tables` ends a hold, or gets a job cut twice.
+12. No table that's free, enabled and not resting is left idle while a job that it may cut is queued.
 
 ## Other rules
 - Jobs go oldest first, and a requeued job keeps its place.
+- Each table follows the order, turns and pauses here among just the jobs that it may cut. A job whose tables are all busy, held, down, disabled or unknown waits, and holds up no other.
+- Where those rules leave a job a choice of free tables, it takes one that the fewest other queued jobs name, and on a tie the one that the worker was given first. The oldest job chooses first. A job that any table may cut names none.
+- If `route` or `disable` rules out the table that a job is being sent to, the job is back in its place in the queue at once, and the worker hangs up on that table within a second. That's no failure and no try: the table's pauses, counts and turn stay as they were.
+- A table that's being sent a job that has been canceled is busy until that sending ends, though `tables` shows it as free.
+- A job's list of tables, the disabled tables and the latest worker's tables survive retries, requeues, restarts and power cuts. No decision enables a table, and `enable` doesn't end a table's pause.
+- A worker becomes the latest once it has the spool, so one that's refused doesn't. Until there is one, every table that a command names gets a warning. A command that's refused gives none.
+- Tables are sorted by their names' bytes, so capitals come first.
 - Retries never stop. A job that no table accepts stays queued, with its latest failure on show, until an operator cancels it.
 - A job that has failed on a table prefers another. On that table it lets pass every job that hasn't failed there, until the table starts it. A table that doesn't answer at all counts against no job.
 - Each cut on a table, even one that's held, gives one turn there: of the queued jobs that had failed there by then, the one whose latest failure is longest ago regains its place for one try. Turns aren't saved up, and one isn't used up if the table doesn't answer.
-- Rule 9 outranks "one turn for each cut" if new jobs keep arriving and none is cut. Once 100 jobs have had a first try on a table since its last turn was given, the next job to arrive gives another.
+- Rule 9 outranks "one turn for each cut" if new jobs keep arriving and none is cut. Once 100 jobs have had a first try on a table since its last turn was given, the next job to arrive that it may cut gives another. A job that's routed to the table counts as arriving.
 - When only jobs that have failed on a table are queued, it's offered the one with the fewest failures, and on a tie the oldest. Those counts and the pauses start afresh after a cut, or after a job that was fully sent turns out to be canceled.
 - A new worker forgets the failures and the pauses.
 - A name has 1 to 64 ASCII letters, digits, dots, dashes or underscores, and begins with a letter or a digit. Case matters, so the spool needs a disk on which it does too.
@@ -25,6 +35,7 @@
 - A refused decision changes nothing, and names the job and any stage that it has. For a held job, it also gives the table and the `--hold N` that's needed.
 - An N that isn't a whole number from 1 up is a wrong command line, and so is one of 2^63 or more.
 - A job that was saved with no hold number is in hold 1 if it's held, and otherwise its next hold is 1.
+- A spool that was saved without them has every job on any table, no table disabled, and no latest worker.
 - After the start command, any answer but this job's `DONE` or `CUTTING` holds the job, even a refusal, since the blade may have moved.
 - A table that recovers, or would have reported `DONE` late, doesn't end a hold.
 - A job whose saved instructions are damaged or missing is never sent. It stays queued, with the reason, until it's canceled or the file is restored.
@@ -33,5 +44,5 @@
 - A closed job's record that's damaged or can't be read is an error too, and so is a missing history folder. Its name doesn't become free, unless someone deletes that one record.
 - If the worker can't read or save the ledger, or the spool's folder is replaced, it shuts down as it would at a signal, and exits with 1. A cut whose end it couldn't record is held.
 - A shutdown allows 5 seconds after the grace period for its last saves. It exits with 0 even if it had to hold cuts.
-- What a status or a refusal says of a job survives a power cut, even if it comes from a change that was cut short. If the disk can't be synced, `status` warns of that, and a refusal becomes an error.
+- What `status`, `tables` or a refusal says survives a power cut, even if it comes from a change that was cut short. If the disk can't be synced, the first two warn of that, and a refusal becomes an error.
 - A closed job's instructions are removed, and its record is kept for good. A crash may leave a stray copy of instructions, which is never used.
