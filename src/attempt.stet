@@ -21,7 +21,7 @@ pub fn run(spool: Spool, job: Name, cutter: Cutter, timeouts: Timeouts) -> Outco
   claim before Link.start(_, started) {
     started == job
       and Link.load(_, job, _) returned _
-      and last Spool.record(_, job, :start, _) returned _
+      and last Spool.record(_, job, :start(cutter.name), _) returned _
       and last Shutdown.has_reached(:draining) returned false
   }
 
@@ -37,7 +37,8 @@ pub fn run(spool: Spool, job: Name, cutter: Cutter, timeouts: Timeouts) -> Outco
   // table's word. An operator's decisions are never made for them.
   claim before Spool.record(_, recorded, event, _) {
     recorded == job and match event {
-      :start | :release => not Link.start called
+      :start(table_name) | :release(table_name) =>
+        table_name == cutter.name and not Link.start called
       :lose_track => Link.start called
       :done => Link.start called and Link.wait_for_done(_, job, _) returned _
       :assign(_) | :decide(_, _) => false
@@ -60,7 +61,7 @@ pub fn run(spool: Spool, job: Name, cutter: Cutter, timeouts: Timeouts) -> Outco
   // A job that wasn't started is back in the queue, unless the ledger refused, as after a cancel.
   claim if succeeds {
     Link.start called
-      or Spool.record(_, job, :release, _) returned _
+      or Spool.record(_, job, :release(cutter.name), _) returned _
       or Spool.record failed Refusal(_)
   }
 
@@ -86,7 +87,7 @@ pub fn run(spool: Spool, job: Name, cutter: Cutter, timeouts: Timeouts) -> Outco
   }
 
   // This has to be on the disk before the command goes out, or a crash could lead to a second cut.
-  spool.record(job, :start, "") catch Refusal(_) {
+  spool.record(job, :start(cutter.name), "") catch Refusal(_) {
     Log.line("job {job}: not started on {cutter.name}, because it was canceled")
     return :withdrawn
   }
@@ -126,7 +127,11 @@ fn read_instructions(spool: Spool, job: Name) -> List<u8> fails Fault {
 }
 
 fn release(spool: Spool, job: Name, cutter: Cutter, reason: Str) {
-  spool.record(job, :release, "not started on {cutter.name}: {reason}") catch Refusal(_) {
+  spool.record(
+    job,
+    :release(cutter.name),
+    "not started on {cutter.name}: {reason}",
+  ) catch Refusal(_) {
     Log.line("job {job}: not started on {cutter.name}, because it was canceled")
     return
   }

@@ -43,18 +43,20 @@ pub table Decision | past_tense: Str {
   cancel           | "canceled"
 }
 
+// An attempt names its table until the start, since its job may be taken from it and given to
+// another.
 pub type Event =
   | assign(Name)                   // The worker picked this table.
-  | release                        // The worker gave up, and never sent the start command.
-  | start                          // The worker is about to send the start command.
+  | release(Name)                  // The worker gave up, and never sent the start command.
+  | start(Name)                    // The worker is about to send the start command.
   | done                           // The table said that it finished.
   | lose_track                     // The table didn't say so.
   | decide(Decision, HoldNumber?)  // An operator said what to do, and about which hold.
 
 table next_stage(stage: Stage, event: Event) -> Stage? {
   :queued                            | :assign(name)        => :sending(name)
-  :sending(_) or :cutting(_)         | :release             => :queued
-  :sending(name)                     | :start               => :cutting(name)
+  :sending(_) or :cutting(_)         | :release(_)          => :queued
+  :sending(name)                     | :start(_)            => :cutting(name)
   :cutting(_)                        | :done                => :finished
   :cutting(name)                     | :lose_track          => :held(name)
   :held(_)                           | :decide(:finish, _)  => :finished
@@ -172,8 +174,8 @@ pub fn Ledger.apply(edit self, name: Name, event: Event, note: Str) {
   spec its_hold = (old @jobs).get(name)?.hold_number
   claim succeeds == match event {
     :assign(table_name) => was == :queued and (old self).is_table_free(table_name)
-    :release => was is some(:sending(_) | :cutting(_))
-    :start => was is some(:sending(_))
+    :release(table_name) => was == :sending(table_name) or was == :cutting(table_name)
+    :start(table_name) => was == :sending(table_name)
     :done | :lose_track => was is some(:cutting(_))
     :decide(_, some(number)) => was is some(:held(_)) and its_hold == number
     :decide(decision, none) => decision is :cancel and was is some(:queued | :sending(_))
@@ -183,8 +185,8 @@ pub fn Ledger.apply(edit self, name: Name, event: Event, note: Str) {
   claim if succeeds {
     match event {
       :assign(table_name) => @stage_of(name) == :sending(table_name)
-      :release | :decide(:requeue, _) => @stage_of(name) == :queued
-      :start => was is some(:sending(table_name)) and @stage_of(name) == :cutting(table_name)
+      :release(_) | :decide(:requeue, _) => @stage_of(name) == :queued
+      :start(table_name) => @stage_of(name) == :cutting(table_name)
       :lose_track => was is some(:cutting(table_name)) and @stage_of(name) == :held(table_name)
       :done | :decide(:finish, _) => @stage_of(name) == :finished
       :decide(:cancel, _) => @stage_of(name) == :canceled
@@ -199,7 +201,9 @@ pub fn Ledger.apply(edit self, name: Name, event: Event, note: Str) {
 
   // A cut that may have begun ends as finished or held, unless its start command never went out.
   claim if was is some(:cutting(table_name)) and succeeds {
-    event is :release or @stage_of(name) == :finished or @stage_of(name) == :held(table_name)
+    event == :release(table_name)
+      or @stage_of(name) == :finished
+      or @stage_of(name) == :held(table_name)
   }
 
   // Only a decision that names this very hold ends it, and any such decision does.
@@ -229,6 +233,10 @@ pub fn Ledger.apply(edit self, name: Name, event: Event, note: Str) {
   job = @jobs.get(name) else fail Refusal.no_such_job
   stage = next_stage(job.stage, event) else fail Refusal.wrong_stage(job.stage)
   if event is :assign(table_name) and not @is_table_free(table_name) { fail Refusal.table_in_use }
+  if event is :release(table_name) | :start(table_name) and job.stage.table_name() != table_name {
+    fail Refusal.wrong_stage(job.stage)
+  }
+
   if event is :decide(_, named) { job.require_hold(named) }
 
   hold_number = if job.stage is :held(_) {

@@ -18,24 +18,33 @@ test "a name can't leave its folder or break a message" {
 
 test "a job is sent, cut and finished" {
   expect stage_after([:assign("north")]) == :sending("north")
-  expect stage_after([:assign("north"), :start]) == :cutting("north")
-  expect stage_after([:assign("north"), :start, :done]) == :finished
-  expect stage_after([:assign("north"), :release, :assign("south")]) == :sending("south")
+  expect stage_after([:assign("north"), :start("north")]) == :cutting("north")
+  expect stage_after([:assign("north"), :start("north"), :done]) == :finished
+  expect stage_after([:assign("north"), :release("north"), :assign("south")]) == :sending("south")
 }
 
 test "a job that's canceled while it's being sent can't start" {
-  expect stage_after([:assign("north"), :decide(:cancel, none), :start]) fails :wrong_stage(
-    :canceled
-  )
+  expect stage_after([
+    :assign("north"),
+    :decide(:cancel, none),
+    :start("north"),
+  ]) fails :wrong_stage(:canceled)
+}
+
+test "an attempt can't start or release a job that has gone to another table" {
+  var ledger = ledger_after([:assign("north"), :release("north"), :assign("south")])
+  if each(true, false) { ledger.apply("coat", :start("south"), "") }
+  late = each(Event.start("north"), Event.release("north"))
+  expect ledger.apply("coat", late, "") fails :wrong_stage(_)
 }
 
 test "an operator can't decide a cut that's still running" {
   decision = Event.decide(each(Decision.all), each(some(1), none))
-  expect stage_after([:assign("north"), :start, decision]) fails :wrong_stage(:cutting(_))
+  expect stage_after([:assign("north"), :start("north"), decision]) fails :wrong_stage(:cutting(_))
 }
 
 test "a held table gets no job until an operator decides" {
-  var ledger = ledger_after([:assign("north"), :start, :lose_track])
+  var ledger = ledger_after([:assign("north"), :start("north"), :lose_track])
   expect ledger.apply("skirt", :assign("north"), "") fails :table_in_use
 
   ledger.apply("coat", :decide(each(Decision.all), 1), "")

@@ -87,7 +87,7 @@ test "the pause doubles, up to 32 times the first" {
 test "a table that's busy or held isn't picked" {
   var schedule = Schedule.new(["a", "b", "c"], 1s), jobs = queue_of(["coat", "skirt"])
   jobs.apply("coat", :assign("a"), "")
-  jobs.apply("coat", :start, "")
+  jobs.apply("coat", :start("a"), "")
   jobs.apply("coat", :lose_track, "")
   schedule.begin(Assignment { job: "canceled", table_name: "b" })
   expect schedule.pick(jobs, Clock.monotonic()) == Assignment { job: "skirt", table_name: "c" }

@@ -49,9 +49,9 @@ fn next_job(history: [Attempt], queued: [Name]) -> Name? {
 
 fn end_attempt(edit ledger: Ledger, job: Name, ending: Ending) {
   events: List<Event> = match ending {
-    :refused | :unanswered => [:release]
-    :finished => [:start, :done]
-    :requeued => [:start, :lose_track, :decide(:requeue, ledger.jobs[job].hold_number)]
+    :refused | :unanswered => [:release("north")]
+    :finished => [:start("north"), :done]
+    :requeued => [:start("north"), :lose_track, :decide(:requeue, ledger.jobs[job].hold_number)]
     :canceled => [:decide(:cancel, none)]
   }
 
