@@ -19,20 +19,28 @@ pub fn with_jobs(jobs: [Str], scene: fn()) {
 // These fill two chunks, and differ for each job.
 pub fn instructions_for(job: Str) -> Text { "{job};".repeat(5000).first_bytes(5000) }
 
-pub fn submit(job: Str) {
+pub fn submit(job: Str, options: Str = "") {
   write_file("{job}.cut", instructions_for(job))
-  expect run_command("spool submit {job} {job}.cut").exit_code == 0
+  expect run_command("spool submit {job} {job}.cut {options}").exit_code == 0
 }
 
 pub fn start_worker(options: Str) -> HostProcess {
   start_command("spool run --reply-timeout 2s --cut-timeout 8s {options}")
 }
 
-// Returns the job's line in the status, without its name and with single spaces.
-pub fn status_of(job: Str) -> Text {
-  [_, line] = run_command("spool status {job}").stdout.lines() else return "unknown"
-  line.words().list()[1..].join(" ")
+fn status_words(job: Str) -> List<Text>? {
+  [_, line] = run_command("spool status {job}").stdout.lines() else return none
+  line.words().map(word => "{word}")
 }
+
+// Returns the job's stage, table and note from the status, with single spaces.
+pub fn status_of(job: Str) -> Text {
+  words = status_words(job) else return "unknown"
+  (words[1..3] + words[4..]).join(" ")
+}
+
+// Returns the job's column ON.
+pub fn route_of(job: Str) -> Text { status_words(job).map(words => words[3]) else "unknown" }
 
 pub fn stage_of(job: Str) -> Text { status_of(job).cut(' ').0 }
 

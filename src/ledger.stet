@@ -65,6 +65,28 @@ table next_stage(stage: Stage, event: Event) -> Stage? {
   _                                  | _                    => none
 }
 
+// The only tables that may cut a job. Where a job has no route, any table may.
+pub type Route = List<Name> where not it.is_empty(), "has to name a table"
+
+// Returns the route that has each of these tables once, sorted by name.
+pub fn route_to(table_names: [Name]) -> Route? {
+  claim (result is none) == table_names.is_empty()
+  claim if result is some(route) {
+    every name: Name { route.has(name) == table_names.has(name) }
+  }
+
+  var sorted = table_names.sorted()
+  sorted.dedup()
+  Route.of(sorted)
+}
+
+pub fn allows(route: Route?, table_name: Name) -> Bool {
+  // The claims about where a job is cut mean nothing without this.
+  claim if route is some(names) { result == names.has(table_name) } else { result }
+
+  route is not some(names) or names.has(table_name)
+}
+
 // The size and the CRC-32 of a job's instructions.
 pub data Fingerprint { size: Size, checksum: u32 }
 
@@ -76,6 +98,7 @@ pub data Job {
   // The hold that the job is in, or else its next. It goes up when a hold ends, so that a hold
   // that begins with a crash, when nothing can be saved, has its number already.
   hold_number: HoldNumber = 1,
+  route: Route? = none,
 }
 
 pub Job is Json { is_saved = true }
@@ -136,6 +159,7 @@ pub type Refusal =
   | name_in_use
   | no_such_job
   | table_in_use
+  | table_ruled_out
   | wrong_stage(Stage)
   | wrong_hold(table_name: Name, needed: HoldNumber)
 
@@ -152,16 +176,22 @@ pub fn Ledger.is_table_free(self, table_name: Name) -> Bool {
   every _, job in @jobs { job.stage.table_name() != table_name }
 }
 
-pub fn Ledger.submit(edit self, name: Name, instructions: Fingerprint) {
+// Whether the job is open to this table, however busy either of them is.
+pub fn Ledger.may_cut(self, table_name: Name, name: Name) -> Bool {
+  @jobs.get(name) is some(job) and allows(job.route, table_name)
+}
+
+pub fn Ledger.submit(edit self, name: Name, instructions: Fingerprint, route: Route? = none) {
   // Submitting a job again doesn't queue it again.
   claim fails == (old @jobs).has(name)
   claim if fails { identical(self, old self) } else { @stage_of(name) == :queued }
   claim if succeeds { @jobs.get(name)?.instructions == instructions }
   claim if succeeds { @jobs.get(name)?.hold_number == 1 }
+  claim if succeeds { @jobs.get(name) is some(job) and job.route == route }
   claim every other: Name { other == name or @jobs.get(other) == (old @jobs).get(other) }
 
   if @jobs.has(name) { fail Refusal.name_in_use }
-  @jobs[name] = Job { instructions }
+  @jobs[name] = Job { instructions, route }
 }
 
 pub fn Ledger.apply(edit self, name: Name, event: Event, note: Str) {
@@ -173,9 +203,11 @@ pub fn Ledger.apply(edit self, name: Name, event: Event, note: Str) {
   spec was = (old self).stage_of(name)
   spec its_hold = (old @jobs).get(name)?.hold_number
   claim succeeds == match event {
-    :assign(table_name) => was == :queued and (old self).is_table_free(table_name)
+    :assign(table_name) => was == :queued
+      and (old self).is_table_free(table_name)
+      and (old self).may_cut(table_name, name)
     :release(table_name) => was == :sending(table_name) or was == :cutting(table_name)
-    :start(table_name) => was == :sending(table_name)
+    :start(table_name) => was == :sending(table_name) and (old self).may_cut(table_name, name)
     :done | :lose_track => was is some(:cutting(_))
     :decide(_, some(number)) => was is some(:held(_)) and its_hold == number
     :decide(decision, none) => decision is :cancel and was is some(:queued | :sending(_))
@@ -198,6 +230,11 @@ pub fn Ledger.apply(edit self, name: Name, event: Event, note: Str) {
   // Nothing counts as cut that was never started, and no operator frees a table during its cut.
   claim if succeeds and @stage_of(name) == :finished { was is some(:cutting(_) | :held(_)) }
   claim if was is some(:cutting(_)) and event is :decide(_, _) { fails }
+
+  // No job is cut on the wrong table.
+  claim if succeeds and @jobs.get(name) is some(job) and job.stage is :cutting(table_name) {
+    allows(job.route, table_name)
+  }
 
   // A cut that may have begun ends as finished or held, unless its start command never went out.
   claim if was is some(:cutting(table_name)) and succeeds {
@@ -233,6 +270,10 @@ pub fn Ledger.apply(edit self, name: Name, event: Event, note: Str) {
   job = @jobs.get(name) else fail Refusal.no_such_job
   stage = next_stage(job.stage, event) else fail Refusal.wrong_stage(job.stage)
   if event is :assign(table_name) and not @is_table_free(table_name) { fail Refusal.table_in_use }
+  if event is :assign(table_name) | :start(table_name) and not @may_cut(table_name, name) {
+    fail Refusal.table_ruled_out
+  }
+
   if event is :release(table_name) | :start(table_name) and job.stage.table_name() != table_name {
     fail Refusal.wrong_stage(job.stage)
   }
@@ -245,7 +286,7 @@ pub fn Ledger.apply(edit self, name: Name, event: Event, note: Str) {
     job.hold_number
   }
 
-  @jobs[name] = Job { instructions: job.instructions, stage, note, hold_number }
+  @jobs[name] = Job { ..copy job, stage, note, hold_number }
 }
 
 // Settles the jobs that were in a worker's hands when it ended.

@@ -52,6 +52,16 @@ test "a held table gets no job until an operator decides" {
   expect ledger.stage_of("skirt") == :sending("north")
 }
 
+test "a job is only assigned to a table that may cut it, and only starts on one" {
+  var ledger = Ledger.new()
+  ledger.submit("coat", instructions, route_to(["north", "east"]))
+  expect ledger.apply("coat", :assign("south"), "") fails :table_ruled_out
+
+  ledger.apply("coat", :assign("north"), "")
+  var edited = json.decode_saved<Ledger>(json.encode(ledger).replace(`"north"]`, `"south"]`))
+  expect edited.apply("coat", :start("north"), "") fails :table_ruled_out
+}
+
 test "a saved ledger with two jobs on one table isn't read" {
   var ledger = ledger_after([:assign("north")])
   ledger.apply("skirt", :assign("south"), "")

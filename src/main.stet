@@ -8,7 +8,7 @@ import error
 import io
 import settings
 import ./attempt { Timeouts }
-import ./ledger { Decision, HoldNumber, Name, Refusal }
+import ./ledger { Decision, HoldNumber, Name, Refusal, Route, route_to }
 import ./protocol { Cutter }
 import ./spool { Spool }
 import ./status
@@ -48,13 +48,17 @@ claim never uses files except [
 data Options { spool: cli.File, command: Command }
 
 type Command =
-  | init                                 // make an empty spool
-  | submit(job: Name, file: cli.File)    // queue a file of cutting instructions
-  | status(job: Name?)                   // list the open jobs, or show any one job
-  | finish(job: Name, DecisionOptions)   // mark a held job as cut, and free its table
-  | requeue(job: Name, DecisionOptions)  // cut a held job again, and free its table
-  | cancel(job: Name, DecisionOptions)   // drop a job that's held or hasn't started
-  | run(RunOptions)                      // feed the tables until stopped
+  | init                                              // make an empty spool
+  | submit(job: Name, file: cli.File, SubmitOptions)  // queue a file of cutting instructions
+  | status(job: Name?)                                // list the open jobs, or show any one job
+  | finish(job: Name, DecisionOptions)                // mark a held job as cut, and free its table
+  | requeue(job: Name, DecisionOptions)               // cut a held job again, and free its table
+  | cancel(job: Name, DecisionOptions)                // drop a job that's held or hasn't started
+  | run(RunOptions)                                   // feed the tables until stopped
+
+data SubmitOptions {
+  on: List<Name>,  // a table that may cut the job, given once for each; without it, any may
+}
 
 data DecisionOptions {
   hold: HoldNumber?,  // the hold to end, as status numbers it; a held job needs this
@@ -74,6 +78,7 @@ type Timeout = Duration where it > 0s, "has to be more than 0s"
 type Grace = Duration where it >= 0s, "can't be negative"
 
 Options is cli.Cli { spool as "SPOOL", command as "COMMAND" }
+SubmitOptions is cli.Cli { on as "--on TABLE" }
 DecisionOptions is cli.Cli { hold as "--hold N" }
 RunOptions is cli.Cli { tables as "--table NAME=HOST:PORT" }
 
@@ -86,10 +91,10 @@ fn RunOptions.worker_settings(self) -> worker.Settings {
   }
 }
 
-fn submit(spool: Spool, job: Name, file: Path) {
+fn submit(spool: Spool, job: Name, file: Path, route: Route?) {
   instructions = io.read(file)
   if instructions.is_empty() { fail error.other("{file.display()} is empty") }
-  spool.submit(job, instructions)
+  spool.submit(job, instructions, route)
   Console.print("{job} is queued")
 }
 
@@ -126,7 +131,7 @@ fn run(options: Options) {
   folder = options.spool.path()
   match options.command {
     :init => Spool.create(folder)
-    :submit(job, file) => submit(Spool.open(folder), job, file.path())
+    :submit(job, file, given) => submit(Spool.open(folder), job, file.path(), route_to(given.on))
     :status(job) => print_status(Spool.open(folder), job)
     :finish(job, given) => decide(Spool.open(folder), job, :finish, given.hold)
     :requeue(job, given) => decide(Spool.open(folder), job, :requeue, given.hold)

@@ -22,9 +22,9 @@ test "jobs are listed in the order that they were submitted" {
     expect run_command("spool submit skirt a.cut") == CommandResult { stdout: "skirt is queued\n" }
     expect run_command("spool submit coat a.cut").exit_code == 0
     expect run_command("spool status").stdout == """
-      JOB    STAGE   TABLE  NOTE
-      skirt  queued  -
-      coat   queued  -
+      JOB    STAGE   TABLE  ON  NOTE
+      skirt  queued  -      *
+      coat   queued  -      *
 
       """
   })
@@ -97,8 +97,8 @@ test "a decision that doesn't name its job's hold is refused, says why and chang
 test "a job that's held in an old spool is in hold 1" {
   with_old_spool(() => {
     expect run_command("spool status coat").stdout == """
-      JOB   STAGE  TABLE  NOTE
-      coat  held   north  hold 1: no DONE coat: disconnected
+      JOB   STAGE  TABLE  ON  NOTE
+      coat  held   north  *   hold 1: no DONE coat: disconnected
 
       """
     decision = each(Decision.all)
@@ -122,11 +122,11 @@ test "a closed job leaves the list and gives up its instructions, but can still 
     expect run_command("spool status coat") == refused("there's no such job")
     expect run_command("spool submit coat a.cut").exit_code == 0
     expect run_command("spool cancel coat").exit_code == 0
-    expect run_command("spool status").stdout == "JOB  STAGE  TABLE  NOTE\n"
+    expect run_command("spool status").stdout == "JOB  STAGE  TABLE  ON  NOTE\n"
     expect read_file("spool/instructions/coat") is none
     expect run_command("spool status coat").stdout == """
-      JOB   STAGE     TABLE  NOTE
-      coat  canceled  -      canceled by an operator
+      JOB   STAGE     TABLE  ON  NOTE
+      coat  canceled  -      *   canceled by an operator
 
       """
   })

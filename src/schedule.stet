@@ -1,5 +1,5 @@
 // Decides which job goes to which table, and how long a table rests after a failure.
-import ./ledger { Ledger, Name }
+import ./ledger { Ledger, Name, Route, allows }
 
 // The pause doubles with each repeated failure, at most this many times.
 const max_doublings = 5
@@ -33,7 +33,11 @@ type Track {
   first_tries: Size = 0,
 }
 
-pub type Schedule { tracks: Map<Name, Track>, first_pause: Duration, known_jobs: Set<Name> = Set() }
+pub type Schedule {
+  tracks: Map<Name, Track>,
+  first_pause: Duration,
+  known_routes: Map<Name, Route?> = Map(),
+}
 
 pub fn Schedule.new(table_names: [Name], first_pause: Duration) -> Schedule {
   Schedule { tracks: Map.of(table_names, name => (name, Track {})), first_pause }
@@ -45,11 +49,23 @@ pub fn Schedule.has_idle_table(self, now: MonotonicTime) -> Bool {
 
 // Takes note of the jobs that have arrived, and forgets those that have left the ledger.
 pub fn Schedule.catch_up(edit self, ledger: Ledger, now: MonotonicTime) {
-  has_new_jobs = ledger.jobs.any((name, _) => not @known_jobs.has(name))
-  if has_new_jobs { @known_jobs = Set.of(ledger.jobs.keys()) }
-  for _, edit track in @tracks {
+  changed = ledger.jobs.filter(
+    (name, job) => not (@known_routes.get(name) is some(known) and known == job.route)
+  )
+  for table_name, edit track in @tracks {
     track.failed_at.retain((name, _) => ledger.jobs.has(name))
+
+    // A job arrives at a table when that may first cut it.
+    has_new_jobs = changed.any((name, job) => {
+      allows(job.route, table_name)
+        and not (@known_routes.get(name) is some(known) and allows(known, table_name))
+    })
+
     if has_new_jobs and track.first_tries >= tries_before_extra_turn { track.give_turn(now) }
+  }
+
+  if not changed.is_empty() {
+    @known_routes = Map.of_pairs(ledger.jobs.map((name, job) => (name, job.route)))
   }
 }
 
@@ -57,7 +73,9 @@ pub fn Schedule.catch_up(edit self, ledger: Ledger, now: MonotonicTime) {
 // another table.
 pub fn Schedule.pick(self, ledger: Ledger, now: MonotonicTime) -> Assignment? {
   claim if result is some(picked) {
-    ledger.stage_of(picked.job) == :queued and ledger.is_table_free(picked.table_name)
+    ledger.stage_of(picked.job) == :queued
+      and ledger.is_table_free(picked.table_name)
+      and ledger.may_cut(picked.table_name, picked.job)
   }
 
   // A table that's busy or resting isn't picked.
@@ -69,7 +87,10 @@ pub fn Schedule.pick(self, ledger: Ledger, now: MonotonicTime) -> Assignment? {
   claim if result is none {
     every table_name, track in @tracks {
       every _, job in ledger.jobs {
-        not (job.stage is :queued and track.is_idle(now) and ledger.is_table_free(table_name))
+        not (job.stage is :queued
+          and allows(job.route, table_name)
+          and track.is_idle(now)
+          and ledger.is_table_free(table_name))
       }
     }
   }
@@ -79,14 +100,19 @@ pub fn Schedule.pick(self, ledger: Ledger, now: MonotonicTime) -> Assignment? {
     if picked.is_turn {
       track.turn_given_at is not none
     } else if track.failed_at.has(picked.job) {
-      every name, job in ledger.jobs { job.stage is not :queued or track.failed_at.has(name) }
+      every name, job in ledger.jobs {
+        job.stage is not :queued
+          or not allows(job.route, picked.table_name)
+          or track.failed_at.has(name)
+      }
     }
   }
 
-  queued = ledger.jobs.keys().filter(name => ledger.stage_of(name) == :queued)
   var best: (Int, Assignment)? = none
   for table_name, track in @tracks {
     if not track.is_idle(now) or not ledger.is_table_free(table_name) { continue }
+    queued = ledger.jobs.keys()
+      .filter(name => ledger.stage_of(name) == :queued and ledger.may_cut(table_name, name))
     turn = track.whose_turn(queued)
     job = track.next_job(queued, turn) else continue
     setbacks = track.setbacks(job)

@@ -1,9 +1,13 @@
-import ./ledger { Fingerprint }
+import ./ledger { Fingerprint, route_to }
 
 fn queue_of(jobs: [Name]) -> Ledger {
   var queued = Ledger.new()
   for job in jobs { queued.submit(job, Fingerprint { size: 1, checksum: 0 }) }
   queued
+}
+
+fn submit_to(edit jobs: Ledger, job: Name, table_names: [Name]) {
+  jobs.submit(job, Fingerprint { size: 1, checksum: 0 }, route_to(table_names))
 }
 
 // Makes an attempt for each outcome, a minute apart, and returns what was picked each time.
@@ -143,4 +147,20 @@ test "with no cut, it takes 100 first tries and then a new job to give a turn" {
   schedule.catch_up(queue_of(names), now)
   next = if tries == 100 and has_new_job { 0 } else { tries }
   expect schedule.pick(queue_of(names), now)?.job == names[next]
+}
+
+test "only a new job that a table may cut gives it an extra turn" {
+  var schedule = Schedule.new(["a"], 1s)
+  names: List<Name> = List.filled_by(110, index => "job{index}")
+  var jobs = queue_of(names)
+  schedule.catch_up(jobs, Clock.monotonic())
+  now = schedule.play("a", names[..100].map(name => (name, Outcome.failed)))
+
+  submit_to(edit jobs, "coat", ["b"])
+  schedule.catch_up(jobs, now)
+  expect schedule.pick(jobs, now)?.job == "job100"
+
+  submit_to(edit jobs, "vest", ["a"])
+  schedule.catch_up(jobs, now)
+  expect schedule.pick(jobs, now)?.job == "job0"
 }

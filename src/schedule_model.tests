@@ -1,5 +1,5 @@
 // Compares one table's schedule with a model, which works each answer out from the whole history.
-import ./ledger { Event, Fingerprint, Ledger, Name }
+import ./ledger { Event, Fingerprint, Ledger, Name, route_to }
 import ./schedule { Outcome, Schedule }
 
 // How an attempt can end.
@@ -11,8 +11,16 @@ table Ending | outcome: Outcome {
   unanswered | :unreachable
 }
 
+// The lists that a job can have. The table that's being fed is north.
+table On    | names: List<Name>  | has_north: Bool {
+  anywhere  | []                 | true
+  here      | ["north"]          | true
+  both      | ["north", "south"] | true
+  elsewhere | ["south"]          | false
+}
+
 // `refuse` is an attempt too. It has a case of its own so that refusals are drawn more often.
-type Step = attempt(Ending) | refuse | submit | cancel(place: u8)
+type Step = attempt(Ending) | refuse | submit(On) | cancel(place: u8)
 
 // These are too few for an extra turn, which schedule.tests covers.
 type Steps = List<Step> where it.size <= 60
@@ -61,23 +69,28 @@ fn end_attempt(edit ledger: Ledger, job: Name, ending: Ending) {
 
 test "whatever befalls its attempts, a table is offered jobs in the model's order" (steps: Steps) {
   var schedule = Schedule.new(["north"], 1s), ledger = Ledger.new(), history = List<Attempt>()
-  for at, step in List.filled(6, Step.submit) + steps {
+  var lists = Map<Name, On>()
+  for at, step in List.filled(6, Step.submit(:anywhere)) + steps {
     now = Clock.monotonic() + 1m * at
     ledger.drop_closed_jobs()
     queued = ledger.jobs.keys()
+    for_north = queued.filter(job => lists[job].has_north)
     schedule.catch_up(ledger, now)
     picked = schedule.pick(ledger, now)
-    expect picked?.job == next_job(history, queued)
+    expect picked?.job == next_job(history, for_north)
 
     match step {
-      :submit => ledger.submit("job{at}", Fingerprint { size: 1, checksum: 0 })
+      :submit(on) => {
+        ledger.submit("job{at}", Fingerprint { size: 1, checksum: 0 }, route_to(on.names))
+        lists["job{at}"] = on
+      }
       :cancel(place) => if not queued.is_empty() {
         ledger.apply(queued[place % queued.size], :decide(:cancel, none), "")
       }
       :attempt(_) | :refuse => if picked is some(assignment) {
         ending = if step is :attempt(drawn) { drawn } else { Ending.refused }
         job = assignment.job
-        was_turn = job == whose_turn(history, queued) and ending is not :unanswered
+        was_turn = job == whose_turn(history, for_north) and ending is not :unanswered
         history.push(Attempt { job, ending, was_turn })
         schedule.begin(assignment)
         end_attempt(edit ledger, job, ending)

@@ -9,7 +9,7 @@ import crc
 import error
 import io
 import json { Json }
-import ./ledger { Event, Fingerprint, Job, Ledger, Name, Refusal, Stage }
+import ./ledger { Event, Fingerprint, Job, Ledger, Name, Refusal, Route, Stage }
 import ./schedule { Assignment }
 
 // `opened` is the folder that the path led to at first.
@@ -91,7 +91,7 @@ pub fn Spool.sync(self) {
   io.sync_parent(@ledger_file())
 }
 
-pub fn Spool.submit(self, name: Name, instructions: [u8]) {
+pub fn Spool.submit(self, name: Name, instructions: [u8], route: Route?) {
   // Nothing is written for a name that the ledger or the history has.
   claim before io.save(_, _, _) {
     last Spool.load_closed_job(_, _, name) returned none
@@ -104,6 +104,7 @@ pub fn Spool.submit(self, name: Name, instructions: [u8]) {
     is_written(@instructions_file(name), instructions)
       and saved.stage_of(name) == :queued
       and saved.jobs.get(name)?.instructions == fingerprint_of(instructions)
+      and saved.jobs.get(name)?.route == route
       and last Spool.load returned loaded
       and every other: Name {
         other == name or saved.jobs.get(other) == loaded.jobs.get(other)
@@ -119,7 +120,7 @@ pub fn Spool.submit(self, name: Name, instructions: [u8]) {
   lock = @lock_ledger()
   var ledger = @load(lock)
   if @load_closed_job(lock, name) is not none { fail Refusal.name_in_use }
-  ledger.submit(name, fingerprint)
+  ledger.submit(name, fingerprint, route)
 
   // The instructions go first, so that a crash can't leave a job without them.
   io.save(@instructions_file(name), instructions)

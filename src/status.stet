@@ -1,6 +1,6 @@
 // Describes jobs for an operator.
 import unicode
-import ./ledger { Job, Name, Refusal, Stage }
+import ./ledger { Job, Name, Refusal, Route, Stage }
 
 pub table stage_word(stage: Stage) -> Literal {
   :queued     => "queued"
@@ -16,17 +16,21 @@ pub fn explain(refusal: Refusal) -> LogLine {
     :name_in_use => "that job has been submitted already"
     :no_such_job => "there's no such job"
     :table_in_use => "the table has another job"
+    :table_ruled_out => "the table may not cut that job"
     :wrong_stage(stage) => "not possible, because the job is {stage_word(stage)}"
     :wrong_hold(table_name, needed) =>
       "the job is held on {table_name}, so check that table and then decide with --hold {needed}"
   }
 }
 
+pub fn route_text(route: Route) -> Text { route.join(",") }
+
 pub fn job_table(jobs: Map<Name, Job>) -> Text {
-  var rows: List<List<Text>> = [["JOB", "STAGE", "TABLE", "NOTE"]]
+  var rows: List<List<Text>> = [["JOB", "STAGE", "TABLE", "ON", "NOTE"]]
   for name, job in jobs {
     note = if job.stage is :held(_) { "hold {job.hold_number}: {job.note}" } else { job.note }
-    rows.push([name, "{stage_word(job.stage)}", job.stage.table_name() else "-", note])
+    on = job.route.map(route => route_text(route)) else "*"
+    rows.push([name, "{stage_word(job.stage)}", job.stage.table_name() else "-", on, note])
   }
 
   unicode.format_table(rows, [])

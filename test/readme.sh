@@ -13,5 +13,5 @@ trap 'kill $(jobs -p) 2> /dev/null || true' EXIT
 . ./example.sh > "$output"
 
 grep -q '^north cuts coat ' "$output"
-grep -q '^jammed  *held  *north  *hold 1: ' "$output"
+grep -q '^jammed  *held  *north  *\*  *hold 1: ' "$output"
 grep -q '^jammed is finished$' "$output"
