@@ -181,6 +181,18 @@ pub fn Ledger.may_cut(self, table_name: Name, name: Name) -> Bool {
   @jobs.get(name) is some(job) and allows(job.route, table_name)
 }
 
+// How many queued jobs name each table. A table that none names is left out.
+pub fn Ledger.waiting_counts(self) -> Map<Name, Int> {
+  var counts = Map<Name, Int>()
+  for _, job in @jobs {
+    if job.stage is :queued and job.route is some(route) {
+      for table_name in route { counts.increment(table_name) }
+    }
+  }
+
+  counts
+}
+
 pub fn Ledger.submit(edit self, name: Name, instructions: Fingerprint, route: Route? = none) {
   // Submitting a job again doesn't queue it again.
   claim fails == (old @jobs).has(name)

@@ -49,3 +49,12 @@ test "a job keeps its tables through a retry, a power cut, a requeue and its end
     expect status_of("coat") == "finished - cut on south" and route_of("coat") == "south"
   })
 }
+
+test "a job that may go anywhere leaves a table to one that names it" {
+  with_jobs(["cuff"], () => {
+    submit("coat", "--on north")
+    _ = start_worker(each("{north} {south}", "{south} {north}"))
+    wait(1s)
+    expect status_of("cuff") == "cutting south" and status_of("coat") == "cutting north"
+  })
+}

@@ -70,7 +70,7 @@ pub fn Schedule.catch_up(edit self, ledger: Ledger, now: MonotonicTime) {
 }
 
 // Picks the table whose next job has the fewest setbacks there, so that a job that failed prefers
-// another table.
+// another table. Then the oldest job chooses first, and takes the table that's least in demand.
 pub fn Schedule.pick(self, ledger: Ledger, now: MonotonicTime) -> Assignment? {
   claim if result is some(picked) {
     ledger.stage_of(picked.job) == :queued
@@ -108,16 +108,20 @@ pub fn Schedule.pick(self, ledger: Ledger, now: MonotonicTime) -> Assignment? {
     }
   }
 
-  var best: (Int, Assignment)? = none
+  waiting = ledger.waiting_counts()
+  var best: ((Int, Int, Int), Assignment)? = none
   for table_name, track in @tracks {
     if not track.is_idle(now) or not ledger.is_table_free(table_name) { continue }
     queued = ledger.jobs.keys()
       .filter(name => ledger.stage_of(name) == :queued and ledger.may_cut(table_name, name))
     turn = track.whose_turn(queued)
     job = track.next_job(queued, turn) else continue
-    setbacks = track.setbacks(job)
-    if best is some((fewest, _)) and fewest <= setbacks { continue }
-    best = (setbacks, Assignment { job, table_name, is_turn: job == turn })
+    place = ledger.jobs.position(job) else panic("a queued job is in the ledger")
+
+    // The job may count itself, since it names either all of the tables that may cut it or none.
+    rank = (track.setbacks(job), place, waiting.get(table_name) else 0)
+    if best is some((lowest, _)) and lowest <= rank { continue }
+    best = (rank, Assignment { job, table_name, is_turn: job == turn })
   }
 
   best.map(((_, assignment)) => assignment)

@@ -164,3 +164,45 @@ test "only a new job that a table may cut gives it an extra turn" {
   schedule.catch_up(jobs, now)
   expect schedule.pick(jobs, now)?.job == "job0"
 }
+
+test "a job prefers a table that's in demand to one on which it has failed" {
+  var schedule = Schedule.new(["a", "b"], 1s), jobs = queue_of(["coat"])
+  now = schedule.play("b", [("coat", :failed)])
+  submit_to(edit jobs, "vest", ["a"])
+  expect schedule.pick(jobs, now) == Assignment { job: "coat", table_name: "a" }
+}
+
+// The worker is given a, b and c.
+type Table = a | b | c | unknown
+type Lists = List<List<Table>> where it.size <= 8
+
+// Each job in turn takes the first of its free tables that the fewest other queued jobs name.
+fn model_choices(lists: Lists) -> List<Text> {
+  var free: List<Table> = [:a, :b, :c], placed = List<Int>(), choices = List<Text>()
+  for job, list in lists {
+    others = List.filled_by(lists.size, at => at).filter(at => at != job and not placed.has(at))
+    options = free.filter(option => list.is_empty() or list.has(option))
+    chosen =
+      copy (options.min_by(option => others.count(at => lists[at].has(option))) else continue)
+    free.retain(option => option != chosen)
+    placed.push(job)
+    choices.push("job{job} on {chosen.name}")
+  }
+
+  choices
+}
+
+test "whatever their lists, jobs choose the tables that the model does" (lists: Lists) {
+  var schedule = Schedule.new(["a", "b", "c"], 1s), jobs = Ledger.new(), choices = List<Text>()
+  for job, list in lists {
+    submit_to(edit jobs, "job{job}", list.map(named => "{named.name}"))
+  }
+
+  while schedule.pick(jobs, Clock.monotonic()) is some(picked) {
+    jobs.apply(picked.job, :assign(picked.table_name), "")
+    schedule.begin(picked)
+    choices.push("{picked.job} on {picked.table_name}")
+  }
+
+  expect choices == model_choices(lists)
+}
