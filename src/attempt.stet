@@ -58,7 +58,8 @@ pub fn run(spool: Spool, job: Name, cutter: Cutter, timeouts: Timeouts) -> Outco
       }
   }
 
-  // A job that wasn't started is back in the queue, unless the ledger refused, as after a cancel.
+  // A job that wasn't started is back in the queue, unless the ledger refused, as it does after a
+  // cancel or a recall.
   claim if succeeds {
     Link.start called
       or Spool.record(_, job, :release(cutter.name), _) returned _
@@ -77,31 +78,24 @@ pub fn run(spool: Spool, job: Name, cutter: Cutter, timeouts: Timeouts) -> Outco
   claim if succeeds { (result is :cut) == (Link.start called) }
 
   var link = until(:draining, () => Link.open(cutter, timeouts.reply)) catch fault {
-    release(spool, job, cutter, fault.reason)
-    return :unreachable
+    return release(spool, job, cutter, fault.reason, :unreachable)
   }
 
   until(:draining, () => link.load(job, read_instructions(spool, job))) catch fault {
-    release(spool, job, cutter, fault.reason)
-    return :failed
+    return release(spool, job, cutter, fault.reason, :failed)
   }
 
   // This has to be on the disk before the command goes out, or a crash could lead to a second cut.
   spool.record(job, :start(cutter.name), "") catch Refusal(_) {
-    Log.line("job {job}: not started on {cutter.name}, because it was canceled")
-    return :withdrawn
+    return release(spool, job, cutter, "the spool refused its start", :withdrawn)
   }
 
   // That save can be slow, so these two tests come after it.
   if Shutdown.has_reached(:draining) {
-    release(spool, job, cutter, shutting_down)
-    return :withdrawn
+    return release(spool, job, cutter, shutting_down, :withdrawn)
   }
 
-  link.require_silence() catch fault {
-    release(spool, job, cutter, fault.reason)
-    return :failed
-  }
+  link.require_silence() catch fault { return release(spool, job, cutter, fault.reason, :failed) }
 
   link.start(job) catch fault { return hold(spool, job, fault.reason) }
   Log.line("job {job}: started on {cutter.name}")
@@ -126,17 +120,24 @@ fn read_instructions(spool: Spool, job: Name) -> List<u8> fails Fault {
   spool.read_instructions(job) catch e { fail Fault { reason: "can't read its instructions: {e}" } }
 }
 
-fn release(spool: Spool, job: Name, cutter: Cutter, reason: Str) {
+// Puts a job back in the queue and returns `outcome`, unless an operator has recalled the job.
+fn release(spool: Spool, job: Name, cutter: Cutter, reason: Str, outcome: Outcome) -> Outcome {
   spool.record(
     job,
     :release(cutter.name),
     "not started on {cutter.name}: {reason}",
-  ) catch Refusal(_) {
-    Log.line("job {job}: not started on {cutter.name}, because it was canceled")
-    return
+  ) catch Refusal(refusal) {
+    if refusal is :wrong_stage(:canceled) {
+      Log.line("job {job}: not started on {cutter.name}, because it was canceled")
+      return outcome
+    }
+
+    Log.line("job {job}: not started on {cutter.name}, because an operator ruled that table out")
+    return :recalled
   }
 
   Log.line("job {job}: queued again, not started on {cutter.name}: {reason}")
+  outcome
 }
 
 fn hold(spool: Spool, job: Name, reason: Str) -> Outcome {

@@ -10,6 +10,8 @@ pub const cut_time = 5s
 // The replies that a table gives, in order.
 pub type Step = greeting | accept | first_ack | later_ack | ready | done
 
+pub const steps_before_start: List<Step> = [:greeting, :accept, :first_ack, :later_ack, :ready]
+
 // What a table can do in place of a reply.
 pub type Trouble = stall | refuse | disconnect | wrong_reply | half_reply | endless_line
 
@@ -21,6 +23,7 @@ pub data Cut { table_name: Text, job: Text, instructions: List<u8> }
 
 pub shared port Factory = Floor {
   plan_trouble,
+  plan_delay,
   plan_withdrawal,
   refuse_always,
   inspect,
@@ -31,6 +34,7 @@ pub shared port Factory = Floor {
   visit,
   offer,
   take_trouble,
+  take_delay,
   take_withdrawal,
   begin_cut,
   end_cut,
@@ -38,6 +42,7 @@ pub shared port Factory = Floor {
 
 pub type Floor {
   troubles: List<(Text, Step, Trouble)> = [],
+  delays: Map<(Text, Step), Duration> = Map(),
   withdrawal: Withdrawal? = none,
   always_refused: Set<Text> = Set(),
   // The tables that have begun a cut, and haven't reported its end or been inspected.
@@ -53,6 +58,11 @@ pub fn Floor.new() -> Floor { Floor {} }
 // The table has this trouble once, the next time that it gets to this step.
 pub fn Floor.plan_trouble(edit self, table_name: Str, step: Step, trouble: Trouble) {
   @troubles.push((table_name, step, trouble))
+}
+
+// The table waits this long, the next time that it gets to this step, and then goes on.
+pub fn Floor.plan_delay(edit self, table_name: Text, step: Step, delay: Duration) {
+  @delays[(table_name, step)] = delay
 }
 
 // The next table to get ready backs out in this way.
@@ -79,6 +89,10 @@ pub fn Floor.offer(edit self, table_name: Str, job: Str) -> Bool {
 pub fn Floor.take_trouble(edit self, table_name: Str, step: Step) -> Trouble? {
   at = try @troubles.find_where(planned => planned.0 == table_name and planned.1 == step)
   @troubles.remove(at).2
+}
+
+pub fn Floor.take_delay(edit self, table_name: Text, step: Step) -> Duration? {
+  @delays.swap_remove((table_name, step))
 }
 
 pub fn Floor.take_withdrawal(edit self) -> Withdrawal? { @withdrawal.take() }
@@ -169,6 +183,10 @@ fn Session.cut(edit self, job: Str) {
 
 fn Session.reply(edit self, step: Step, line: Str) {
   expect @unread.is_empty()  // The worker waits for each reply.
+  if Factory.take_delay(@table_name, step) is some(delay) and tasks.sleep(delay) is not :woke {
+    fail HungUp {}
+  }
+
   @make_trouble(step, line)
   @connection.add("{line}\n")
 }

@@ -112,6 +112,12 @@ fn Job.require_hold(self, number: HoldNumber?) {
   }
 }
 
+// Takes a job back from the table that it's being sent to.
+fn Job.recall(edit self, table_name: Name, reason: Str) {
+  @stage = :queued
+  @note = "not started on {table_name}: {reason}"
+}
+
 // The jobs are in the order that they were submitted.
 pub type Ledger { pub readonly jobs: Map<Name, Job> }
   // No table has two jobs, and a held job counts as one.
@@ -301,6 +307,31 @@ pub fn Ledger.apply(edit self, name: Name, event: Event, note: Str) {
   @jobs[name] = Job { ..copy job, stage, note, hold_number }
 }
 
+pub fn Ledger.reroute(edit self, name: Name, route: Route?) {
+  spec was = (old self).stage_of(name)
+  claim succeeds == (was is some(:queued | :sending(_) | :held(_)))
+  claim if fails { identical(self, old self) }
+  claim if succeeds { @jobs.get(name) is some(job) and job.route == route }
+
+  // The job stays as it was, unless it's being sent to a table that's now ruled out.
+  claim if was is some(:sending(table_name)) and not allows(route, table_name) {
+    @stage_of(name) == :queued
+  } else {
+    @stage_of(name) == was
+  }
+
+  // Every job keeps its place, and no other changes.
+  claim @jobs.keys() == (old @jobs).keys()
+  claim every other: Name { other == name or @jobs.get(other) == (old @jobs).get(other) }
+
+  edit job = @jobs.get(name) else fail Refusal.no_such_job
+  if job.stage is not (:queued | :sending(_) | :held(_)) { fail Refusal.wrong_stage(job.stage) }
+  job.route = route
+  if job.stage is :sending(table_name) and not allows(route, table_name) {
+    job.recall(table_name, "it was routed elsewhere")
+  }
+}
+
 // Settles the jobs that were in a worker's hands when it ended.
 pub fn Ledger.recover(edit self) {
   claim every name: Name { @jobs.has(name) == (old @jobs).has(name) }
@@ -316,9 +347,7 @@ pub fn Ledger.recover(edit self) {
 
   for _, edit job in @jobs {
     match job.stage {
-      :sending(table_name) => {
-        job = Job { ..job, stage: :queued, note: "not started on {table_name}: the worker ended" }
-      }
+      :sending(table_name) => job.recall(table_name, "the worker ended")
       :cutting(table_name) => {
         job = Job { ..job, stage: :held(table_name), note: "the worker ended during the cut" }
       }

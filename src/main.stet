@@ -31,6 +31,7 @@ claim never uses Spool.save except [
   Spool.submit,
   Spool.assign,
   Spool.record,
+  Spool.reroute,
 ]
 
 claim never uses Spool.write_ledger except [Spool.save]
@@ -50,6 +51,7 @@ data Options { spool: cli.File, command: Command }
 type Command =
   | init                                              // make an empty spool
   | submit(job: Name, file: cli.File, SubmitOptions)  // queue a file of cutting instructions
+  | route(job: Name, RouteOptions)                    // change which tables may cut a job
   | status(job: Name?)                                // list the open jobs, or show any one job
   | finish(job: Name, DecisionOptions)                // mark a held job as cut, and free its table
   | requeue(job: Name, DecisionOptions)               // cut a held job again, and free its table
@@ -59,6 +61,11 @@ type Command =
 data SubmitOptions {
   on: List<Name>,  // a table that may cut the job, given once for each; without it, any may
 }
+
+data RouteOptions {
+  on: List<Name>,  // a table that may cut the job, given once for each
+  is_any: Bool,    // let any table cut it
+} where is_any == on.is_empty(), "either --on or --any is needed, and not both"
 
 data DecisionOptions {
   hold: HoldNumber?,  // the hold to end, as status numbers it; a held job needs this
@@ -79,6 +86,7 @@ type Grace = Duration where it >= 0s, "can't be negative"
 
 Options is cli.Cli { spool as "SPOOL", command as "COMMAND" }
 SubmitOptions is cli.Cli { on as "--on TABLE" }
+RouteOptions is cli.Cli { on as "--on TABLE", is_any as "--any" }
 DecisionOptions is cli.Cli { hold as "--hold N" }
 RunOptions is cli.Cli { tables as "--table NAME=HOST:PORT" }
 
@@ -96,6 +104,11 @@ fn submit(spool: Spool, job: Name, file: Path, route: Route?) {
   if instructions.is_empty() { fail error.other("{file.display()} is empty") }
   spool.submit(job, instructions, route)
   Console.print("{job} is queued")
+}
+
+fn reroute(spool: Spool, job: Name, route: Route?) {
+  spool.reroute(job, route)
+  Console.print("{job} may be cut on {status.route_text(route) else "any table"}")
 }
 
 fn print_status(spool: Spool, job: Name?) {
@@ -132,6 +145,7 @@ fn run(options: Options) {
   match options.command {
     :init => Spool.create(folder)
     :submit(job, file, given) => submit(Spool.open(folder), job, file.path(), route_to(given.on))
+    :route(job, given) => reroute(Spool.open(folder), job, route_to(given.on))
     :status(job) => print_status(Spool.open(folder), job)
     :finish(job, given) => decide(Spool.open(folder), job, :finish, given.hold)
     :requeue(job, given) => decide(Spool.open(folder), job, :requeue, given.hold)
@@ -145,7 +159,7 @@ fn run(options: Options) {
 }
 
 fn report_refusal(command: Command, refusal: Refusal) -> u8 {
-  if command is :finish(job, _) | :requeue(job, _) | :cancel(job, _) {
+  if command is :route(job, _) | :finish(job, _) | :requeue(job, _) | :cancel(job, _) {
     io.report(1, "spooler: {job}: {status.explain(refusal)}")
   } else {
     io.report(1, "spooler: {status.explain(refusal)}")

@@ -117,6 +117,20 @@ test "a hold's number has to be a whole number from 1 up" {
   })
 }
 
+test "a route needs either --on or --any, and a table's name has to be a name" {
+  with_old_spool(() => {
+    command = each(
+      "route vest",
+      "route vest --any --on west",
+      "route vest --on",
+      "route vest --on east,west",
+      "submit hood a.cut --on ../west",
+    )
+
+    expect run_command("spool {command}").exit_code == 2
+  })
+}
+
 test "a closed job leaves the list and gives up its instructions, but can still be looked up" {
   with_spool(() => {
     expect run_command("spool status coat") == refused("there's no such job")

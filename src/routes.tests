@@ -1,9 +1,10 @@
 // A job only goes to the tables that may cut it.
-import server/scenarios { power_loss, run_command, wait }
+import sim
+import server/scenarios { CommandResult, power_loss, run_command, wait }
 import ./factory {
   north, route_of, south, stage_of, start_worker, status_of, submit, unplugged, with_jobs,
 }
-import ./fake_tables { Factory, Floor, started_cuts }
+import ./fake_tables { Factory, Floor, started_cuts, steps_before_start }
 
 with scenarios, Factory = Floor.new()
 
@@ -56,5 +57,114 @@ test "a job that may go anywhere leaves a table to one that names it" {
     _ = start_worker(each("{north} {south}", "{south} {north}"))
     wait(1s)
     expect status_of("cuff") == "cutting south" and status_of("coat") == "cutting north"
+  })
+}
+
+test "a route replaces or lifts a queued job's list, and the job keeps its place" {
+  with_jobs([], () => {
+    submit("coat", "--on west")
+    submit("vest")
+    expect run_command("spool route coat --on south --on east --on south").stdout
+      == "coat may be cut on east,south\n"
+    expect route_of("coat") == "east,south"
+    expect run_command("spool route coat --any")
+      == CommandResult { stdout: "coat may be cut on any table\n" }
+    _ = start_worker(north)
+    wait(1s)
+    expect started_cuts() == ["coat on north"]
+  })
+}
+
+test "a job that's routed away as it's sent is cut elsewhere, whatever the first table does next" {
+  step = each(steps_before_start)
+  with_jobs([], () => {
+    submit("coat", "--on north")
+    Factory.plan_delay("north", step, each(100ms, 400ms, 1500ms))
+    if each(true, false) {
+      Factory.plan_trouble("north", step, each(:refuse, :disconnect, :stall))
+    }
+
+    _ = start_worker("{north} {south} --retry-pause 1h")
+    wait(50ms)
+    expect run_command("spool route coat --on south").exit_code == 0
+    wait(3s)
+    expect status_of("coat") == "cutting south" and started_cuts() == ["coat on south"]
+  })
+}
+
+test "a job that's routed away keeps its place, and the table's trouble with it is no failure" {
+  step = each(steps_before_start)
+  with_jobs(["coat", "vest"], () => {
+    Factory.plan_delay("north", step, 200ms)
+    Factory.plan_trouble("north", step, each(:refuse, :disconnect, :stall))
+    _ = start_worker("{north} --retry-pause 1h")
+    wait(100ms)
+    expect run_command("spool route coat --on south").exit_code == 0
+    expect status_of("coat") == "queued - not started on north: it was routed elsewhere"
+    expect run_command("spool route coat --any").exit_code == 0
+    wait(3s)
+    expect started_cuts() == ["coat on north"]
+  })
+}
+
+test "a route that keeps the table that a job is being sent to doesn't disturb it" {
+  with_jobs([], () => {
+    submit("coat", "--on north")
+    Factory.plan_delay("north", :ready, 1500ms)
+    _ = start_worker("{north} {south}")
+    wait(100ms)
+    expect run_command("spool route coat {each("--on north --on south", "--any")}").exit_code == 0
+    wait(2s)
+    expect Factory.visits() == 1 and started_cuts() == ["coat on north"]
+  })
+}
+
+test "a job that's cutting, closed or unknown can't be routed" {
+  with_jobs(["coat"], () => {
+    _ = start_worker("{north} {south}")
+    for stage in ["cutting", "finished"] {
+      wait(3s)
+      refusal = "spooler: coat: not possible, because the job is {stage}\n"
+      expect run_command("spool route coat --on south")
+        == CommandResult { exit_code: 1, stderr: refusal }
+    }
+
+    expect status_of("coat") == "finished - cut on north" and route_of("coat") == "*"
+    expect run_command("spool route cape --any")
+      == CommandResult { exit_code: 1, stderr: "spooler: cape: there's no such job\n" }
+  })
+}
+
+test "a held job that's routed stays held where it is, until it's requeued" {
+  with_jobs(["coat"], () => {
+    Factory.plan_trouble("north", :done, :disconnect)
+    _ = start_worker("{north} {south}")
+    wait(7s)
+    expect run_command("spool route coat --on south").exit_code == 0
+    wait(7s)
+    expect status_of("coat") == "held north hold 1: no DONE coat: disconnected"
+    expect Factory.visits() == 1
+
+    Factory.allow_another_cut("coat")
+    expect run_command("spool requeue coat --hold 1").exit_code == 0
+    wait(1s)
+    expect started_cuts() == ["coat on north", "coat on south"]
+  })
+}
+
+test "a route that races with the start either moves the cut or is refused" {
+  with_jobs(["coat"], () => {
+    delay = 5ms * each(0..12)
+    was_routed = simulate(only: [], () => {
+      sim.set_max_delay(50ms)  // A task that's seconds late would look like a table that stalls.
+      _ = start_worker("{north} {south}")
+      wait(delay)
+      run_command("spool route coat --on south").exit_code == 0
+    })
+
+    wait(7s)
+    table_name = if was_routed { "south" } else { "north" }
+    expect started_cuts() == ["coat on {table_name}"]
+    expect status_of("coat") == "finished - cut on {table_name}"
   })
 }

@@ -15,6 +15,7 @@ pub data Assignment { job: Name, table_name: Name, is_turn: Bool = false }
 pub type Outcome =
   | cut          // The cut may have begun.
   | withdrawn    // The job was canceled, or the worker is shutting down.
+  | recalled     // An operator ruled this table out, so the attempt counts for nothing.
   | failed       // The table answered, but this job didn't get as far as starting.
   | unreachable  // The table didn't answer, which says nothing about the job.
 
@@ -134,20 +135,26 @@ pub fn Schedule.begin(edit self, assignment: Assignment) {
 }
 
 pub fn Schedule.end(edit self, assignment: Assignment, outcome: Outcome, now: MonotonicTime) {
-  // A cut gives a turn, and a turn is for one try that the table answers.
+  // A cut gives a turn, and a turn is for one try that the table answers and that isn't recalled.
   spec was = (old @tracks).get(assignment.table_name)
   claim if was is some(earlier) and @tracks.get(assignment.table_name) is some(later) {
     if outcome is :cut {
       later.turn_given_at == now
-    } else if assignment.is_turn and outcome is not :unreachable {
+    } else if assignment.is_turn and outcome is not (:unreachable | :recalled) {
       later.turn_given_at is none
     } else {
       later.turn_given_at == earlier.turn_given_at
     }
   }
 
+  // A recall frees the table, and is held against neither it nor the job.
+  claim if outcome is :recalled and was is some(earlier) {
+    @tracks.get(assignment.table_name) == Track { ..earlier, is_busy: false }
+  }
+
   edit track = @tracks.get(assignment.table_name) else panic("only known tables are picked")
-  if outcome is not :unreachable {
+  track.is_busy = false
+  if outcome is not (:unreachable | :recalled) {
     if assignment.is_turn { track.turn_given_at = none }
     if not track.failed_at.has(assignment.job) { track.first_tries += 1 }
   }
@@ -159,6 +166,7 @@ pub fn Schedule.end(edit self, assignment: Assignment, outcome: Outcome, now: Mo
       return track.start_afresh()
     }
     :withdrawn => return track.start_afresh()
+    :recalled => return
     :unreachable => {
       track.missed_connections += 1
       track.missed_connections
@@ -173,7 +181,6 @@ pub fn Schedule.end(edit self, assignment: Assignment, outcome: Outcome, now: Mo
   }
 
   track.rests_until = now + @first_pause * 2.pow(min(times_failed - 1, max_doublings))
-  track.is_busy = false
 }
 
 fn Track.give_turn(edit self, now: MonotonicTime) {
@@ -182,7 +189,6 @@ fn Track.give_turn(edit self, now: MonotonicTime) {
 }
 
 fn Track.start_afresh(edit self) {
-  @is_busy = false
   @missed_connections = 0
   @failures.clear()
 }

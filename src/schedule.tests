@@ -149,7 +149,7 @@ test "with no cut, it takes 100 first tries and then a new job to give a turn" {
   expect schedule.pick(queue_of(names), now)?.job == names[next]
 }
 
-test "only a new job that a table may cut gives it an extra turn" {
+test "only a job that's new to a table, and that it may cut, gives it an extra turn" {
   var schedule = Schedule.new(["a"], 1s)
   names: List<Name> = List.filled_by(110, index => "job{index}")
   var jobs = queue_of(names)
@@ -160,7 +160,7 @@ test "only a new job that a table may cut gives it an extra turn" {
   schedule.catch_up(jobs, now)
   expect schedule.pick(jobs, now)?.job == "job100"
 
-  submit_to(edit jobs, "vest", ["a"])
+  if each(true, false) { submit_to(edit jobs, "vest", ["a"]) } else { jobs.reroute("coat", none) }
   schedule.catch_up(jobs, now)
   expect schedule.pick(jobs, now)?.job == "job0"
 }

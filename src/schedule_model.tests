@@ -9,6 +9,7 @@ table Ending | outcome: Outcome {
   requeued   | :cut
   canceled   | :withdrawn
   unanswered | :unreachable
+  recalled   | :recalled
 }
 
 // The lists that a job can have. The table that's being fed is north.
@@ -20,7 +21,7 @@ table On    | names: List<Name>  | has_north: Bool {
 }
 
 // `refuse` is an attempt too. It has a case of its own so that refusals are drawn more often.
-type Step = attempt(Ending) | refuse | submit(On) | cancel(place: u8)
+type Step = attempt(Ending) | refuse | submit(On) | cancel(place: u8) | route(place: u8, On)
 
 // These are too few for an extra turn, which schedule.tests covers.
 type Steps = List<Step> where it.size <= 60
@@ -61,10 +62,12 @@ fn end_attempt(edit ledger: Ledger, job: Name, ending: Ending) {
     :finished => [:start("north"), :done]
     :requeued => [:start("north"), :lose_track, :decide(:requeue, ledger.jobs[job].hold_number)]
     :canceled => [:decide(:cancel, none)]
+    :recalled => []
   }
 
   ledger.apply(job, :assign("north"), "")
   for event in events { ledger.apply(job, event, "") }
+  if ending is :recalled { ledger.reroute(job, route_to(On.elsewhere.names)) }
 }
 
 test "whatever befalls its attempts, a table is offered jobs in the model's order" (steps: Steps) {
@@ -87,11 +90,21 @@ test "whatever befalls its attempts, a table is offered jobs in the model's orde
       :cancel(place) => if not queued.is_empty() {
         ledger.apply(queued[place % queued.size], :decide(:cancel, none), "")
       }
+      :route(place, on) => if not queued.is_empty() {
+        job = queued[place % queued.size]
+        ledger.reroute(job, route_to(on.names))
+        lists[job] = on
+      }
       :attempt(_) | :refuse => if picked is some(assignment) {
         ending = if step is :attempt(drawn) { drawn } else { Ending.refused }
         job = assignment.job
         was_turn = job == whose_turn(history, for_north) and ending is not :unanswered
-        history.push(Attempt { job, ending, was_turn })
+        if ending is :recalled {
+          lists[job] = :elsewhere
+        } else {
+          history.push(Attempt { job, ending, was_turn })
+        }
+
         schedule.begin(assignment)
         end_attempt(edit ledger, job, ending)
         schedule.end(assignment, ending.outcome, now)

@@ -160,14 +160,30 @@ pub fn Spool.record(self, name: Name, event: Event, note: Str) -> ignorable Job 
 
   lock = @lock_ledger()
   var ledger = @load(lock)
-  if not ledger.jobs.has(name) and @load_closed_job(lock, name) is some(closed) {
-    fail Refusal.wrong_stage(closed.stage)
-  }
-
+  @refuse_if_in_history(lock, ledger, name)
   ledger.apply(name, event, note)
   changed = copy (ledger.jobs.get(name) else panic("an event leaves its job in the ledger"))
   @save(lock, ledger)
   changed
+}
+
+pub fn Spool.reroute(self, name: Name, route: Route?) {
+  // What's saved is the loaded ledger, after this change and no other.
+  claim before Ledger.reroute(ledger, job, given) {
+    is_loaded(ledger) and job == name and given == route
+  }
+
+  claim before Spool.save(_, _, saved) {
+    any Ledger.reroute(changed, _, _) returned _ { identical(changed, saved) }
+  }
+
+  claim if succeeds { Spool.save returned _ }
+
+  lock = @lock_ledger()
+  var ledger = @load(lock)
+  @refuse_if_in_history(lock, ledger, name)
+  ledger.reroute(name, route)
+  @save(lock, ledger)
 }
 
 // Fails unless they're the ones that were submitted, since damaged instructions ruin cloth too.
@@ -251,6 +267,13 @@ fn Spool.load(self, lock: LedgerLock) -> Ledger {
   var ledger = decode<Ledger, StagedJobs>(@ledger_file(), io.read(@ledger_file()))
   if @try_worker_lock(lock) is not none { ledger.recover() }
   ledger
+}
+
+// The ledger would say that there's no such job.
+fn Spool.refuse_if_in_history(self, lock: LedgerLock, ledger: Ledger, name: Name) {
+  if not ledger.jobs.has(name) and @load_closed_job(lock, name) is some(closed) {
+    fail Refusal.wrong_stage(closed.stage)
+  }
 }
 
 // A job that this doesn't find may be submitted and cut, so any doubt has to be a failure.

@@ -23,13 +23,13 @@ pub fn explain(refusal: Refusal) -> LogLine {
   }
 }
 
-pub fn route_text(route: Route) -> Text { route.join(",") }
+pub fn route_text(route: Route?) -> Text? { route.map(names => names.join(",")) }
 
 pub fn job_table(jobs: Map<Name, Job>) -> Text {
   var rows: List<List<Text>> = [["JOB", "STAGE", "TABLE", "ON", "NOTE"]]
   for name, job in jobs {
     note = if job.stage is :held(_) { "hold {job.hold_number}: {job.note}" } else { job.note }
-    on = job.route.map(route => route_text(route)) else "*"
+    on = route_text(job.route) else "*"
     rows.push([name, "{stage_word(job.stage)}", job.stage.table_name() else "-", on, note])
   }
 

@@ -5,11 +5,9 @@ import server/scenarios {
 import ./factory {
   instructions_for, north, south, stage_of, start_worker, status_of, submit, unplugged, with_jobs,
 }
-import ./fake_tables { Factory, Floor, Step, Trouble, Withdrawal, started_cuts }
+import ./fake_tables { Factory, Floor, Trouble, Withdrawal, started_cuts, steps_before_start }
 
 with scenarios, Factory = Floor.new()
-
-const steps_before_start: List<Step> = [:greeting, :accept, :first_ack, :later_ack, :ready]
 
 test "the tables cut at the same time, each one job at a time, oldest first" {
   with_jobs(["coat", "skirt", "vest"], () => {
