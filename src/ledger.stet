@@ -119,7 +119,7 @@ fn Job.recall(edit self, table_name: Name, reason: Str) {
 }
 
 // The jobs are in the order that they were submitted.
-pub type Ledger { pub readonly jobs: Map<Name, Job> }
+pub type Ledger { pub readonly jobs: Map<Name, Job>, pub readonly disabled: Set<Name> = Set() }
   // No table has two jobs, and a held job counts as one.
   // allow(slow-guard): The inner loop only runs once for each table.
   claim every name, job in @jobs {
@@ -158,6 +158,8 @@ pub type Ledger { pub readonly jobs: Map<Name, Job> }
       }
     }
   }
+  // A table is only disabled or enabled on purpose, so never by a decision or a restart.
+  claim every method except [disable, enable] { identical(@disabled, old @disabled) }
 
 pub Ledger is Json { is_saved = true }
 
@@ -182,9 +184,17 @@ pub fn Ledger.is_table_free(self, table_name: Name) -> Bool {
   every _, job in @jobs { job.stage.table_name() != table_name }
 }
 
-// Whether the job is open to this table, however busy either of them is.
+// Whether the table is enabled and the job's route allows it, however busy either of them is.
 pub fn Ledger.may_cut(self, table_name: Name, name: Name) -> Bool {
-  @jobs.get(name) is some(job) and allows(job.route, table_name)
+  @jobs.get(name) is some(job) and allows(job.route, table_name) and not @disabled.has(table_name)
+}
+
+pub fn Ledger.job_on(self, table_name: Name) -> Name? {
+  for name, job in @jobs {
+    if job.stage.table_name() == table_name { return name }
+  }
+
+  none
 }
 
 // How many queued jobs name each table. A table that none names is left out.
@@ -249,9 +259,9 @@ pub fn Ledger.apply(edit self, name: Name, event: Event, note: Str) {
   claim if succeeds and @stage_of(name) == :finished { was is some(:cutting(_) | :held(_)) }
   claim if was is some(:cutting(_)) and event is :decide(_, _) { fails }
 
-  // No job is cut on the wrong table.
+  // No cut begins on the wrong table, or on one that's out of service.
   claim if succeeds and @jobs.get(name) is some(job) and job.stage is :cutting(table_name) {
-    allows(job.route, table_name)
+    allows(job.route, table_name) and not @disabled.has(table_name)
   }
 
   // A cut that may have begun ends as finished or held, unless its start command never went out.
@@ -330,6 +340,37 @@ pub fn Ledger.reroute(edit self, name: Name, route: Route?) {
   if job.stage is :sending(table_name) and not allows(route, table_name) {
     job.recall(table_name, "it was routed elsewhere")
   }
+}
+
+pub fn Ledger.disable(edit self, table_name: Name) {
+  claim every other: Name {
+    @disabled.has(other) == (other == table_name or (old @disabled).has(other))
+  }
+
+  // A job that's being sent there is queued in its old place, and no other changes.
+  claim @jobs.keys() == (old @jobs).keys()
+  claim every name, job in old @jobs {
+    if job.stage == :sending(table_name) {
+      @stage_of(name) == :queued
+    } else {
+      @jobs.get(name) == job
+    }
+  }
+
+  @disabled.add(table_name)
+  for _, edit job in @jobs {
+    if job.stage == :sending(table_name) { job.recall(table_name, "the table was disabled") }
+  }
+}
+
+pub fn Ledger.enable(edit self, table_name: Name) {
+  claim every other: Name {
+    @disabled.has(other) == (other != table_name and (old @disabled).has(other))
+  }
+
+  claim identical(@jobs, old @jobs)
+
+  @disabled.swap_remove(table_name)
 }
 
 // Settles the jobs that were in a worker's hands when it ended.

@@ -62,6 +62,13 @@ test "a job is only assigned to a table that may cut it, and only starts on one"
   expect edited.apply("coat", :start("north"), "") fails :table_ruled_out
 }
 
+test "a disabled table isn't assigned a job, and doesn't start the one that it was being sent" {
+  var ledger = ledger_after([:assign("north")])
+  ledger.disable("north")
+  expect ledger.apply("coat", :start("north"), "") fails :wrong_stage(:queued)
+  expect ledger.apply("coat", :assign("north"), "") fails :table_ruled_out
+}
+
 test "a saved ledger with two jobs on one table isn't read" {
   var ledger = ledger_after([:assign("north")])
   ledger.apply("skirt", :assign("south"), "")

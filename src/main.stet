@@ -32,6 +32,8 @@ claim never uses Spool.save except [
   Spool.assign,
   Spool.record,
   Spool.reroute,
+  Spool.disable,
+  Spool.enable,
 ]
 
 claim never uses Spool.write_ledger except [Spool.save]
@@ -56,6 +58,8 @@ type Command =
   | finish(job: Name, DecisionOptions)                // mark a held job as cut, and free its table
   | requeue(job: Name, DecisionOptions)               // cut a held job again, and free its table
   | cancel(job: Name, DecisionOptions)                // drop a job that's held or hasn't started
+  | disable(table: Name)                              // give a table no more jobs
+  | enable(table: Name)                               // give a disabled table jobs again
   | run(RunOptions)                                   // feed the tables until stopped
 
 data SubmitOptions {
@@ -111,6 +115,17 @@ fn reroute(spool: Spool, job: Name, route: Route?) {
   Console.print("{job} may be cut on {status.route_text(route) else "any table"}")
 }
 
+fn disable(spool: Spool, table_name: Name) {
+  cutting = spool.disable(table_name)
+  Console.print("{table_name} is disabled")
+  if cutting is some(job) { Console.print("{job} is still being cut there") }
+}
+
+fn enable(spool: Spool, table_name: Name) {
+  spool.enable(table_name)
+  Console.print("{table_name} is enabled")
+}
+
 fn print_status(spool: Spool, job: Name?) {
   jobs = match job {
     some(name) => Map.of_pairs([(name, spool.find(name) else fail Refusal.no_such_job)])
@@ -150,6 +165,8 @@ fn run(options: Options) {
     :finish(job, given) => decide(Spool.open(folder), job, :finish, given.hold)
     :requeue(job, given) => decide(Spool.open(folder), job, :requeue, given.hold)
     :cancel(job, given) => decide(Spool.open(folder), job, :cancel, given.hold)
+    :disable(table_name) => disable(Spool.open(folder), table_name)
+    :enable(table_name) => enable(Spool.open(folder), table_name)
     :run(given) => worker.run(Spool.open(folder), given.worker_settings())
   } catch Refusal(refusal) {
     // A refusal can tell an operator that their earlier try worked.

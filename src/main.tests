@@ -125,6 +125,9 @@ test "a route needs either --on or --any, and a table's name has to be a name" {
       "route vest --on",
       "route vest --on east,west",
       "submit hood a.cut --on ../west",
+      "disable",
+      "disable .west",
+      "enable *",
     )
 
     expect run_command("spool {command}").exit_code == 2

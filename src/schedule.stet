@@ -91,7 +91,8 @@ pub fn Schedule.pick(self, ledger: Ledger, now: MonotonicTime) -> Assignment? {
         not (job.stage is :queued
           and allows(job.route, table_name)
           and track.is_idle(now)
-          and ledger.is_table_free(table_name))
+          and ledger.is_table_free(table_name)
+          and not ledger.disabled.has(table_name))
       }
     }
   }

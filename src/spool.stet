@@ -186,6 +186,38 @@ pub fn Spool.reroute(self, name: Name, route: Route?) {
   @save(lock, ledger)
 }
 
+// Returns the job that's still being cut there, if any.
+pub fn Spool.disable(self, table_name: Name) -> Name? {
+  claim before Ledger.disable(ledger, given) { is_loaded(ledger) and given == table_name }
+  claim before Spool.save(_, _, saved) {
+    any Ledger.disable(changed, _) returned _ { identical(changed, saved) }
+  }
+
+  claim if succeeds { Spool.save returned _ }
+
+  lock = @lock_ledger()
+  var ledger = @load(lock)
+  ledger.disable(table_name)
+  job = ledger.job_on(table_name)
+  is_cutting = job is some(name) and ledger.stage_of(name) == :cutting(table_name)
+  @save(lock, ledger)
+  if is_cutting { job } else { none }
+}
+
+pub fn Spool.enable(self, table_name: Name) {
+  claim before Ledger.enable(ledger, given) { is_loaded(ledger) and given == table_name }
+  claim before Spool.save(_, _, saved) {
+    any Ledger.enable(changed, _) returned _ { identical(changed, saved) }
+  }
+
+  claim if succeeds { Spool.save returned _ }
+
+  lock = @lock_ledger()
+  var ledger = @load(lock)
+  ledger.enable(table_name)
+  @save(lock, ledger)
+}
+
 // Fails unless they're the ones that were submitted, since damaged instructions ruin cloth too.
 pub fn Spool.read_instructions(self, name: Name) -> List<u8> {
   // They come from this job's own file, and match the fingerprint that the ledger has for it.

@@ -1,0 +1,121 @@
+// Taking a table out of service, and putting it back.
+import sim
+import server/scenarios { CommandResult, power_loss, run_command, wait }
+import ./factory { north, south, stage_of, start_worker, status_of, submit, with_jobs }
+import ./fake_tables { Factory, Floor, started_cuts, steps_before_start }
+import ./ledger { Decision }
+
+with scenarios, Factory = Floor.new()
+
+fn disable_north() {
+  expect run_command("spool disable north") == CommandResult { stdout: "north is disabled\n" }
+}
+
+fn enable_north() {
+  expect run_command("spool enable north") == CommandResult { stdout: "north is enabled\n" }
+}
+
+test "a running worker gives a table no jobs until it's enabled, and both commands can be repeated" {
+  with_jobs([], () => {
+    _ = start_worker(north)
+    wait(1s)
+    for _ in 0..2 { disable_north() }
+    submit("coat")
+    wait(5s)
+    expect Factory.visits() == 0
+    for _ in 0..2 { enable_north() }
+    wait(1s)
+    expect started_cuts() == ["coat on north"]
+  })
+}
+
+test "a table stays disabled through a decision and a restart, and its jobs wait for it" {
+  with_jobs([], () => {
+    for job in ["coat", "vest"] { submit(job, "--on north") }
+    submit("cuff")
+    Factory.plan_trouble("north", :done, :disconnect)
+    worker = start_worker("{north} {south}")
+    wait(7s)
+    expect stage_of("coat") == "held" and status_of("cuff") == "finished - cut on south"
+
+    disable_north()
+    Factory.inspect("north")
+    Factory.allow_another_cut("coat")
+    decision = each(Decision.all)
+    expect run_command("spool {decision.name} coat --hold 1").exit_code == 0
+    wait(3s)
+    if each(true, false) { worker.signal(:kill) } else { power_loss() }
+    wait(1s)
+    _ = start_worker("{north} {south}")
+    wait(3s)
+    expect Factory.visits() == 2
+
+    enable_north()
+    wait(1s)
+    next = if decision is :requeue { "coat" } else { "vest" }
+    expect started_cuts()[2..] == ["{next} on north"]
+  })
+}
+
+test "a job that's being sent to a table that's disabled is queued again, as no failure" {
+  step = each(steps_before_start)
+  with_jobs(["coat", "vest"], () => {
+    Factory.plan_delay("north", step, each(200ms, 1500ms))
+    if each(true, false) {
+      Factory.plan_trouble("north", step, each(:refuse, :disconnect, :stall))
+    }
+
+    _ = start_worker("{north} --retry-pause 1h")
+    wait(100ms)
+    disable_north()
+    expect status_of("coat") == "queued - not started on north: the table was disabled"
+    wait(5s)
+    expect started_cuts().is_empty() and Factory.visits() == 1
+
+    enable_north()
+    wait(1s)
+    expect started_cuts() == ["coat on north"]
+  })
+}
+
+test "a cut goes on when its table is disabled, and the operator is told" {
+  with_jobs(["coat", "vest"], () => {
+    _ = start_worker(north)
+    wait(1s)
+    expect run_command("spool disable north")
+      == CommandResult { stdout: "north is disabled\ncoat is still being cut there\n" }
+    wait(7s)
+    expect status_of("coat") == "finished - cut on north" and Factory.visits() == 1
+  })
+}
+
+test "neither disabling nor enabling a table ends its hold" {
+  with_jobs(["coat", "vest"], () => {
+    _ = start_worker(north)
+    wait(1s)
+    power_loss()
+    if each(true, false) { disable_north() }
+    enable_north()
+    _ = start_worker(north)
+    wait(7s)
+    expect status_of("coat") == "held north hold 1: the worker ended during the cut"
+    expect Factory.visits() == 1
+  })
+}
+
+test "a disable that races with the start either stops the cut or says that it's running" {
+  with_jobs(["coat"], () => {
+    delay = 5ms * each(0..12)
+    result = simulate(only: [], () => {
+      sim.set_max_delay(50ms)  // A task that's seconds late would look like a table that stalls.
+      _ = start_worker(north)
+      wait(delay)
+      run_command("spool disable north")
+    })
+
+    wait(7s)
+    was_cutting = result.stdout.contains("coat is still being cut there")
+    expect result.exit_code == 0 and started_cuts().is_empty() != was_cutting
+    expect stage_of("coat") == if was_cutting { "finished" } else { "queued" }
+  })
+}
