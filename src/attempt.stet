@@ -1,6 +1,6 @@
 // One attempt to have a table cut a job.
 //
-// A shutdown only interrupts the waits for the table, and never a change to the spool.
+// A shutdown or a recall only interrupts the waits for the table, and never a change to the spool.
 import tasks
 import ./ledger { Name, Refusal }
 import ./protocol { Cutter, Fault, Link }
@@ -12,6 +12,9 @@ import ./status
 pub data Timeouts { reply: Duration, cut: Duration }
 
 const shutting_down = "the worker shut down"
+
+// How often to look whether a job that's being sent has been recalled.
+const recall_poll_interval = 500ms
 
 // Takes a job that's assigned to this table as far as it will go, and records where it ended.
 pub fn run(spool: Spool, job: Name, cutter: Cutter, timeouts: Timeouts) -> Outcome {
@@ -77,11 +80,16 @@ pub fn run(spool: Spool, job: Name, cutter: Cutter, timeouts: Timeouts) -> Outco
   // one.
   claim if succeeds { (result is :cut) == (Link.start called) }
 
-  var link = until(:draining, () => Link.open(cutter, timeouts.reply)) catch fault {
+  var link = while_wanted(spool, job, cutter, () => Link.open(cutter, timeouts.reply)) catch fault {
     return release(spool, job, cutter, fault.reason, :unreachable)
   }
 
-  until(:draining, () => link.load(job, read_instructions(spool, job))) catch fault {
+  while_wanted(
+    spool,
+    job,
+    cutter,
+    () => link.load(job, read_instructions(spool, job)),
+  ) catch fault {
     return release(spool, job, cutter, fault.reason, :failed)
   }
 
@@ -112,6 +120,23 @@ pub fn run(spool: Spool, job: Name, cutter: Cutter, timeouts: Timeouts) -> Outco
 fn until<R: Owned>(phase: Phase, talk: fn() -> R fails Fault) -> R fails Fault {
   tasks.cancel_when(talk, () => shutdown.wait_for(phase)) catch fault {
     fail if Shutdown.has_reached(phase) { Fault { reason: shutting_down } } else { fault }
+  }
+}
+
+// Runs `talk`, and makes it fail at a shutdown or a recall. A slow table would otherwise go on
+// being sent a job that it won't cut, while its own jobs wait.
+fn while_wanted<R: Owned>(spool: Spool, job: Name, cutter: Cutter, talk: fn() -> R fails Fault) -> R
+    fails Fault {
+  until(:draining, () => tasks.cancel_when(talk, () => wait_for_recall(spool, job, cutter.name)))
+}
+
+// This also returns if the task is canceled.
+fn wait_for_recall(spool: Spool, job: Name, table_name: Name) {
+  while tasks.sleep(recall_poll_interval) is :woke {
+    // If the spool has failed, the attempt's next save finds that out, and no cut starts without
+    // it.
+    found = spool.find(job) catch _ { continue }
+    if found?.stage != :sending(table_name) and found?.stage != :canceled { return }
   }
 }
 

@@ -1,6 +1,6 @@
 // A job only goes to the tables that may cut it.
 import sim
-import server/scenarios { CommandResult, power_loss, run_command, wait }
+import server/scenarios { CommandResult, power_loss, run_command, start_command, wait }
 import ./factory {
   north, route_of, south, stage_of, start_worker, status_of, submit, unplugged, with_jobs,
 }
@@ -104,6 +104,20 @@ test "a job that's routed away keeps its place, and the table's trouble with it 
     expect run_command("spool route coat --any").exit_code == 0
     wait(3s)
     expect started_cuts() == ["coat on north"]
+  })
+}
+
+test "a table that stalls on a job that's routed away gets its next job within a second" {
+  with_jobs([], () => {
+    for job in ["coat", "vest"] { submit(job, "--on north") }
+    Factory.plan_trouble("north", each(steps_before_start), :stall)
+    _ = start_command("spool run {north} {south} --reply-timeout 1h --retry-pause 1h")
+    wait(each(100ms, 600ms, 5s))
+    next_table = each("south", "west")
+    expect run_command("spool route coat --on {next_table}").exit_code == 0
+    wait(1s)
+    expect status_of("vest") == "cutting north"
+    expect stage_of("coat") == if next_table == "south" { "cutting" } else { "queued" }
   })
 }
 

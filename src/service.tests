@@ -1,6 +1,6 @@
 // Taking a table out of service, and putting it back.
 import sim
-import server/scenarios { CommandResult, power_loss, run_command, wait }
+import server/scenarios { CommandResult, power_loss, run_command, start_command, wait }
 import ./factory { north, south, stage_of, start_worker, status_of, submit, with_jobs }
 import ./fake_tables { Factory, Floor, started_cuts, steps_before_start }
 import ./ledger { Decision }
@@ -75,6 +75,18 @@ test "a job that's being sent to a table that's disabled is queued again, as no 
     enable_north()
     wait(1s)
     expect started_cuts() == ["coat on north"]
+  })
+}
+
+test "a table that stalls, and is disabled and enabled at once, is sent its job afresh" {
+  with_jobs(["coat"], () => {
+    Factory.plan_trouble("north", each(steps_before_start), :stall)
+    _ = start_command("spool run {north} --reply-timeout 1h --retry-pause 1h")
+    wait(1s)
+    disable_north()
+    enable_north()
+    wait(1s)
+    expect started_cuts() == ["coat on north"] and Factory.visits() == 2
   })
 }
 
