@@ -119,7 +119,12 @@ fn Job.recall(edit self, table_name: Name, reason: Str) {
 }
 
 // The jobs are in the order that they were submitted.
-pub type Ledger { pub readonly jobs: Map<Name, Job>, pub readonly disabled: Set<Name> = Set() }
+pub type Ledger {
+  pub readonly jobs: Map<Name, Job>,
+  pub readonly disabled: Set<Name> = Set(),
+  // The tables that the latest worker was given.
+  pub readonly worker_tables: List<Name> = [],
+}
   // No table has two jobs, and a held job counts as one.
   // allow(slow-guard): The inner loop only runs once for each table.
   claim every name, job in @jobs {
@@ -160,6 +165,7 @@ pub type Ledger { pub readonly jobs: Map<Name, Job>, pub readonly disabled: Set<
   }
   // A table is only disabled or enabled on purpose, so never by a decision or a restart.
   claim every method except [disable, enable] { identical(@disabled, old @disabled) }
+  claim every method except [begin_worker] { @worker_tables == old @worker_tables }
 
 pub Ledger is Json { is_saved = true }
 
@@ -395,6 +401,12 @@ pub fn Ledger.recover(edit self) {
       :queued | :held(_) | :finished | :canceled => {}
     }
   }
+}
+
+pub fn Ledger.begin_worker(edit self, table_names: [Name]) {
+  claim @worker_tables == table_names and identical(@jobs, old @jobs)
+
+  @worker_tables = table_names
 }
 
 pub fn Ledger.drop_closed_jobs(edit self) {

@@ -58,6 +58,7 @@ type Command =
   | finish(job: Name, DecisionOptions)                // mark a held job as cut, and free its table
   | requeue(job: Name, DecisionOptions)               // cut a held job again, and free its table
   | cancel(job: Name, DecisionOptions)                // drop a job that's held or hasn't started
+  | tables                                            // list the tables, and what's on them
   | disable(table: Name)                              // give a table no more jobs
   | enable(table: Name)                               // give a disabled table jobs again
   | run(RunOptions)                                   // feed the tables until stopped
@@ -132,9 +133,16 @@ fn print_status(spool: Spool, job: Name?) {
     none => spool.read().jobs
   }
 
+  show(spool, status.job_table(jobs))
+}
+
+fn print_tables(spool: Spool) { show(spool, status.table_list(spool.read())) }
+
+// Prints what has been read from the spool, once that would survive a power cut.
+fn show(spool: Spool, listing: Str) {
   // An operator needs to see the holds even if the disk is failing.
   spool.sync() catch e { Log.line("a power cut may undo what's shown here: {e}") }
-  io.write_stdout(status.job_table(jobs))
+  io.write_stdout(listing)
 }
 
 fn decide(spool: Spool, job: Name, decision: Decision, hold: HoldNumber?) {
@@ -165,6 +173,7 @@ fn run(options: Options) {
     :finish(job, given) => decide(Spool.open(folder), job, :finish, given.hold)
     :requeue(job, given) => decide(Spool.open(folder), job, :requeue, given.hold)
     :cancel(job, given) => decide(Spool.open(folder), job, :cancel, given.hold)
+    :tables => print_tables(Spool.open(folder))
     :disable(table_name) => disable(Spool.open(folder), table_name)
     :enable(table_name) => enable(Spool.open(folder), table_name)
     :run(given) => worker.run(Spool.open(folder), given.worker_settings())

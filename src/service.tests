@@ -1,7 +1,7 @@
-// Taking a table out of service, and putting it back.
+// Taking a table out of service, putting it back, and seeing the tables.
 import sim
 import server/scenarios { CommandResult, power_loss, run_command, start_command, wait }
-import ./factory { north, south, stage_of, start_worker, status_of, submit, with_jobs }
+import ./factory { north, south, stage_of, start_worker, status_of, submit, unplugged, with_jobs }
 import ./fake_tables { Factory, Floor, started_cuts, steps_before_start }
 import ./ledger { Decision }
 
@@ -129,5 +129,54 @@ test "a disable that races with the start either stops the cut or says that it's
     was_cutting = result.stdout.contains("coat is still being cut there")
     expect result.exit_code == 0 and started_cuts().is_empty() != was_cutting
     expect stage_of("coat") == if was_cutting { "finished" } else { "queued" }
+  })
+}
+
+test "the list has each table that's disabled, given to the worker, or used or named by an open job" {
+  with_jobs(["coat", "vest"], () => {
+    expect run_command("spool tables").stdout == "TABLE  SERVICE  STAGE  JOB  WAITING\n"
+    _ = start_worker(north)
+    wait(1s)
+    power_loss()
+    Factory.plan_trouble("south", :ready, :stall)
+    expect run_command("spool route vest --on south --on west").exit_code == 0
+    submit("hood", "--on east --on south")
+    submit("cuff", "--on east")
+    submit("cape", "--on attic")
+    for command in ["cancel cape", "disable Z1", "enable cellar", "disable unplugged"] {
+      expect run_command("spool {command}").exit_code == 0
+    }
+
+    _ = start_worker("{unplugged} {south}")
+    wait(1s)
+    expect run_command("spool tables").stdout == """
+      TABLE      SERVICE   STAGE    JOB   WAITING
+      Z1         disabled  free     -     0
+      east       unknown   free     -     2
+      north      unknown   held     coat  0
+      south      enabled   sending  vest  1
+      unplugged  disabled  free     -     0
+      west       unknown   free     -     0
+
+      """
+  })
+}
+
+test "the latest worker's tables outlast it, and a worker that's refused doesn't replace them" {
+  with_jobs(["coat"], () => {
+    worker = start_worker("{north} {south}")
+    wait(1s)
+    expect run_command("spool run {unplugged}").exit_code == 1
+    expect run_command("spool disable north").exit_code == 0
+    expect run_command("spool tables").stdout.contains("north  disabled  cutting  coat  0")
+    wait(6s)
+    if each(true, false) { worker.signal(:term) } else { power_loss() }
+    wait(1s)
+    expect run_command("spool tables").stdout == """
+      TABLE  SERVICE   STAGE  JOB  WAITING
+      north  disabled  free   -    0
+      south  enabled   free   -    0
+
+      """
   })
 }

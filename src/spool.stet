@@ -1,6 +1,6 @@
 // The folder that the worker and the operator's commands share. It has:
 //
-//   ledger.json        the open jobs and their stages
+//   ledger.json        the open jobs and their stages, and which tables are in service
 //   instructions/JOB   a copy of each open job's cutting instructions
 //   history/JOB        each finished or canceled job, so that the ledger doesn't grow over the years
 //
@@ -50,14 +50,14 @@ pub fn Spool.open(folder: Path) -> Spool {
 }
 
 // Makes this process the spool's only worker, for as long as it keeps the result.
-pub fn Spool.take_over(self) -> io.Lock {
+pub fn Spool.take_over(self, table_names: [Name]) -> io.Lock {
   // No job is left in the last worker's hands.
   claim before Spool.save(_, _, saved) {
     every _, job in saved.jobs { job.stage is not (:sending(_) | :cutting(_)) }
   }
 
   claim before Spool.save(_, _, saved) {
-    last Spool.load returned loaded and identical(saved, recovered(loaded))
+    last Spool.load returned loaded and identical(saved, taken_over(loaded, table_names))
   }
 
   claim if succeeds { Spool.save returned _ }
@@ -68,6 +68,7 @@ pub fn Spool.take_over(self) -> io.Lock {
 
   // The last worker may have ended only since the load.
   ledger.recover()
+  ledger.begin_worker(table_names)
   @save(lock, ledger)
   worker_lock
 }
@@ -408,9 +409,10 @@ spec fn is_loaded(ledger: Ledger) -> Bool {
   last Spool.load returned loaded and identical(loaded, ledger)
 }
 
-spec fn recovered(ledger: Ledger) -> Ledger {
+spec fn taken_over(ledger: Ledger, table_names: [Name]) -> Ledger {
   var settled = ledger
   settled.recover()
+  settled.begin_worker(table_names)
   settled
 }
 

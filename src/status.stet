@@ -1,6 +1,6 @@
-// Describes jobs for an operator.
+// Describes jobs and tables for an operator.
 import unicode
-import ./ledger { Job, Name, Refusal, Route, Stage }
+import ./ledger { Job, Ledger, Name, Refusal, Route, Stage }
 
 pub table stage_word(stage: Stage) -> Literal {
   :queued     => "queued"
@@ -34,6 +34,36 @@ pub fn job_table(jobs: Map<Name, Job>) -> Text {
   }
 
   unicode.format_table(rows, [])
+}
+
+pub fn table_list(ledger: Ledger) -> Text {
+  var names = ledger.disabled.union(Set.of(ledger.worker_tables))
+  for _, job in ledger.jobs {
+    if job.stage.table_name() is some(table_name) { names.add(table_name) }
+    if job.route is some(route) { names.extend(route) }
+  }
+
+  waiting = ledger.waiting_counts()
+  var rows: List<List<Text>> = [["TABLE", "SERVICE", "STAGE", "JOB", "WAITING"]]
+  for name in names.keys().sorted() {
+    service = service_word(ledger.disabled.has(name), ledger.worker_tables.has(name))
+    job = ledger.job_on(name)
+    stage = if job is some(on) and ledger.stage_of(on) is some(now) {
+      stage_word(now)
+    } else {
+      "free"
+    }
+
+    rows.push([name, "{service}", "{stage}", job else "-", "{waiting.get(name) else 0}"])
+  }
+
+  unicode.format_table(rows, [])
+}
+
+table service_word(is_disabled: Bool, was_given: Bool) -> Literal {
+  true  | _     => "disabled"
+  false | true  => "enabled"
+  false | false => "unknown"
 }
 
 pub fn log_if_held(name: Name, job: Job) {

@@ -5,7 +5,7 @@ import queue
 import sockets
 import tasks
 import ./attempt { Timeouts }
-import ./ledger { Refusal }
+import ./ledger { Name, Refusal }
 import ./protocol { Cutter }
 import ./schedule { Assignment, Outcome, Schedule }
 import ./shutdown { Progress, Shutdown }
@@ -26,6 +26,8 @@ pub data Settings {
   grace: Duration,
 }
 
+fn Settings.table_names(self) -> List<Name> { @cutters.map(cutter => cutter.name) }
+
 data Report { assignment: Assignment, outcome: Outcome }
 
 // A table has one assignment at a time, so with a slot for each table these queues never fill.
@@ -42,7 +44,7 @@ fn reports(take request: queue.Request<Report>) -> queue.Response<Report> {
 
 // Feeds the tables until a signal arrives or the spool fails.
 pub fn run(spool: Spool, settings: Settings) {
-  _lock = spool.take_over()
+  _lock = spool.take_over(settings.table_names())
   for name, job in spool.read().jobs { status.log_if_held(name, job) }
   with Shutdown = Progress.new() {
     was_orderly = sockets.receive_signals([:term, :int, :hup], signals => {
@@ -109,7 +111,7 @@ fn shut_down_on_failure(work: fn() fails io.Error | error.Error | Refusal) -> Bo
 }
 
 fn dispatch(spool: Spool, settings: Settings) {
-  var schedule = Schedule.new(settings.cutters.map(cutter => cutter.name), settings.retry_pause)
+  var schedule = Schedule.new(settings.table_names(), settings.retry_pause)
   while not Shutdown.has_reached(:draining) {
     if assign_next(spool, edit schedule) is some(assignment) {
       schedule.begin(assignment)
