@@ -104,6 +104,22 @@ fn RunOptions.worker_settings(self) -> worker.Settings {
   }
 }
 
+fn Command.table_names(self) -> List<Name> {
+  match self {
+    :submit(_, _, given) => given.on
+    :route(_, given) => given.on
+    :disable(table_name) | :enable(table_name) => [table_name]
+    :init | :status(_) | :finish(_, _) | :requeue(_, _) | :cancel(_, _) | :tables | :run(_) => []
+  }
+}
+
+// Returns the tables that the command names, and that the latest worker wasn't given.
+fn unknown_tables(folder: Path, command: Command) -> Set<Name> {
+  named = Set.of(command.table_names())
+  if named.is_empty() { return named }
+  named.difference(Set.of(Spool.open(folder).read().worker_tables))
+}
+
 fn submit(spool: Spool, job: Name, file: Path, route: Route?) {
   instructions = io.read(file)
   if instructions.is_empty() { fail error.other("{file.display()} is empty") }
@@ -165,6 +181,9 @@ fn run(options: Options) {
   }
 
   folder = options.spool.path()
+
+  // This read comes first, so that it can't make a change that has been saved look as if it failed.
+  unknown = unknown_tables(folder, options.command)
   match options.command {
     :init => Spool.create(folder)
     :submit(job, file, given) => submit(Spool.open(folder), job, file.path(), route_to(given.on))
@@ -181,6 +200,10 @@ fn run(options: Options) {
     // A refusal can tell an operator that their earlier try worked.
     Spool.open(folder).sync()
     fail refusal
+  }
+
+  for name in unknown {
+    Log.line("spooler: warning: the latest worker wasn't given {name}, so check its spelling")
   }
 }
 

@@ -134,6 +134,44 @@ test "a route needs either --on or --any, and a table's name has to be a name" {
   })
 }
 
+fn with_warnings(stdout: Str, table_names: [Str]) -> CommandResult {
+  warnings = table_names.map(
+    name => "spooler: warning: the latest worker wasn't given {name}, so check its spelling\n"
+  )
+  CommandResult { stdout, stderr: warnings.join("") }
+}
+
+test "an old spool has every job on any table, no table disabled and no latest worker" {
+  with_old_spool(() => {
+    saved = read_file("spool/ledger.json") else panic("there's a ledger")
+    write_file("spool/ledger.json", saved.replace(`disconnected"`, `disconnected","hold_number":2`))
+    expect run_command("spool submit hood a.cut --on south --on east --on south")
+      == with_warnings("hood is queued\n", ["south", "east"])
+    expect run_command("spool submit hood a.cut --on north")
+      == refused("that job has been submitted already")
+    expect run_command("spool route coat --on south")
+      == with_warnings("coat may be cut on south\n", ["south"])
+    expect run_command("spool route hood --any --on west").exit_code == 2
+    expect run_command("spool route cuff --any")
+      == refused("cuff: not possible, because the job is finished")
+    expect run_command("spool disable north") == with_warnings("north is disabled\n", ["north"])
+    expect run_command("spool status").stdout == """
+      JOB   STAGE   TABLE  ON          NOTE
+      coat  held    north  south       hold 2: no DONE coat: disconnected
+      vest  queued  -      *
+      hood  queued  -      east,south
+
+      """
+    expect run_command("spool tables").stdout == """
+      TABLE  SERVICE   STAGE  JOB   WAITING
+      east   unknown   free   -     1
+      north  disabled  held   coat  0
+      south  unknown   free   -     1
+
+      """
+  })
+}
+
 test "a closed job leaves the list and gives up its instructions, but can still be looked up" {
   with_spool(() => {
     expect run_command("spool status coat") == refused("there's no such job")

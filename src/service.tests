@@ -180,3 +180,27 @@ test "the latest worker's tables outlast it, and a worker that's refused doesn't
       """
   })
 }
+
+test "a table that the latest worker wasn't given is accepted, with one warning" {
+  command = each(
+    "submit vest coat.cut --on X --on X",
+    "route coat --on X --on south",
+    "disable X",
+    "enable X",
+  )
+  with_jobs(["coat"], () => {
+    for tables in [north, "--table south=127.0.0.1:7009"] {
+      Factory.refuse_always("coat")
+      worker = start_worker(tables)
+      wait(500ms)
+      worker.signal(:term)
+      wait(500ms)
+    }
+
+    result = run_command("spool {command.replace("X", "north")}")
+    expect result.exit_code == 0
+    expect result.stderr
+      == "spooler: warning: the latest worker wasn't given north, so check its spelling\n"
+    expect run_command("spool {command.replace("X", "south").replace("vest", "cuff")}").stderr == ""
+  })
+}
