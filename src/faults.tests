@@ -4,7 +4,7 @@ import server/scenarios { run_command, wait }
 import ./factory {
   command_for, instructions_for, north, south, stage_of, start_worker, status_of, with_jobs,
 }
-import ./fake_tables { Factory, Floor }
+import ./fake_tables { Factory, Floor, started_cuts }
 
 with scenarios, Factory = Floor.new()
 
@@ -65,5 +65,25 @@ test "whatever fails during a retry and a shutdown, each job is cut exactly once
 
     expect worker.wait_for_exit(10s) is not none
     expect_recovery(jobs)
+  })
+}
+
+test "whatever fails as a job is taken from its table, it's cut once, and not there" {
+  set_time_limit(120s)
+  command = each("route coat --on south", "disable north")
+  with_jobs(["coat"], () => {
+    Factory.plan_delay("north", :ready, 400ms)
+    (worker, result) = simulate(() => {
+      running = start_worker("{north} {south}")
+      wait(200ms)
+      answer = run_command("spool {command}")
+      wait(1s)
+      (running, answer)
+    })
+
+    worker.signal(:kill)
+    was_taken = result.exit_code == 0 and not result.stdout.contains("still being cut")
+    expect_recovery(["coat"])
+    if was_taken { expect started_cuts() == ["coat on south"] }
   })
 }

@@ -202,6 +202,15 @@ test "two submissions at once act as if one ran after the other" {
   with_spool(() => check_concurrent("spool submit coat a.cut", second, reads: ["spool status"]))
 }
 
+test "a route or a disable, and another change at once, act as if one ran after the other" {
+  set_time_limit(120s)
+  first = each("route vest --on east", "disable east")
+  second = each("route vest --on west", "cancel vest", "enable east", "requeue coat --hold 1")
+  with_old_spool(() => {
+    check_concurrent("spool {first}", "spool {second}", reads: ["spool status", "spool tables"])
+  })
+}
+
 test "whatever fails, a job is submitted whole or not at all" {
   with_spool(() => check_all_or_nothing("spool submit coat a.cut", reads: ["spool status"]))
 }

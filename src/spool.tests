@@ -121,6 +121,28 @@ test "whatever befell a change, a power cut doesn't take back what the status th
   })
 }
 
+const table_changes: List<Text> = ["route coat --on south", "disable north", "enable south"]
+
+test "whatever fails, a route or a table's service changes whole or not at all" {
+  command = each(table_changes)
+  with_held_coat(() => {
+    expect run_command("spool disable south").exit_code == 0
+    check_all_or_nothing("spool {command}", reads: ["spool status", "spool tables"])
+  })
+}
+
+test "whatever befell a route or a table's service, a power cut doesn't take back the list" {
+  command = each(table_changes)
+  with_held_coat(() => {
+    expect run_command("spool disable south").exit_code == 0
+    simulate(() => { _ = run_command("spool {command}") })
+    answer = run_command("spool tables")
+    power_loss()
+    expect run_command("spool tables") == answer
+    expect status_of("coat") == "held north hold 1: no DONE coat: disconnected"
+  })
+}
+
 test "a held job whose stage is garbled isn't taken for a queued one" {
   with_held_coat(() => {
     saved = read_file("spool/ledger.json") else panic("there's a ledger")

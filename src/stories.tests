@@ -1,7 +1,9 @@
 // Generated stories in which operators, failing tables and restarts take turns. The fake tables
 // fail one if cloth would be ruined, and a Story checks what the operators are told.
 import server/scenarios { HostProcess, power_loss, run_command, wait, write_file }
-import ./factory { command_for, instructions_for, north, south, start_worker, status_of, with_jobs }
+import ./factory {
+  command_for, instructions_for, north, route_of, south, start_worker, status_of, with_jobs,
+}
 import ./fake_tables { Factory, Floor, Step, Trouble }
 import ./ledger { Decision }
 
@@ -11,10 +13,21 @@ type Garment = coat | skirt | vest
 type Table = north | south
 type Stop = kill | power_cut | shutdown
 
+table Route | options: Str            | shown: Str {
+  anywhere  | "--any"                 | "*"
+  north     | "--on north"            | "north"
+  south     | "--on south"            | "south"
+  both      | "--on south --on north" | "north,south"
+  west      | "--on west"             | "west"
+}
+
 type Action =
   | submit(Garment)
   | decide(Garment, Decision)
   | repeat_decisions
+  | route(Garment, Route)
+  | disable(Table)
+  | enable(Table)
   | plan_trouble(Table, Step, Trouble)
   | restart(Stop)
   | wait_for_a_cut
@@ -22,8 +35,15 @@ type Action =
 type Actions = List<Action> where it.size <= 16
 
 // `seen` has the latest status of each job that has been submitted, and `accepted` has each
-// decision that has succeeded.
-type Story { worker: HostProcess, seen: Map<Text, Text>, accepted: List<Text> = [] }
+// decision that has succeeded. `routes` and `disabled` are what the operators have been told.
+type Story {
+  worker: HostProcess,
+  seen: Map<Text, Text>,
+  accepted: List<Text> = [],
+  routes: Map<Text, Route> = Map(),
+  disabled: Set<Text> = Set(),
+  cuts_checked: Size = 0,
+}
 
 fn start() -> HostProcess {
   start_worker("{north} {south} --retry-pause 100ms --grace 1s")
@@ -43,6 +63,9 @@ fn Story.act(edit self, action: Action) {
     :submit(garment) => @submit(garment.name)
     :decide(garment, decision) => @decide(garment.name, decision)
     :repeat_decisions => for command in @accepted { expect run_command(command).exit_code == 1 }
+    :route(garment, route) => @route(garment.name, route)
+    :disable(at) => @disable(at.name)
+    :enable(at) => @enable(at.name)
     :plan_trouble(at, step, trouble) => Factory.plan_trouble(at.name, step, trouble)
     :restart(stop) => @restart(stop)
     :wait_for_a_cut => wait(6s)
@@ -85,6 +108,44 @@ fn Story.decide(edit self, job: Str, decision: Decision) {
   }
 }
 
+fn Story.route(edit self, job: Str, route: Route) {
+  result = run_command("spool route {job} {route.options}")
+  if result.exit_code == 0 {
+    expect @seen.get(job) is some(status) and not is_closed(status)
+    @routes[job] = route
+  } else if @seen.get(job) is some(status) and not is_closed(status) {
+    expect held_table(status) is none
+    expect result.stderr.contains("cutting") or result.stderr.contains("finished")
+  }
+}
+
+fn Story.disable(edit self, table_name: Str) {
+  result = run_command("spool disable {table_name}")
+  expect result.exit_code == 0
+  if result.stdout.contains("still being cut") {
+    wait(100ms)  // Its start command may be on the way.
+    @check_new_cuts()
+  }
+
+  @disabled.add(table_name)
+}
+
+fn Story.enable(edit self, table_name: Str) {
+  expect run_command("spool enable {table_name}").exit_code == 0
+  @disabled.swap_remove(table_name)
+}
+
+fn Story.may_cut(self, table_name: Str, job: Str) -> Bool {
+  route = @routes.get(job) else Route.anywhere
+  not @disabled.has(table_name) and (route is :anywhere or route.shown.contains(table_name))
+}
+
+fn Story.check_new_cuts(edit self) {
+  cuts = Factory.cuts()
+  for cut in cuts[@cuts_checked..] { expect @may_cut(cut.table_name, cut.job) }
+  @cuts_checked = cuts.size
+}
+
 fn Story.restart(edit self, stop: Stop) {
   match stop {
     :kill => @worker.signal(:kill)
@@ -98,6 +159,7 @@ fn Story.restart(edit self, stop: Stop) {
 }
 
 fn Story.look(edit self) {
+  @check_new_cuts()
   for job, edit status in @seen {
     now = status_of(job)
     if is_closed(status) or held_table(status) is not none {
@@ -112,10 +174,15 @@ fn Story.look(edit self) {
   }
 }
 
-// Requeues every held job until the tables have run out of troubles.
+// Requeues every held job until the tables have run out of troubles, and of jobs that they may cut.
 fn Story.drain(edit self) {
   for _ in 0..40 {
-    if @seen.values().all(status => is_closed(status)) { return }
+    is_drained = @seen.all((job, status) => {
+      is_closed(status)
+        or (status.starts_with("queued") and not Table.all.any(at => @may_cut(at.name, job)))
+    })
+
+    if is_drained { return }
     @act(:wait_for_a_cut)
     for job in @seen.keys() { @decide(job, :requeue) }
   }
@@ -123,13 +190,23 @@ fn Story.drain(edit self) {
   panic("a job is stuck")
 }
 
-test "whatever happens, holds last, no job is lost and none is cut twice" (actions: Actions) {
+test "whatever happens, holds last, and no job is lost, cut twice or cut on the wrong table" (
+  actions: Actions,
+) {
   set_time_limit(120s)
   with_jobs(["coat"], () => {
     var story = Story { worker: start(), seen: Map.of_pairs([("coat", "queued")]) }
     story.act(:submit(:skirt))
     for action in actions { story.act(action) }
     story.drain()
+    for job, _ in story.seen {
+      expect route_of(job) == (story.routes.get(job) else Route.anywhere).shown
+    }
+
+    for job in story.routes.keys() { story.route(job, :anywhere) }
+    for table_name in story.disabled.keys() { story.enable(table_name) }
+    story.drain()
+    expect story.seen.all((_, status) => is_closed(status))
     for cut in Factory.cuts() { expect cut.instructions == instructions_for(cut.job).bytes }
   })
 }
