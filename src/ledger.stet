@@ -163,6 +163,13 @@ pub type Ledger {
       }
     }
   }
+  // An open job keeps its route through every event, even the one that closes it.
+  claim every method except [reroute] {
+    every name, job in old @jobs {
+      job.stage is :finished | :canceled
+        or (@jobs.get(name) is some(now) and now.route == job.route)
+    }
+  }
   // A table is only disabled or enabled on purpose, so never by a decision or a restart.
   claim every method except [disable, enable] { identical(@disabled, old @disabled) }
   claim every method except [begin_worker] { @worker_tables == old @worker_tables }

@@ -180,6 +180,23 @@ fn run(options: Options) {
     }
   }
 
+  // So is a change to a job's route or a table's service.
+  claim before Spool.submit(_, job, _, route) {
+    options.command is :submit(named, _, given) and named == job and route == route_to(given.on)
+  }
+
+  claim before Spool.reroute(_, job, route) {
+    options.command is :route(named, given) and named == job and route == route_to(given.on)
+  }
+
+  claim before Spool.disable(_, table_name) {
+    options.command is :disable(named) and named == table_name
+  }
+
+  claim before Spool.enable(_, table_name) {
+    options.command is :enable(named) and named == table_name
+  }
+
   folder = options.spool.path()
 
   // This read comes first, so that it can't make a change that has been saved look as if it failed.

@@ -107,6 +107,7 @@ pub fn Spool.submit(self, name: Name, instructions: [u8], route: Route?) {
       and saved.jobs.get(name)?.instructions == fingerprint_of(instructions)
       and saved.jobs.get(name)?.route == route
       and last Spool.load returned loaded
+      and has_same_tables(saved, loaded)
       and every other: Name {
         other == name or saved.jobs.get(other) == loaded.jobs.get(other)
       }
@@ -293,6 +294,15 @@ fn Spool.load(self, lock: LedgerLock) -> Ledger {
     }
   }
 
+  // It has the file's routes and tables.
+  claim if succeeds {
+    any decode<Ledger, StagedJobs>(_, _) returned read {
+      has_same_tables(result, read) and every name, job in read.jobs {
+        result.jobs.get(name) is some(loaded) and loaded.route == job.route
+      }
+    }
+  }
+
   // Jobs are taken out of a worker's hands exactly when there's no worker.
   claim before Ledger.recover(_) { Spool.try_worker_lock returned some(_) }
   claim if succeeds { Ledger.recover called or Spool.try_worker_lock returned none }
@@ -361,6 +371,7 @@ fn Spool.save(self, _lock: LedgerLock, take ledger: Ledger) {
     every name, job in written.jobs { (old ledger).jobs.get(name) == job }
   }
 
+  claim before Spool.write_ledger(_, written) { has_same_tables(written, old ledger) }
   claim if succeeds { Spool.write_ledger returned _ }
 
   // Only a closed job loses its instructions, and only once that's saved.
@@ -400,6 +411,10 @@ fn Spool.write_closed_job(self, name: Name, job: Job) {
   claim if succeeds { is_written_as_json(@history_file(name), job) }
 
   io.save(@history_file(name), json.encode(job))
+}
+
+spec fn has_same_tables(a: Ledger, b: Ledger) -> Bool {
+  identical(a.disabled, b.disabled) and a.worker_tables == b.worker_tables
 }
 
 // The rest are terms for the claims above. Each asks about the calls that have been made so far.
