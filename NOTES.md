@@ -19,7 +19,7 @@
 - Each table follows the order, turns and pauses here among just the jobs that it may cut. A job whose tables are all busy, held, down, disabled or unknown waits, and holds up no other.
 - Where those rules leave a job a choice of free tables, it takes one that the fewest other queued jobs name, and on a tie the one that the worker was given first. The oldest job chooses first. A job that any table may cut names none.
 - If `route` or `disable` rules out the table that a job is being sent to, the job is back in its place in the queue at once, and the worker hangs up on that table within a second. That's no failure and no try: the table's pauses, counts and turn stay as they were.
-- A table that's being sent a job that has been canceled is busy until that sending ends, though `tables` shows it as free.
+- A table that's being sent a job that has been canceled is busy until that sending ends, though `tables` shows it as free. That goes for a job that's canceled in the half second after `route` or `disable` took it back, too.
 - A job's list of tables, the disabled tables and the latest worker's tables survive retries, requeues, restarts and power cuts. No decision enables a table, and `enable` doesn't end a table's pause.
 - A worker becomes the latest once it has the spool, so one that's refused doesn't. Until there is one, every table that a command names gets a warning. A command that's refused gives none.
 - Tables are sorted by their names' bytes, so capitals come first.

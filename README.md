@@ -13,6 +13,12 @@ A worker that streams queued jobs to networked cutting tables, one job per table
     ./spooler spool submit jammed coat.cut    # the pretend table hangs up during this cut
     sleep 5; ./spooler spool status           # jammed is held on north, as hold 1
     ./spooler spool finish jammed --hold 1
+    ./spooler spool disable north
+    ./spooler spool submit vest coat.cut --on nroth   # warns that the worker has no such table
+    ./spooler spool route vest --on north
+    ./spooler spool tables                    # north is disabled, and one job is waiting for it
+    ./spooler spool enable north
+    sleep 3; ./spooler spool status vest      # vest has been cut on north
     kill %2 %1
 
 ## Commands
@@ -23,14 +29,27 @@ Each is `spooler SPOOL COMMAND`, where SPOOL is a folder on a local disk. They w
 |-|-|
 | `init` | Makes an empty spool |
 | `run --table NAME=HOST:PORT …` | Feeds the tables, and logs to standard error, stalling if nothing reads that. A spool has one worker at a time |
-| `submit JOB FILE` | Queues a copy of a file of instructions. A job's name can only ever be used once, so it's safe to submit again when in doubt |
-| `status [JOB]` | Lists the open jobs, with their tables and latest trouble, or shows any one job, even a closed one |
+| `submit JOB FILE [--on TABLE …]` | Queues a copy of a file of instructions, for just the tables named, or else for any. A job's name can only ever be used once, so it's safe to submit again when in doubt |
+| `route JOB --on TABLE …` | Replaces the list of tables that may cut a job that's queued, being sent or held |
+| `route JOB --any` | Lets any table cut it |
+| `status [JOB]` | Lists the open jobs, or shows any one job, even a closed one. TABLE is where the job is, ON has the tables that may cut it (`*` for any), and NOTE its latest trouble |
 | `finish JOB --hold N` | Marks a held job as cut, and frees its table |
 | `requeue JOB --hold N` | Queues a held job **to be cut again**, and frees its table |
 | `cancel JOB --hold N` | Drops a held job, and frees its table |
 | `cancel JOB` | Drops a job that's queued or being sent |
+| `disable TABLE` | Gives a table no more jobs. A cut that's running there goes on, and the command says so |
+| `enable TABLE` | Gives it jobs again, once it has no hold |
+| `tables` | Lists each table that's disabled, that the latest worker was given, or that an open job is on or names |
 
-Each job's holds are numbered from 1, and `status` and the log give the number. A decision with `--hold N` is refused unless the job is now in hold N, so it can't end a hold that you haven't seen, and it's safe to give again when in doubt. A build from before holds had numbers drops them when it saves, so stop its worker before you use this one.
+**Disabling a table doesn't make it safe to reach into.** It only keeps this spool from starting another cut there. The table isn't told or switched off, a running or held cut may still move the blade, and anyone can enable it again. Stop the table and lock it out by its own controls first.
+
+Give `--on` once for each table. A job that's being sent to a table that `route` or `disable` rules out goes back to its place in the queue, and a held job stays held where it is. None of these commands needs the worker to be restarted. They accept a table that the latest worker wasn't given, with a warning, and a job that has no other waits until it's routed again or a worker has that table.
+
+In `tables`, SERVICE is `disabled`, or else `enabled` if the latest worker was given the table, or else `unknown`. STAGE and JOB say what's on it, and WAITING is how many queued jobs name it.
+
+Each job's holds are numbered from 1, and `status` and the log give the number. A decision with `--hold N` is refused unless the job is now in hold N, so it can't end a hold that you haven't seen, and it's safe to give again when in doubt.
+
+Older spools open as they are. But an older build ignores jobs' lists, disabled tables and perhaps hold numbers, and drops them when it saves. So stop its worker before you use this one, and don't run its commands afterward.
 
 | Option of `run` | Default | What it sets |
 |-|-|-|
@@ -43,13 +62,15 @@ SIGTERM, SIGHUP or Ctrl-C begins a shutdown. Jobs that are still being sent go b
 
 ## Restoring a backup
 
-**Restoring a backup can cut jobs again.** The spool is believed as it's found, and a backup knows nothing of the cuts, holds and decisions that came after it. Before you start the worker:
+**Restoring a backup can cut jobs again.** The spool is believed as it's found, and a backup knows nothing of the cuts, holds, decisions, routes and disabled tables that came after it. Before you start the worker:
 
 1. Check and clear every table. One that was held after the backup now counts as free.
 2. Run `status`, and check each job that it lists against the cut cloth and the worker's log.
 3. `cancel JOB` each queued job that has since been cut, even in part, or canceled. If you can't tell, cancel it, and submit it under a new name once you know that it's needed.
 4. Decide each held job by what you found, with the `--hold N` that `status` gives now. Hold numbers go back with the backup, so don't repeat an earlier command.
 5. Check whether a job that's missing has been cut before you submit it again. A name that was first used after the backup is free again.
+6. Run `tables`, and `disable` each table that's out of service. **One that was disabled after the backup is enabled again,** and one that was enabled since needs `enable` again. Until a worker starts, the list goes by the tables of the backup's latest worker.
+7. Check each open job's ON in `status` against where its cloth is now spread, and `route` it if that's wrong. Lists go back with the backup too, and one from before there were lists has every job on any table.
 
 ## Messages
 
@@ -74,23 +95,25 @@ Any other answer, a timeout or a disconnection ends the attempt. Before `START` 
 - Each event is accepted at exactly the stages that it's meant for. A job only finishes after it was started, on its table's `DONE` or an operator's `finish`, and no operator can decide it during its cut.
 - An open job's hold number starts at 1, goes up by one when a hold ends, and never changes otherwise. A decision that succeeds closes its job or uses up its number.
 - Only a decision that names a hold's number ends that hold, and only `requeue` queues a held job again. A finished or canceled job accepts no further event. Recovery from a crash holds every cut that may have begun, and keeps every hold.
-- The schedule only picks a queued job and a table that has none. It always picks something if a job is queued and such a table isn't busy or resting.
-- A job that the schedule has down as failed on a table only goes ahead of one that isn't by taking a turn there. A cut gives one turn, and a try that the table answers uses it up. The choice of whose turn it is, and the extra turn in NOTES.md, are only tested.
+- A job is only assigned to a table, and only becomes `cutting` there, if its list allows that table and the table isn't disabled. An attempt can't start or release a job that's on another table.
+- `route` is accepted for exactly the jobs that are queued, being sent or held. It and `disable` queue a job that's being sent to a table that they rule out. They change no other stage, and no job's place, and `enable` changes no job. Nothing else changes an open job's list, or which tables are disabled.
+- The schedule only picks a queued job and a free, enabled table that may cut it. It always picks something if there's such a pair and the table isn't busy or resting. Which of several tables a job takes is only tested.
+- Of the jobs that a table may cut, one that the schedule has down as failed there only goes ahead of one that isn't by taking a turn. A cut gives one turn, and a try that the table answers uses it up, unless it's reported as ruled out by `route` or `disable`. Such a report changes none of the table's pauses, counts or turns. That an attempt makes that report, the choice of whose turn it is, and the extra turn in NOTES.md, are only tested.
 
 **The spool**
-- An assignment, an event or a submission saves the ledger that was just loaded, with that one change, and only succeeds once the save has. A closed job leaves the ledger only after it's in the history, and loses its instructions only after that.
-- A new worker saves the ledger with no job left as sending or cutting.
+- An assignment, an event, a submission, a route or a change of service saves the ledger that was just loaded, with that one change, and only succeeds once the save has. A closed job leaves the ledger only after it's in the history, and loses its instructions only after that.
+- A new worker saves the ledger with no job left as sending or cutting, and with its own tables as the latest worker's.
 - A name is only accepted if the ledger lacks it and its history record is missing, rather than damaged or unreadable. The job's instructions are saved before the ledger lists it.
-- A decision is only recorded by the command of that name, for the job and the hold that it names.
+- A decision is only recorded by the command of that name, for the job and the hold that it names. So is a route or a change of service, for the job and the tables that it names.
 
 **An attempt**
 - It connects to the table that its job was assigned to, which has to give that name. It loads the table with the bytes of that job's file.
 - Loading only succeeds once the table has accepted the job, answered each chunk with that chunk's own number, and said that it's ready.
-- It calls for the start command at most once, and only after loading has succeeded and the spool has recorded the start. After that save, it first checks for a shutdown and for a table that has backed out. Neither loading nor anything else calls for the command.
+- It calls for the start command at most once, and only after loading has succeeded and the spool has recorded the start on that table. After that save, it first checks for a shutdown and for a table that has backed out. Neither loading nor anything else calls for the command.
 - Only this job's `DONE` finishes a cut, and only this job's `CUTTING` extends the wait.
-- It never puts its job back in the queue once it has called for the start command. Unless the spool fails, it leaves a started job finished or held. It puts any other back in the queue, unless the ledger refuses, as after a cancel.
+- It never puts its job back in the queue once it has called for the start command. Unless the spool fails, it leaves a started job finished or held. It puts any other back in the queue, unless the ledger refuses, as after a cancel, a `route` or a `disable`.
 
-**Where the proofs stop.** Each is about one change or one attempt, so "no job is cut twice" across restarts rests on tests too. They end at the calls that read and write files and sockets, and assume that no task is canceled, so a shutdown's interruptions are only tested. They take the files' names, the checksum, and what counts as a busy, resting or backed-out table from the code. The ledger doesn't know which worker an event comes from, so they also rely on there being only one.
+**Where the proofs stop.** Each is about one change or one attempt, so "no job is cut twice" across restarts rests on tests too. They end at the calls that read and write files and sockets, and assume that no task is canceled, so the interruptions by a shutdown, a `route` or a `disable` are only tested. They take the files' names, the checksum, and what counts as a busy, resting or backed-out table from the code. The ledger doesn't know which worker or attempt an event comes from, so they also rely on there being only one worker, with one attempt at a time on each table.
 
 ## What's checked at run time
 
@@ -102,10 +125,11 @@ Any other answer, a timeout or a disconnection ends the attempt. Before `START` 
 
 - The bytes on the wire, and every timeout, with its default.
 - That saves, and what an operator is told, survive a power cut, and that the locks keep commands and workers apart. The compiler only checks that the ledger isn't loaded or saved without its lock.
-- That `status`, the log and refusals give the right hold number, and that spools from before holds had numbers still open.
+- That `status`, the log and refusals give the right hold number, and that older spools still open.
+- What `tables`, the column ON and the warnings say, and that `disable` reports a running cut.
 - That a missing or damaged ledger is an error, which `init` doesn't paper over.
-- The handing of jobs to the worker's tasks, the order and pace of retries, that a failed job is always tried again, and the timing of a shutdown.
+- The handing of jobs to the worker's tasks, that it hangs up on a table that's ruled out, the order and pace of retries, that a failed job is always tried again, and the timing of a shutdown.
 
-The tests play tables that stall, refuse, disconnect, back out, stop reading or give another step's reply, and that fail the test at a second cut. They also inject kills, power cuts and disk faults, replace the spool under its worker, and generate stories of operators' decisions and restarts. test/run.sh tries the built program with real sockets and signals.
+The tests play tables that stall, refuse, disconnect, back out, stop reading or give another step's reply, and that fail the test at a second cut. They also inject kills, power cuts and disk faults, replace the spool under its worker, and generate stories of operators' decisions, routes, disabled tables and restarts. test/run.sh tries the built program with real sockets and signals.
 
 A job's instructions are held in memory while they're sent. By hand, a backlog of 5,000 jobs went through 8 pretend tables in about 55 seconds, and a job of 1 GB took 8.

@@ -15,3 +15,5 @@ trap 'kill $(jobs -p) 2> /dev/null || true' EXIT
 grep -q '^north cuts coat ' "$output"
 grep -q '^jammed  *held  *north  *\*  *hold 1: ' "$output"
 grep -q '^jammed is finished$' "$output"
+grep -q '^north  *disabled  *free  *-  *1$' "$output"
+grep -q '^vest  *finished  *-  *north  *cut on north$' "$output"

@@ -91,3 +91,27 @@ has_stage coat held
 expect_cuts coat 1
 spooler finish coat --hold 1
 is_drained
+
+echo "Jobs are cut on the tables that they name, and one that's disabled keeps its jobs waiting."
+spooler disable south 2> warnings
+grep -q south warnings
+for n in $(seq 15); do
+  for table in north south; do spooler submit "$table-$n" small.cut --on "$table" 2> /dev/null; done
+done
+start_worker $south $north
+eventually has_stage north-15 finished
+spooler tables | grep -q '^south  *disabled  *free  *-  *15$'
+spooler enable south
+eventually is_drained
+for table in north south; do [ "$(grep -c "^$table cuts $table-" cuts)" = 15 ]; done
+
+echo "A job that's stuck on its way to a table that doesn't answer can be routed to another."
+stop_worker
+spooler submit cape small.cut --on slow 2> /dev/null
+start_worker $slow $north --reply-timeout 1h
+eventually has_stage cape sending
+spooler route cape --on north
+eventually has_stage cape finished
+eventually grep -q 'cape: not started on slow' log
+expect_cuts cape 1
+stop_worker
