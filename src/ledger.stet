@@ -202,9 +202,9 @@ pub fn Ledger.may_cut(self, table_name: Name, name: Name) -> Bool {
   @jobs.get(name) is some(job) and allows(job.route, table_name) and not @disabled.has(table_name)
 }
 
-pub fn Ledger.job_on(self, table_name: Name) -> Name? {
+pub fn Ledger.job_cutting_on(self, table_name: Name) -> Name? {
   for name, job in @jobs {
-    if job.stage.table_name() == table_name { return name }
+    if job.stage == :cutting(table_name) { return name }
   }
 
   none

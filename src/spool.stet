@@ -200,10 +200,9 @@ pub fn Spool.disable(self, table_name: Name) -> Name? {
   lock = @lock_ledger()
   var ledger = @load(lock)
   ledger.disable(table_name)
-  job = ledger.job_on(table_name)
-  is_cutting = job is some(name) and ledger.stage_of(name) == :cutting(table_name)
+  cutting = ledger.job_cutting_on(table_name)
   @save(lock, ledger)
-  if is_cutting { job } else { none }
+  cutting
 }
 
 pub fn Spool.enable(self, table_name: Name) {

@@ -38,8 +38,13 @@ pub fn job_table(jobs: Map<Name, Job>) -> Text {
 
 pub fn table_list(ledger: Ledger) -> Text {
   var names = ledger.disabled.union(Set.of(ledger.worker_tables))
-  for _, job in ledger.jobs {
-    if job.stage.table_name() is some(table_name) { names.add(table_name) }
+  var occupants = Map<Name, (Text, Text)>()
+  for name, job in ledger.jobs {
+    if job.stage.table_name() is some(table_name) {
+      names.add(table_name)
+      occupants[table_name] = ("{stage_word(job.stage)}", name)
+    }
+
     if job.route is some(route) { names.extend(route) }
   }
 
@@ -47,14 +52,8 @@ pub fn table_list(ledger: Ledger) -> Text {
   var rows: List<List<Text>> = [["TABLE", "SERVICE", "STAGE", "JOB", "WAITING"]]
   for name in names.keys().sorted() {
     service = service_word(ledger.disabled.has(name), ledger.worker_tables.has(name))
-    job = ledger.job_on(name)
-    stage = if job is some(on) and ledger.stage_of(on) is some(now) {
-      stage_word(now)
-    } else {
-      "free"
-    }
-
-    rows.push([name, "{service}", "{stage}", job else "-", "{waiting.get(name) else 0}"])
+    (stage, job) = occupants.get(name) else ("free", "-")
+    rows.push([name, "{service}", stage, job, "{waiting.get(name) else 0}"])
   }
 
   unicode.format_table(rows, [])
