@@ -132,4 +132,4 @@ Any other answer, a timeout or a disconnection ends the attempt. Before `START` 
 
 The tests play tables that stall, refuse, disconnect, back out, stop reading or give another step's reply, and that fail the test at a second cut. They also inject kills, power cuts and disk faults, replace the spool under its worker, and generate stories of operators' decisions, routes, disabled tables and restarts. test/run.sh tries the built program with real sockets and signals.
 
-A job's instructions are held in memory while they're sent. By hand, a backlog of 5,000 jobs went through 8 pretend tables in about 55 seconds, and a job of 1 GB took 8.
+A job's instructions are held in memory while they're sent. By hand, a backlog of 5,000 jobs went through 8 pretend tables in about a minute, or 70 seconds if each named its table, and a job of 1 GB took 9.

@@ -155,6 +155,7 @@ test "a held job that's routed stays held where it is, until it's requeued" {
     _ = start_worker("{north} {south}")
     wait(7s)
     expect run_command("spool route coat --on south").exit_code == 0
+    expect run_command("spool enable north").exit_code == 0
     wait(7s)
     expect status_of("coat") == "held north hold 1: no DONE coat: disconnected"
     expect Factory.visits() == 1
