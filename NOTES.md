@@ -18,7 +18,7 @@
 - Jobs go oldest first, and a requeued job keeps its place.
 - Each table follows the order, turns and pauses here among just the jobs that it may cut. A job whose tables are all busy, held, down, disabled or unknown waits, and holds up no other.
 - Where those rules leave a job a choice of free tables, it takes one that the fewest other queued jobs name, and on a tie the one that the worker was given first. The oldest job chooses first. A job that any table may cut names none.
-- If `route` or `disable` rules out the table that a job is being sent to, the job is back in its place in the queue at once, and the worker hangs up on that table within a second. That's no failure and no try: the table's pauses, counts and turn stay as they were.
+- If `route` or `disable` rules out the table that a job is being sent to, the job is back in its place in the queue at once, and the worker hangs up on that table within a second. That's no failure: the table's pauses, counts of failures and turn stay as they were.
 - A table that's being sent a job that has been canceled is busy until that sending ends, though `tables` shows it as free. That goes for a job that's canceled in the half second after `route` or `disable` took it back, too.
 - A job's list of tables, the disabled tables and the latest worker's tables survive retries, requeues, restarts and power cuts. No decision enables a table, and `enable` doesn't end a table's pause.
 - A worker becomes the latest once it has the spool, so one that's refused doesn't. Until there is one, every table that a command names gets a warning. A command that's refused gives none.
@@ -26,7 +26,7 @@
 - Retries never stop. A job that no table accepts stays queued, with its latest failure on show, until an operator cancels it.
 - A job that has failed on a table prefers another. On that table it lets pass every job that hasn't failed there, until the table starts it. A table that doesn't answer at all counts against no job.
 - Each cut on a table, even one that's held, gives one turn there: of the queued jobs that had failed there by then, the one whose latest failure is longest ago regains its place for one try. Turns aren't saved up, and one isn't used up if the table doesn't answer.
-- Rule 9 outranks "one turn for each cut" if new jobs keep arriving and none is cut. Once 100 jobs have had a first try on a table since its last turn was given, the next job to arrive that it may cut gives another. A job that's routed to the table counts as arriving.
+- Rule 9 outranks "one turn for each cut" if new jobs keep arriving and none is cut. Once 100 jobs have had a first try on a table since its last turn was given, the next job to arrive that it may cut gives another. A job that's routed to the table counts as arriving, and a try that `route` or `disable` ends counts toward the 100.
 - When only jobs that have failed on a table are queued, it's offered the one with the fewest failures, and on a tie the oldest. Those counts and the pauses start afresh after a cut, or after a job that was fully sent turns out to be canceled.
 - A new worker forgets the failures and the pauses.
 - A name has 1 to 64 ASCII letters, digits, dots, dashes or underscores, and begins with a letter or a digit. Case matters, so the spool needs a disk on which it does too.

@@ -98,7 +98,7 @@ Any other answer, a timeout or a disconnection ends the attempt. Before `START` 
 - A job is only assigned to a table, and only becomes `cutting` there, if its list allows that table and the table isn't disabled. An attempt can't start or release a job that's on another table.
 - `route` is accepted for exactly the jobs that are queued, being sent or held. It and `disable` queue a job that's being sent to a table that they rule out. They change no other stage, and no job's place, and `enable` changes no job. Nothing else changes an open job's list, or which tables are disabled.
 - The schedule only picks a queued job and a free, enabled table that may cut it. It always picks something if there's such a pair and the table isn't busy or resting. Which of several tables a job takes is only tested.
-- Of the jobs that a table may cut, one that the schedule has down as failed there only goes ahead of one that isn't by taking a turn. A cut gives one turn, and a try that the table answers uses it up, unless it's reported as ruled out by `route` or `disable`. Such a report changes none of the table's pauses, counts or turns. That an attempt makes that report, the choice of whose turn it is, and the extra turn in NOTES.md, are only tested.
+- Of the jobs that a table may cut, one that the schedule has down as failed there only goes ahead of one that isn't by taking a turn. A cut gives one turn, and a try that the table answers uses it up, unless it's reported as ruled out by `route` or `disable`. Such a report changes none of the table's pauses, failures or turns. That an attempt makes that report, the choice of whose turn it is, and the extra turn in NOTES.md, are only tested.
 
 **The spool**
 - An assignment, an event, a submission, a route or a change of service saves the ledger that was just loaded, with that one change, and only succeeds once the save has. A closed job leaves the ledger only after it's in the history, and loses its instructions only after that.

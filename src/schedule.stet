@@ -15,7 +15,7 @@ pub data Assignment { job: Name, table_name: Name, is_turn: Bool = false }
 pub type Outcome =
   | cut          // The cut may have begun.
   | withdrawn    // The job was canceled, or the worker is shutting down.
-  | recalled     // An operator ruled this table out, so the attempt counts for nothing.
+  | recalled     // An operator ruled this table out, which is no failure.
   | failed       // The table answered, but this job didn't get as far as starting.
   | unreachable  // The table didn't answer, which says nothing about the job.
 
@@ -150,13 +150,16 @@ pub fn Schedule.end(edit self, assignment: Assignment, outcome: Outcome, now: Mo
 
   // A recall frees the table, and is held against neither it nor the job.
   claim if outcome is :recalled and was is some(earlier) {
-    @tracks.get(assignment.table_name) == Track { ..earlier, is_busy: false }
+    @tracks.get(assignment.table_name) is some(later)
+      and later == Track { ..earlier, is_busy: false, first_tries: later.first_tries }
   }
 
   edit track = @tracks.get(assignment.table_name) else panic("only known tables are picked")
   track.is_busy = false
-  if outcome is not (:unreachable | :recalled) {
-    if assignment.is_turn { track.turn_given_at = none }
+  if outcome is not :unreachable {
+    if assignment.is_turn and outcome is not :recalled { track.turn_given_at = none }
+
+    // A recalled job counts too, or a stream of them could keep a failed job waiting for good.
     if not track.failed_at.has(assignment.job) { track.first_tries += 1 }
   }
 

@@ -149,6 +149,15 @@ test "with no cut, it takes 100 first tries and then a new job to give a turn" {
   expect schedule.pick(queue_of(names), now)?.job == names[next]
 }
 
+test "jobs that go ahead of a failed one and are recalled count toward its extra turn" {
+  var schedule = Schedule.new(["a"], 1s), attempts: List<(Name, Outcome)> = [("tent", :failed)]
+  for index in 0..100 { attempts.push(("job{index}", :recalled)) }
+  now = schedule.play("a", attempts)
+  jobs = queue_of(["tent", "coat"])
+  schedule.catch_up(jobs, now)
+  expect schedule.pick(jobs, now)?.job == "tent"
+}
+
 test "only a job that's new to a table, and that it may cut, gives it an extra turn" {
   var schedule = Schedule.new(["a"], 1s)
   names: List<Name> = List.filled_by(110, index => "job{index}")
