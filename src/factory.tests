@@ -28,6 +28,11 @@ pub fn start_worker(options: Str) -> HostProcess {
   start_command("spool run --reply-timeout 2s --cut-timeout 8s {options}")
 }
 
+// Returns the open jobs, in the order that the status lists them.
+pub fn listed_jobs() -> Text {
+  run_command("spool status").stdout.lines()[1..].map(line => line.cut(' ').0).join(" ")
+}
+
 fn status_words(job: Str) -> List<Text>? {
   [_, line] = run_command("spool status {job}").stdout.lines() else return none
   line.words().map(word => "{word}")

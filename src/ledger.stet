@@ -118,7 +118,8 @@ fn Job.recall(edit self, table_name: Name, reason: Str) {
   @note = "not started on {table_name}: {reason}"
 }
 
-// The jobs are in the order that they were submitted.
+// The jobs are in the queue's order: as they were submitted, except that a rush moves one to the
+// front.
 pub type Ledger {
   pub readonly jobs: Map<Name, Job>,
   pub readonly disabled: Set<Name> = Set(),
@@ -353,6 +354,30 @@ pub fn Ledger.reroute(edit self, name: Name, route: Route?) {
   if job.stage is :sending(table_name) and not allows(route, table_name) {
     job.recall(table_name, "it was routed elsewhere")
   }
+}
+
+pub fn Ledger.rush(edit self, name: Name) {
+  claim succeeds == ((old self).stage_of(name) is some(:queued | :sending(_) | :held(_)))
+  claim if fails { identical(self, old self) }
+
+  // The job is first, and the others follow in the order that they had.
+  claim if succeeds {
+    @jobs.keys() == [name] + (old @jobs).keys().filter(other => other != name)
+  }
+
+  // No job is lost, and nothing about one changes but its place.
+  claim every other: Name { @jobs.get(other) == (old @jobs).get(other) }
+
+  job = @jobs.get(name) else fail Refusal.no_such_job
+  if job.stage is not (:queued | :sending(_) | :held(_)) { fail Refusal.wrong_stage(job.stage) }
+
+  var jobs = Map<Name, Job>()
+  jobs[name] = job
+  for other_name, other in @jobs {
+    if other_name != name { jobs[other_name] = other }
+  }
+
+  @jobs = jobs
 }
 
 pub fn Ledger.disable(edit self, table_name: Name) {

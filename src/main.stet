@@ -32,6 +32,7 @@ claim never uses Spool.save except [
   Spool.assign,
   Spool.record,
   Spool.reroute,
+  Spool.rush,
   Spool.disable,
   Spool.enable,
 ]
@@ -54,6 +55,7 @@ type Command =
   | init                                              // make an empty spool
   | submit(job: Name, file: cli.File, SubmitOptions)  // queue a file of cutting instructions
   | route(job: Name, RouteOptions)                    // change which tables may cut a job
+  | rush(job: Name)                                   // move a job to the front of the queue
   | status(job: Name?)                                // list the open jobs, or show any one job
   | finish(job: Name, DecisionOptions)                // mark a held job as cut, and free its table
   | requeue(job: Name, DecisionOptions)               // cut a held job again, and free its table
@@ -109,7 +111,14 @@ fn Command.table_names(self) -> List<Name> {
     :submit(_, _, given) => given.on
     :route(_, given) => given.on
     :disable(table_name) | :enable(table_name) => [table_name]
-    :init | :status(_) | :finish(_, _) | :requeue(_, _) | :cancel(_, _) | :tables | :run(_) => []
+    :init
+      | :rush(_)
+      | :status(_)
+      | :finish(_, _)
+      | :requeue(_, _)
+      | :cancel(_, _)
+      | :tables
+      | :run(_) => []
   }
 }
 
@@ -130,6 +139,11 @@ fn submit(spool: Spool, job: Name, file: Path, route: Route?) {
 fn reroute(spool: Spool, job: Name, route: Route?) {
   spool.reroute(job, route)
   Console.print("{job} may be cut on {status.route_text(route) else "any table"}")
+}
+
+fn rush(spool: Spool, job: Name) {
+  spool.rush(job)
+  Console.print("{job} is rushed")
 }
 
 fn disable(spool: Spool, table_name: Name) {
@@ -180,7 +194,7 @@ fn run(options: Options) {
     }
   }
 
-  // So is a change to a job's route or a table's service.
+  // So is a change to a job's route or place, or to a table's service.
   claim before Spool.submit(_, job, _, route) {
     options.command is :submit(named, _, given) and named == job and route == route_to(given.on)
   }
@@ -189,6 +203,7 @@ fn run(options: Options) {
     options.command is :route(named, given) and named == job and route == route_to(given.on)
   }
 
+  claim before Spool.rush(_, job) { options.command is :rush(named) and named == job }
   claim before Spool.disable(_, table_name) {
     options.command is :disable(named) and named == table_name
   }
@@ -205,6 +220,7 @@ fn run(options: Options) {
     :init => Spool.create(folder)
     :submit(job, file, given) => submit(Spool.open(folder), job, file.path(), route_to(given.on))
     :route(job, given) => reroute(Spool.open(folder), job, route_to(given.on))
+    :rush(job) => rush(Spool.open(folder), job)
     :status(job) => print_status(Spool.open(folder), job)
     :finish(job, given) => decide(Spool.open(folder), job, :finish, given.hold)
     :requeue(job, given) => decide(Spool.open(folder), job, :requeue, given.hold)
@@ -225,7 +241,7 @@ fn run(options: Options) {
 }
 
 fn report_refusal(command: Command, refusal: Refusal) -> u8 {
-  if command is :route(job, _) | :finish(job, _) | :requeue(job, _) | :cancel(job, _) {
+  if command is :route(job, _) | :rush(job) | :finish(job, _) | :requeue(job, _) | :cancel(job, _) {
     io.report(1, "spooler: {job}: {status.explain(refusal)}")
   } else {
     io.report(1, "spooler: {status.explain(refusal)}")

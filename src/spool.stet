@@ -1,6 +1,6 @@
 // The folder that the worker and the operator's commands share. It has:
 //
-//   ledger.json        the open jobs and their stages, and which tables are in service
+//   ledger.json        the open jobs in order, their stages, and which tables are in service
 //   instructions/JOB   a copy of each open job's cutting instructions
 //   history/JOB        each finished or canceled job, so that the ledger doesn't grow over the years
 //
@@ -185,6 +185,21 @@ pub fn Spool.reroute(self, name: Name, route: Route?) {
   var ledger = @load(lock)
   @refuse_if_in_history(lock, ledger, name)
   ledger.reroute(name, route)
+  @save(lock, ledger)
+}
+
+pub fn Spool.rush(self, name: Name) {
+  claim before Ledger.rush(ledger, job) { is_loaded(ledger) and job == name }
+  claim before Spool.save(_, _, saved) {
+    any Ledger.rush(changed, _) returned _ { identical(changed, saved) }
+  }
+
+  claim if succeeds { Spool.save returned _ }
+
+  lock = @lock_ledger()
+  var ledger = @load(lock)
+  @refuse_if_in_history(lock, ledger, name)
+  ledger.rush(name)
   @save(lock, ledger)
 }
 

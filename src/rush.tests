@@ -1,0 +1,102 @@
+// Moving a job to the front of the queue.
+import server/scenarios { CommandResult, power_loss, run_command, wait }
+import ./factory { listed_jobs, north, south, start_worker, status_of, submit, with_jobs }
+import ./fake_tables { Factory, Floor, started_cuts, steps_before_start }
+
+with scenarios, Factory = Floor.new()
+
+fn rush(job: Str) {
+  expect run_command("spool rush {job}") == CommandResult { stdout: "{job} is rushed\n" }
+}
+
+fn expect_refusal(job: Str, reason: Str) {
+  expect run_command("spool rush {job}")
+    == CommandResult { exit_code: 1, stderr: "spooler: {job}: {reason}\n" }
+}
+
+test "the job that was rushed last is first, and the others keep their order" {
+  with_jobs(["coat", "20", "vest", "3"], () => {
+    rush("vest")
+    expect listed_jobs() == "vest coat 20 3"
+    for _ in 0..2 { rush("3") }
+    expect listed_jobs() == "3 vest coat 20"
+    rush("vest")
+    submit("cuff")
+    expect listed_jobs() == "vest 3 coat 20 cuff"
+  })
+}
+
+test "a job that's cutting, closed or unknown can't be rushed, and nothing moves" {
+  with_jobs([], () => {
+    submit("tent", "--on west")
+    for job in ["coat", "vest"] { submit(job) }
+    expect run_command("spool cancel vest").exit_code == 0
+    _ = start_worker(north)
+    wait(1s)
+    expect_refusal("coat", "not possible, because the job is cutting")
+    expect_refusal("vest", "not possible, because the job is canceled")
+    expect_refusal("belt", "there's no such job")
+    expect listed_jobs() == "tent coat"
+    wait(6s)
+    expect_refusal("coat", "not possible, because the job is finished")
+  })
+}
+
+test "a rush doesn't interrupt a sending, whether of that job or another" {
+  with_jobs(["coat", "vest"], () => {
+    Factory.plan_delay("north", each(steps_before_start), 1500ms)
+    _ = start_worker(north)
+    wait(100ms)
+    rush("vest")
+    if each(true, false) { rush("coat") }
+    expect status_of("coat") == "sending north"
+    wait(2s)
+    expect Factory.visits() == 1 and started_cuts() == ["coat on north"]
+  })
+}
+
+test "a job that's rushed as it's sent has its new place when it's queued again" {
+  with_jobs([], () => {
+    submit("tent", "--on west")
+    submit("coat")
+    Factory.plan_trouble("north", :ready, :stall)
+    _ = start_worker(north)
+    wait(100ms)
+    expect run_command("spool route tent --any").exit_code == 0
+    rush("coat")
+    if each(true, false) {
+      power_loss()
+      _ = start_worker(north)
+    } else {
+      for command in ["disable", "enable"] {
+        expect run_command("spool {command} north").exit_code == 0
+      }
+    }
+
+    wait(2s)
+    expect started_cuts() == ["coat on north"]
+  })
+}
+
+test "a rushed job keeps its note and its failures, and its table's pause goes on" {
+  with_jobs(["coat", "vest", "cuff"], () => {
+    Factory.plan_trouble("north", :accept, :refuse)
+    _ = start_worker("{north} --retry-pause 4s")
+    wait(1s)
+    failure = status_of("coat")
+    for job in ["cuff", "coat"] { rush(job) }
+    wait(2s)
+    expect status_of("coat") == failure and Factory.visits() == 1
+    wait(15s)
+    expect started_cuts() == ["cuff on north", "coat on north", "vest on north"]
+  })
+}
+
+test "a rushed job chooses its table first" {
+  with_jobs(["coat", "vest"], () => {
+    rush("vest")
+    _ = start_worker("{north} {south}")
+    wait(1s)
+    expect status_of("vest") == "cutting north" and status_of("coat") == "cutting south"
+  })
+}
