@@ -66,7 +66,8 @@ type Command =
   | run(RunOptions)                                   // feed the tables until stopped
 
 data SubmitOptions {
-  on: List<Name>,  // a table that may cut the job, given once for each; without it, any may
+  on: List<Name>,   // a table that may cut the job, given once for each; without it, any may
+  is_rushed: Bool,  // queue the job at the front
 }
 
 data RouteOptions {
@@ -92,7 +93,7 @@ type Timeout = Duration where it > 0s, "has to be more than 0s"
 type Grace = Duration where it >= 0s, "can't be negative"
 
 Options is cli.Cli { spool as "SPOOL", command as "COMMAND" }
-SubmitOptions is cli.Cli { on as "--on TABLE" }
+SubmitOptions is cli.Cli { on as "--on TABLE", is_rushed as "--rush" }
 RouteOptions is cli.Cli { on as "--on TABLE", is_any as "--any" }
 DecisionOptions is cli.Cli { hold as "--hold N" }
 RunOptions is cli.Cli { tables as "--table NAME=HOST:PORT" }
@@ -129,10 +130,10 @@ fn unknown_tables(folder: Path, command: Command) -> Set<Name> {
   named.difference(Set.of(Spool.open(folder).read().worker_tables))
 }
 
-fn submit(spool: Spool, job: Name, file: Path, route: Route?) {
+fn submit(spool: Spool, job: Name, file: Path, given: SubmitOptions) {
   instructions = io.read(file)
   if instructions.is_empty() { fail error.other("{file.display()} is empty") }
-  spool.submit(job, instructions, route)
+  spool.submit(job, instructions, route_to(given.on), given.is_rushed)
   Console.print("{job} is queued")
 }
 
@@ -195,8 +196,11 @@ fn run(options: Options) {
   }
 
   // So is a change to a job's route or place, or to a table's service.
-  claim before Spool.submit(_, job, _, route) {
-    options.command is :submit(named, _, given) and named == job and route == route_to(given.on)
+  claim before Spool.submit(_, job, _, route, is_rushed) {
+    options.command is :submit(named, _, given)
+      and named == job
+      and route == route_to(given.on)
+      and is_rushed == given.is_rushed
   }
 
   claim before Spool.reroute(_, job, route) {
@@ -218,7 +222,7 @@ fn run(options: Options) {
   unknown = unknown_tables(folder, options.command)
   match options.command {
     :init => Spool.create(folder)
-    :submit(job, file, given) => submit(Spool.open(folder), job, file.path(), route_to(given.on))
+    :submit(job, file, given) => submit(Spool.open(folder), job, file.path(), given)
     :route(job, given) => reroute(Spool.open(folder), job, route_to(given.on))
     :rush(job) => rush(Spool.open(folder), job)
     :status(job) => print_status(Spool.open(folder), job)

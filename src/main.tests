@@ -172,6 +172,36 @@ test "an old spool has every job on any table, no table disabled and no latest w
   })
 }
 
+test "an old spool keeps its order until a job is rushed, and a refusal moves nothing" {
+  with_old_spool(() => {
+    saved = read_file("spool/ledger.json") else panic("there's a ledger")
+    write_file("spool/ledger.json", saved.replace(`disconnected"`, `disconnected","hold_number":2`))
+    expect run_command("spool submit hood a.cut --rush --on south")
+      == with_warnings("hood is queued\n", ["south"])
+    expect run_command("spool status").stdout == """
+      JOB   STAGE   TABLE  ON     NOTE
+      hood  queued  -      south
+      coat  held    north  *      hold 2: no DONE coat: disconnected
+      vest  queued  -      *
+
+      """
+    expect run_command("spool rush vest") == CommandResult { stdout: "vest is rushed\n" }
+    expect run_command("spool rush coat") == CommandResult { stdout: "coat is rushed\n" }
+    expect run_command("spool submit hood a.cut --rush")
+      == refused("that job has been submitted already")
+    expect run_command("spool rush cuff")
+      == refused("cuff: not possible, because the job is finished")
+    expect run_command("spool rush belt") == refused("belt: there's no such job")
+    expect run_command("spool status").stdout == """
+      JOB   STAGE   TABLE  ON     NOTE
+      coat  held    north  *      hold 2: no DONE coat: disconnected
+      vest  queued  -      *
+      hood  queued  -      south
+
+      """
+  })
+}
+
 test "a closed job leaves the list and gives up its instructions, but can still be looked up" {
   with_spool(() => {
     expect run_command("spool status coat") == refused("there's no such job")

@@ -100,3 +100,63 @@ test "a rushed job chooses its table first" {
     expect status_of("vest") == "cutting north" and status_of("coat") == "cutting south"
   })
 }
+
+test "a running worker cuts rushed jobs next, once the cut that's running has ended" {
+  with_jobs(["coat", "vest", "cuff"], () => {
+    _ = start_worker(north)
+    wait(1s)
+    expect_refusal("coat", "not possible, because the job is cutting")
+    rush("cuff")
+    submit("hood", "--rush")
+    wait(21s)
+    expect started_cuts() == ["coat on north", "hood on north", "cuff on north", "vest on north"]
+    expect status_of("coat") == "finished - cut on north"
+  })
+}
+
+test "a rushed job waits for its own table, and holds up no other" {
+  with_jobs(["coat", "vest"], () => {
+    submit("hood", "--rush --on south")
+    expect run_command("spool disable south").exit_code == 0
+    _ = start_worker("{north} {south}")
+    wait(12s)
+    expect Factory.offers() == ["coat on north", "vest on north"]
+    expect run_command("spool enable south").exit_code == 0
+    wait(6s)
+    expect status_of("hood") == "finished - cut on south"
+  })
+}
+
+test "a held job that's rushed stays held, and is first once it's requeued" {
+  with_jobs(["coat"], () => {
+    Factory.plan_trouble("north", :done, :disconnect)
+    worker = start_worker(north)
+    wait(7s)
+    submit("vest", "--rush")
+    rush("coat")
+    wait(3s)
+    if each(true, false) { worker.signal(:kill) } else { power_loss() }
+    wait(1s)
+    _ = start_worker(north)
+    wait(3s)
+    expect status_of("coat") == "held north hold 1: no DONE coat: disconnected"
+    expect Factory.visits() == 1
+
+    Factory.inspect("north")
+    Factory.allow_another_cut("coat")
+    expect run_command("spool requeue coat --hold 1").exit_code == 0
+    wait(7s)
+    expect started_cuts()[1..] == ["coat on north", "vest on north"]
+  })
+}
+
+test "a rushed job that's refused gets one turn for each cut" {
+  with_jobs(["coat", "vest"], () => {
+    submit("hood", "--rush")
+    Factory.refuse_always("hood")
+    _ = start_worker(north)
+    wait(20s)
+    expect Factory.offers()[..5].map(offer => offer.cut(' ').0).join(" ")
+      == "hood coat hood vest hood"
+  })
+}

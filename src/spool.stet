@@ -92,7 +92,7 @@ pub fn Spool.sync(self) {
   io.sync_parent(@ledger_file())
 }
 
-pub fn Spool.submit(self, name: Name, instructions: [u8], route: Route?) {
+pub fn Spool.submit(self, name: Name, instructions: [u8], route: Route?, is_rushed: Bool) {
   // Nothing is written for a name that the ledger or the history has.
   claim before io.save(_, _, _) {
     last Spool.load_closed_job(_, _, name) returned none
@@ -123,6 +123,7 @@ pub fn Spool.submit(self, name: Name, instructions: [u8], route: Route?) {
   var ledger = @load(lock)
   if @load_closed_job(lock, name) is not none { fail Refusal.name_in_use }
   ledger.submit(name, fingerprint, route)
+  if is_rushed { ledger.rush(name) }
 
   // The instructions go first, so that a crash can't leave a job without them.
   io.save(@instructions_file(name), instructions)
