@@ -103,6 +103,9 @@ pub data Job {
 
 pub Job is Json { is_saved = true }
 
+// Whether the job is back in the queue after an attempt, each of which leaves a note.
+pub fn Job.has_come_back(self) -> Bool { @stage is :queued and not @note.is_empty() }
+
 // Fails unless the job is in this hold. With none, it mustn't be held.
 fn Job.require_hold(self, number: HoldNumber?) {
   if @stage is :held(table_name) {

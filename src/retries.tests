@@ -68,3 +68,26 @@ test "a failed job is tried again, even if refused jobs keep arriving and nothin
     expect Factory.cuts().map(cut => cut.job) == ["coat"]
   })
 }
+
+test "a failed job is tried again, even if rushed jobs keep arriving" {
+  set_time_limit(120s)
+  with_jobs(["coat"], () => {
+    Factory.plan_trouble("north", :accept, :refuse)
+    _ = start_worker(north)
+    wait(500ms)
+    if each(true, false) {
+      power_loss()
+      submit("first", "--rush")
+      _ = start_worker(north)
+    } else {
+      submit("first", "--rush")
+    }
+
+    for number in 1..=101 {
+      wait_for(1m, () => Factory.cuts().size == number)
+      submit("hood{number}", "--rush")
+    }
+
+    expect Factory.cuts().find_where(cut => cut.job == "coat") == 100
+  })
+}

@@ -8,8 +8,21 @@ const max_doublings = 5
 // many have gone ahead in vain, the next arrival gives one.
 const tries_before_extra_turn = 100
 
-// `is_turn` says that the job has failed on this table, and has regained its place for one try.
-pub data Assignment { job: Name, table_name: Name, is_turn: Bool = false }
+// If rushed jobs kept arriving, a job's place would never come up again. So once this many have
+// been tried ahead of one that's waiting for a retry, the next rush past it makes it overdue.
+const tries_before_overdue = 100
+
+pub data Assignment {
+  job: Name,
+  table_name: Name,
+  // The job has failed on this table, and has regained its place for one try.
+  is_turn: Bool = false,
+  // The jobs further back in the queue that are waiting for a retry, and that this table may cut.
+  retries_behind: List<Name> = [],
+}
+
+// How long a job that's waiting for a retry has been kept back by its place in the queue.
+type Delay { tries_ahead: Size = 0, is_overdue: Bool = false }
 
 // How an attempt ended, as far as retries are concerned.
 pub type Outcome =
@@ -32,11 +45,14 @@ type Track {
   turn_given_at: MonotonicTime? = none,
   // How many jobs have had their first try here since a turn was last given.
   first_tries: Size = 0,
+  // Each lasts until the job's next try here.
+  delays: Map<Name, Delay> = Map(),
 }
 
 pub type Schedule {
   tracks: Map<Name, Track>,
   first_pause: Duration,
+  // These are in the order that the ledger last had.
   known_routes: Map<Name, Route?> = Map(),
 }
 
@@ -48,13 +64,20 @@ pub fn Schedule.has_idle_table(self, now: MonotonicTime) -> Bool {
   @tracks.any((_, track) => track.is_idle(now))
 }
 
-// Takes note of the jobs that have arrived, and forgets those that have left the ledger.
+// Takes note of arrivals and rushes, and forgets the jobs that have left the ledger.
 pub fn Schedule.catch_up(edit self, ledger: Ledger, now: MonotonicTime) {
   changed = ledger.jobs.filter(
     (name, job) => not (@known_routes.get(name) is some(known) and known == job.route)
   )
+  overtaken = @overtaken_jobs(ledger)
   for table_name, edit track in @tracks {
     track.failed_at.retain((name, _) => ledger.jobs.has(name))
+    track.delays.retain((name, _) => ledger.jobs.has(name))
+    for name, edit delay in track.delays {
+      if delay.tries_ahead >= tries_before_overdue and overtaken.has(name) {
+        delay.is_overdue = true
+      }
+    }
 
     // A job arrives at a table when that may first cut it.
     has_new_jobs = changed.any((name, job) => {
@@ -65,9 +88,20 @@ pub fn Schedule.catch_up(edit self, ledger: Ledger, now: MonotonicTime) {
     if has_new_jobs and track.first_tries >= tries_before_extra_turn { track.give_turn(now) }
   }
 
-  if not changed.is_empty() {
+  if not changed.is_empty() or not overtaken.is_empty() {
     @known_routes = Map.of_pairs(ledger.jobs.map((name, job) => (name, job.route)))
   }
+}
+
+// Returns the jobs that another has been rushed past, since the schedule last caught up.
+fn Schedule.overtaken_jobs(self, ledger: Ledger) -> Set<Name> {
+  var overtaken = Set<Name>(), furthest_back = 0
+  for name, _ in ledger.jobs {
+    old_place = @known_routes.position(name) else @known_routes.size
+    if old_place < furthest_back { overtaken.add(name) } else { furthest_back = old_place }
+  }
+
+  overtaken
 }
 
 // Picks the table whose next job has the fewest setbacks there, so that a job that failed prefers
@@ -123,7 +157,8 @@ pub fn Schedule.pick(self, ledger: Ledger, now: MonotonicTime) -> Assignment? {
     // The job may count itself, since it names either all of the tables that may cut it or none.
     rank = (track.setbacks(job), place, waiting.get(table_name) else 0)
     if best is some((lowest, _)) and lowest <= rank { continue }
-    best = (rank, Assignment { job, table_name, is_turn: job == turn })
+    retries_behind = track.retries_behind(ledger, queued, place)
+    best = (rank, Assignment { job, table_name, is_turn: job == turn, retries_behind })
   }
 
   best.map(((_, assignment)) => assignment)
@@ -151,16 +186,25 @@ pub fn Schedule.end(edit self, assignment: Assignment, outcome: Outcome, now: Mo
   // A recall frees the table, and is held against neither it nor the job.
   claim if outcome is :recalled and was is some(earlier) {
     @tracks.get(assignment.table_name) is some(later)
-      and later == Track { ..earlier, is_busy: false, first_tries: later.first_tries }
+      and later
+        == Track { ..earlier, is_busy: false, first_tries: later.first_tries, delays: later.delays }
   }
 
   edit track = @tracks.get(assignment.table_name) else panic("only known tables are picked")
   track.is_busy = false
   if outcome is not :unreachable {
-    if assignment.is_turn and outcome is not :recalled { track.turn_given_at = none }
+    if outcome is not :recalled {
+      if assignment.is_turn { track.turn_given_at = none }
+      track.delays.swap_remove(assignment.job)
+    }
 
     // A recalled job counts too, or a stream of them could keep a failed job waiting for good.
-    if not track.failed_at.has(assignment.job) { track.first_tries += 1 }
+    if not track.failed_at.has(assignment.job) {
+      track.first_tries += 1
+      for name in assignment.retries_behind {
+        track.delays.get_or_insert(name, Delay {}).tries_ahead += 1
+      }
+    }
   }
 
   times_failed = match outcome {
@@ -212,8 +256,18 @@ fn Track.next_job(self, queued: [Name], turn: Name?) -> Name? {
   if queued.all(job => @failed_at.has(job)) {
     queued.min_by(job => @failures.get(job) else 0)
   } else {
-    queued.first_where(job => not @failed_at.has(job) or job == turn)
+    candidates = queued.filter(job => not @failed_at.has(job) or job == turn)
+    candidates.first_where(job => @delays.get(job)?.is_overdue == true) else candidates.first()
   }
+}
+
+// A job that failed on another table, or under an earlier worker, may have only this table left.
+fn Track.retries_behind(self, ledger: Ledger, queued: [Name], place: Int) -> List<Name> {
+  queued.filter(name => {
+    ledger.jobs.position(name) is some(at)
+      and at > place
+      and (@failed_at.has(name) or ledger.jobs.value_at(at).has_come_back())
+  })
 }
 
 // A job that has failed here still has one setback after the pauses start afresh.

@@ -174,6 +174,162 @@ test "only a job that's new to a table, and that it may cut, gives it an extra t
   expect schedule.pick(jobs, now)?.job == "job0"
 }
 
+// Has the table a make this many attempts, a minute apart, and returns the time after them.
+fn Schedule.feed(edit self, edit jobs: Ledger, count: Int, outcome: Outcome) -> MonotonicTime {
+  var now = Clock.monotonic() + 1h
+  for _ in 0..count {
+    picked = @next(jobs, now)
+    expect picked.job != "tent"
+    @end(picked, outcome, now)
+    if outcome is :cut | :recalled { jobs.apply(picked.job, :decide(:cancel, none), "") }
+    now += 1m
+  }
+
+  now
+}
+
+fn Schedule.next(edit self, jobs: Ledger, now: MonotonicTime) -> Assignment {
+  @catch_up(jobs, now)
+  @pick(jobs, now) else panic("a job is waiting")
+}
+
+// Returns a queue with job0 to job109, and then a tent.
+fn tent_at_the_back() -> Ledger {
+  queue_of(List.filled_by(111, index => if index < 110 { "job{index}" } else { "tent" }))
+}
+
+type Arrival = submitted | rushed | submitted_and_rushed | rushed_from_ahead
+
+test "it takes 100 first tries ahead of a failed job, and then a rush past it, to make it overdue" {
+  (tries, arrival) = (each(99, 100), each(Arrival.all))
+  var schedule = Schedule.new(["a"], 1s), jobs = tent_at_the_back()
+  _ = schedule.play("a", [("tent", :failed)])
+  now = schedule.feed(edit jobs, tries, each(Outcome.cut, Outcome.failed, Outcome.recalled))
+
+  submit_to(edit jobs, "hood", [])
+  if arrival is :rushed { schedule.catch_up(jobs, now) }
+  match arrival {
+    :submitted => {}
+    :rushed | :submitted_and_rushed => jobs.rush("hood")
+    :rushed_from_ahead => jobs.rush("job109")
+  }
+
+  picked = schedule.next(jobs, now)
+  expect (picked.job == "tent") == (tries == 100 and arrival is :rushed | :submitted_and_rushed)
+}
+
+test "an overdue job goes first for one try, which the table has to answer" {
+  var schedule = Schedule.new(["a"], 1s), jobs = tent_at_the_back()
+  _ = schedule.play("a", [("tent", :failed)])
+  var now = schedule.feed(edit jobs, 100, :cut)
+  submit_to(edit jobs, "hood", [])
+  jobs.rush("hood")
+
+  attempts: List<(Name, Outcome)> = [
+    ("tent", :unreachable),
+    ("tent", :recalled),
+    ("tent", :failed),
+    ("hood", :cut),
+    ("hood", :cut),
+  ]
+
+  for (job, outcome) in attempts {
+    picked = schedule.next(jobs, now)
+    expect picked.job == job
+    schedule.end(picked, outcome, now)
+    now += 1m
+  }
+}
+
+test "a job that failed elsewhere becomes overdue too, but not one that has never been tried" {
+  var schedule = Schedule.new(["a"], 1s), jobs = tent_at_the_back()
+  has_failed = each(true, false)
+  if has_failed {
+    jobs.apply("tent", :assign("b"), "")
+    jobs.apply("tent", :release("b"), "not started on b: too wide")
+  }
+
+  now = schedule.feed(edit jobs, 100, :cut)
+  submit_to(edit jobs, "hood", [])
+  jobs.rush("hood")
+  expect schedule.next(jobs, now).job == if has_failed { "tent" } else { "hood" }
+}
+
+test "neither unanswered tries nor those from behind a failed job let it go ahead of a rush" {
+  var schedule = Schedule.new(["a"], 1s), jobs = tent_at_the_back()
+  after_cut = schedule.play("a", [("tent", :failed), ("cuff", :cut)])
+  outcome = each(Outcome.unreachable, Outcome.failed)
+  if outcome is :failed {
+    jobs.rush("tent")
+    schedule.end(schedule.next(jobs, after_cut), :failed, after_cut)
+  }
+
+  now = schedule.feed(edit jobs, 105, outcome)
+  submit_to(edit jobs, "hood", [])
+  jobs.rush("hood")
+  expect schedule.next(jobs, now).job == "hood"
+}
+
+// Makes an attempt on every idle table at once, as the worker does, and returns their jobs.
+fn Schedule.feed_all(
+  edit self,
+  edit jobs: Ledger,
+  now: MonotonicTime,
+  outcome: fn(Name) -> Outcome,
+) -> List<Name> {
+  var running = List<Assignment>()
+  @catch_up(jobs, now)
+  while @pick(jobs, now) is some(picked) {
+    jobs.apply(picked.job, :assign(picked.table_name), "")
+    @begin(picked)
+    running.push(picked)
+  }
+
+  for ended in running {
+    @end(ended, outcome(ended.job), now)
+    jobs.apply(ended.job, :release(ended.table_name), "not started")
+    if outcome(ended.job) is not :failed { jobs.apply(ended.job, :decide(:cancel, none), "") }
+  }
+
+  jobs.drop_closed_jobs()
+  running.map(ended => ended.job)
+}
+
+type Pattern = List<Answered> where 1 <= it.size <= 4
+
+test "however rushed jobs keep every table busy, each failed job is tried again" (
+  outcomes: Pattern,
+  has_two_tables: Bool,
+  is_worker_new: Bool,
+) {
+  set_time_limit(120s)
+  table_names: List<Name> = if has_two_tables { ["a", "b"] } else { ["a"] }
+  refused: List<Name> = ["tent", "sail"]
+  var schedule = Schedule.new(table_names, 1s), jobs = queue_of(refused), waiting = copy refused
+  for at in 0..2 {
+    _ = schedule.feed_all(edit jobs, Clock.monotonic() + 1m * at, _ => :failed)
+  }
+
+  if is_worker_new { schedule = Schedule.new(table_names, 1s) }
+
+  // Without cuts, each of the two has to wait for an extra turn of its own.
+  for at in 2..210 {
+    for table_name in table_names {
+      submit_to(edit jobs, "{table_name}{at}", [])
+      jobs.rush("{table_name}{at}")
+    }
+
+    tried = schedule.feed_all(edit jobs, Clock.monotonic() + 1m * at, job => {
+      if refused.has(job) { :failed } else { outcomes[at % outcomes.size] }
+    })
+
+    waiting.retain(job => not tried.has(job))
+    if waiting.is_empty() { break }
+  }
+
+  expect waiting == []
+}
+
 test "a job prefers a table that's in demand to one on which it has failed" {
   var schedule = Schedule.new(["a", "b"], 1s), jobs = queue_of(["coat"])
   now = schedule.play("b", [("coat", :failed)])
