@@ -241,6 +241,30 @@ test "a route or a disable, and another change at once, act as if one ran after 
   })
 }
 
+test "a rush and another change at once act as if one ran after the other" {
+  set_time_limit(120s)
+  second = each("rush coat", "submit hood a.cut --rush", "cancel vest", "requeue coat --hold 1")
+  with_old_spool(() => {
+    check_concurrent("spool rush vest", "spool {second}", reads: ["spool status"])
+  })
+}
+
+test "whatever fails, a job is rushed or nothing moves" {
+  command = each("rush vest", "submit hood a.cut --rush")
+  with_old_spool(() => check_all_or_nothing("spool {command}", reads: ["spool status"]))
+}
+
+test "whatever fails, a rush that has succeeded survives a power cut" {
+  (command, job) = each(("rush vest", "vest"), ("submit hood a.cut --rush", "hood"))
+  with_old_spool(() => {
+    result = simulate(() => run_command("spool {command}"))
+    power_loss()
+    if result.exit_code == 0 {
+      expect run_command("spool status").stdout.lines()[1].starts_with(job)
+    }
+  })
+}
+
 test "whatever fails, a job is submitted whole or not at all" {
   with_spool(() => check_all_or_nothing("spool submit coat a.cut", reads: ["spool status"]))
 }

@@ -1,6 +1,7 @@
 // Moving a job to the front of the queue.
+import sim
 import server/scenarios { CommandResult, power_loss, run_command, wait }
-import ./factory { listed_jobs, north, south, start_worker, status_of, submit, with_jobs }
+import ./factory { listed_jobs, north, south, stage_of, start_worker, status_of, submit, with_jobs }
 import ./fake_tables { Factory, Floor, started_cuts, steps_before_start }
 
 with scenarios, Factory = Floor.new()
@@ -158,5 +159,22 @@ test "a rushed job that's refused gets one turn for each cut" {
     wait(20s)
     expect Factory.offers()[..5].map(offer => offer.cut(' ').0).join(" ")
       == "hood coat hood vest hood"
+  })
+}
+
+test "a rush that races with the worker's saves isn't lost, and doesn't undo them" {
+  with_jobs(["coat", "vest", "cuff"], () => {
+    delay = 10ms * each(0..6)
+    simulate(only: [], () => {
+      sim.set_max_delay(50ms)  // A task that's seconds late would look like a table that stalls.
+      _ = start_worker(north)
+      wait(delay)
+      rush("cuff")
+    })
+
+    wait(18s)
+    expect started_cuts().join(", ") is "coat on north, cuff on north, vest on north"
+      | "cuff on north, coat on north, vest on north"
+    for job in ["coat", "vest", "cuff"] { expect stage_of(job) == "finished" }
   })
 }

@@ -21,9 +21,15 @@ table On    | names: List<Name>  | has_north: Bool {
 }
 
 // `refuse` is an attempt too. It has a case of its own so that refusals are drawn more often.
-type Step = attempt(Ending) | refuse | submit(On) | cancel(place: u8) | route(place: u8, On)
+type Step =
+  | attempt(Ending)
+  | refuse
+  | submit(On)
+  | cancel(place: u8)
+  | route(place: u8, On)
+  | rush(place: u8)
 
-// These are too few for an extra turn, which schedule.tests covers.
+// These are too few for an extra turn or an overdue job, which schedule.tests covers.
 type Steps = List<Step> where it.size <= 60
 
 // `was_turn` says that this was the one try that follows a cut.
@@ -72,11 +78,12 @@ fn end_attempt(edit ledger: Ledger, job: Name, ending: Ending) {
 
 test "whatever befalls its attempts, a table is offered jobs in the model's order" (steps: Steps) {
   var schedule = Schedule.new(["north"], 1s), ledger = Ledger.new(), history = List<Attempt>()
-  var lists = Map<Name, On>()
+  var lists = Map<Name, On>(), order = List<Name>()
   for at, step in List.filled(6, Step.submit(:anywhere)) + steps {
     now = Clock.monotonic() + 1m * at
     ledger.drop_closed_jobs()
-    queued = ledger.jobs.keys()
+    queued = order.filter(job => ledger.jobs.has(job))
+    expect ledger.jobs.keys() == queued
     for_north = queued.filter(job => lists[job].has_north)
     schedule.catch_up(ledger, now)
     picked = schedule.pick(ledger, now)
@@ -86,6 +93,7 @@ test "whatever befalls its attempts, a table is offered jobs in the model's orde
       :submit(on) => {
         ledger.submit("job{at}", Fingerprint { size: 1, checksum: 0 }, route_to(on.names))
         lists["job{at}"] = on
+        order.push("job{at}")
       }
       :cancel(place) => if not queued.is_empty() {
         ledger.apply(queued[place % queued.size], :decide(:cancel, none), "")
@@ -94,6 +102,12 @@ test "whatever befalls its attempts, a table is offered jobs in the model's orde
         job = queued[place % queued.size]
         ledger.reroute(job, route_to(on.names))
         lists[job] = on
+      }
+      :rush(place) => if not queued.is_empty() {
+        job = queued[place % queued.size]
+        ledger.rush(job)
+        order.retain(other => other != job)
+        order.insert(0, job)
       }
       :attempt(_) | :refuse => if picked is some(assignment) {
         ending = if step is :attempt(drawn) { drawn } else { Ending.refused }

@@ -1,8 +1,9 @@
 // Generated stories in which operators, failing tables and restarts take turns. The fake tables
 // fail one if cloth would be ruined, and a Story checks what the operators are told.
-import server/scenarios { HostProcess, power_loss, run_command, wait, write_file }
+import server/scenarios { CommandResult, HostProcess, power_loss, run_command, wait, write_file }
 import ./factory {
-  command_for, instructions_for, north, route_of, south, start_worker, status_of, with_jobs,
+  command_for, instructions_for, listed_jobs, north, route_of, south, start_worker, status_of,
+  with_jobs,
 }
 import ./fake_tables { Factory, Floor, Step, Trouble }
 import ./ledger { Decision }
@@ -22,7 +23,8 @@ table Route | options: Str            | shown: Str {
 }
 
 type Action =
-  | submit(Garment)
+  | submit(Garment, is_rushed: Bool)
+  | rush(Garment)
   | decide(Garment, Decision)
   | repeat_decisions
   | route(Garment, Route)
@@ -35,10 +37,12 @@ type Action =
 type Actions = List<Action> where it.size <= 16
 
 // `seen` has the latest status of each job that has been submitted, and `accepted` has each
-// decision that has succeeded. `routes` and `disabled` are what the operators have been told.
+// decision that has succeeded. `order`, `routes` and `disabled` are what the operators have been
+// told.
 type Story {
   worker: HostProcess,
   seen: Map<Text, Text>,
+  order: List<Text>,
   accepted: List<Text> = [],
   routes: Map<Text, Route> = Map(),
   disabled: Set<Text> = Set(),
@@ -60,7 +64,8 @@ fn held_table(status: Str) -> Str? {
 
 fn Story.act(edit self, action: Action) {
   match action {
-    :submit(garment) => @submit(garment.name)
+    :submit(garment, is_rushed) => @submit(garment.name, is_rushed)
+    :rush(garment) => @rush(garment.name)
     :decide(garment, decision) => @decide(garment.name, decision)
     :repeat_decisions => for command in @accepted { expect run_command(command).exit_code == 1 }
     :route(garment, route) => @route(garment.name, route)
@@ -75,10 +80,20 @@ fn Story.act(edit self, action: Action) {
   @look()
 }
 
-fn Story.submit(edit self, job: Str) {
+fn Story.submit(edit self, job: Str, is_rushed: Bool) {
   write_file("{job}.cut", instructions_for(job))
-  expect run_command("spool submit {job} {job}.cut").exit_code == if @seen.has(job) { 1 } else { 0 }
-  if not @seen.has(job) { @seen[job] = "queued" }
+  result = run_command("spool submit {job} {job}.cut {if is_rushed { "--rush" } else { "" }}")
+  expect result.exit_code == if @seen.has(job) { 1 } else { 0 }
+  if @seen.has(job) { return }
+  @seen[job] = "queued"
+  @order.insert(if is_rushed { 0 } else { @order.size }, job)
+}
+
+fn Story.rush(edit self, job: Str) {
+  if @was_accepted(job, run_command("spool rush {job}")) {
+    @order.retain(other => other != job)
+    @order.insert(0, job)
+  }
 }
 
 // Any job but a held or a closed one may move on while the operator types.
@@ -109,14 +124,19 @@ fn Story.decide(edit self, job: Str, decision: Decision) {
 }
 
 fn Story.route(edit self, job: Str, route: Route) {
-  result = run_command("spool route {job} {route.options}")
+  if @was_accepted(job, run_command("spool route {job} {route.options}")) { @routes[job] = route }
+}
+
+// Checks the answer to a command that's for a job that's queued, being sent or held.
+fn Story.was_accepted(self, job: Str, result: CommandResult) -> Bool {
   if result.exit_code == 0 {
     expect @seen.get(job) is some(status) and not is_closed(status)
-    @routes[job] = route
   } else if @seen.get(job) is some(status) and not is_closed(status) {
     expect held_table(status) is none
     expect result.stderr.contains("cutting") or result.stderr.contains("finished")
   }
+
+  result.exit_code == 0
 }
 
 fn Story.disable(edit self, table_name: Str) {
@@ -172,6 +192,9 @@ fn Story.look(edit self) {
     expect now != "unknown"  // No job is lost.
     status = now
   }
+
+  listed = listed_jobs()
+  expect listed == @order.filter(job => listed.contains(job)).join(" ")
 }
 
 // Requeues every held job until the tables have run out of troubles, and of jobs that they may cut.
@@ -195,8 +218,8 @@ test "whatever happens, holds last, and no job is lost, cut twice or cut on the 
 ) {
   set_time_limit(120s)
   with_jobs(["coat"], () => {
-    var story = Story { worker: start(), seen: Map.of_pairs([("coat", "queued")]) }
-    story.act(:submit(:skirt))
+    var story = Story { worker: start(), seen: Map.of_pairs([("coat", "queued")]), order: ["coat"] }
+    story.act(:submit(:skirt, false))
     for action in actions { story.act(action) }
     story.drain()
     for job, _ in story.seen {
