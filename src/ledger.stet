@@ -174,6 +174,8 @@ pub type Ledger {
         or (@jobs.get(name) is some(now) and now.route == job.route)
     }
   }
+  // A job keeps its place through every event, route and restart.
+  claim every method except [submit, rush, drop_closed_jobs] { @jobs.keys() == (old @jobs).keys() }
   // A table is only disabled or enabled on purpose, so never by a decision or a restart.
   claim every method except [disable, enable] { identical(@disabled, old @disabled) }
   claim every method except [begin_worker] { @worker_tables == old @worker_tables }
@@ -195,6 +197,13 @@ pub fn Ledger.stage_of(self, name: Name) -> Stage? {
   claim if @jobs.get(name) is some(job) { result == job.stage } else { result is none }
 
   @jobs.get(name)?.stage
+}
+
+// The names of the open jobs, in the queue's order.
+pub spec fn Ledger.open_names(self) -> [Name] {
+  @jobs.entry_list()
+    .filter(entry => entry.value.stage is not (:finished | :canceled))
+    .map(entry => entry.key)
 }
 
 pub fn Ledger.is_table_free(self, table_name: Name) -> Bool {
@@ -232,6 +241,7 @@ pub fn Ledger.submit(edit self, name: Name, instructions: Fingerprint, route: Ro
   claim if fails { identical(self, old self) } else { @stage_of(name) == :queued }
   claim if succeeds { @jobs.get(name)?.instructions == instructions }
   claim if succeeds { @jobs.get(name)?.hold_number == 1 }
+  claim if succeeds { @jobs.keys() == (old @jobs).keys() + [name] }
   claim if succeeds { @jobs.get(name) is some(job) and job.route == route }
   claim every other: Name { other == name or @jobs.get(other) == (old @jobs).get(other) }
 
@@ -376,8 +386,14 @@ pub fn Ledger.rush(edit self, name: Name) {
 
   var jobs = Map<Name, Job>()
   jobs[name] = job
-  for other_name, other in @jobs {
-    if other_name != name { jobs[other_name] = other }
+  names = @jobs.keys()
+  for at, other in names {
+    invariant jobs.keys() == [name] + names[..at].filter(key => key != name)
+    invariant every key: Name {
+      jobs.get(key) == if key == name or names[..at].has(key) { @jobs.get(key) } else { none }
+    }
+
+    if other != name { jobs[other] = @jobs[other] }
   }
 
   @jobs = jobs
@@ -454,6 +470,9 @@ pub fn Ledger.drop_closed_jobs(edit self) {
   claim every name, job in @jobs {
     job.stage is not (:finished | :canceled) and (old @jobs).get(name) == job
   }
+
+  // They keep their order.
+  claim @jobs.keys() == (old self).open_names()
 
   @jobs.retain((_, job) => not job.stage.is_closed())
 }

@@ -113,6 +113,13 @@ pub fn Spool.submit(self, name: Name, instructions: [u8], route: Route?, is_rush
       }
   }
 
+  // It's first if it's rushed and otherwise last, and the others keep their order.
+  claim before Spool.save(_, _, saved) {
+    last Spool.load returned loaded
+      and saved.jobs.keys()
+        == if is_rushed { [name] + loaded.jobs.keys() } else { loaded.jobs.keys() + [name] }
+  }
+
   claim if succeeds { Spool.save returned _ }
 
   // It removes nothing by itself.
@@ -309,12 +316,14 @@ fn Spool.load(self, lock: LedgerLock) -> Ledger {
     }
   }
 
-  // It has the file's routes and tables.
+  // It has the file's order, routes and tables.
   claim if succeeds {
     any decode<Ledger, StagedJobs>(_, _) returned read {
-      has_same_tables(result, read) and every name, job in read.jobs {
-        result.jobs.get(name) is some(loaded) and loaded.route == job.route
-      }
+      result.jobs.keys() == read.jobs.keys()
+        and has_same_tables(result, read)
+        and every name, job in read.jobs {
+          result.jobs.get(name) is some(loaded) and loaded.route == job.route
+        }
     }
   }
 
@@ -386,6 +395,7 @@ fn Spool.save(self, _lock: LedgerLock, take ledger: Ledger) {
     every name, job in written.jobs { (old ledger).jobs.get(name) == job }
   }
 
+  claim before Spool.write_ledger(_, written) { written.jobs.keys() == (old ledger).open_names() }
   claim before Spool.write_ledger(_, written) { has_same_tables(written, old ledger) }
   claim if succeeds { Spool.write_ledger returned _ }
 
