@@ -16,6 +16,8 @@ A worker that streams queued jobs to networked cutting tables, one job per table
     ./spooler spool disable north
     ./spooler spool submit vest coat.cut --on nroth   # warns that the worker has no such table
     ./spooler spool route vest --on north
+    ./spooler spool submit cuff coat.cut --rush       # cuff is ahead of vest
+    ./spooler spool rush vest                 # now vest is first
     ./spooler spool tables                    # north is disabled, and one job is waiting for it
     ./spooler spool enable north
     sleep 3; ./spooler spool status vest      # vest has been cut on north
@@ -29,10 +31,11 @@ Each is `spooler SPOOL COMMAND`, where SPOOL is a folder on a local disk. They w
 |-|-|
 | `init` | Makes an empty spool |
 | `run --table NAME=HOST:PORT …` | Feeds the tables, and logs to standard error, stalling if nothing reads that. A spool has one worker at a time |
-| `submit JOB FILE [--on TABLE …]` | Queues a copy of a file of instructions, for just the tables named, or else for any. A job's name can only ever be used once, so it's safe to submit again when in doubt |
+| `submit JOB FILE [--on TABLE …] [--rush]` | Queues a copy of a file of instructions, for just the tables named, or else for any. It goes to the back of the queue, or with `--rush` to the front. A job's name can only ever be used once, so it's safe to submit again when in doubt |
 | `route JOB --on TABLE …` | Replaces the list of tables that may cut a job that's queued, being sent or held |
 | `route JOB --any` | Lets any table cut it |
-| `status [JOB]` | Lists the open jobs, or shows any one job, even a closed one. TABLE is where the job is, ON has the tables that may cut it (`*` for any), and NOTE its latest trouble |
+| `rush JOB` | Moves a job that's queued, being sent or held to the front of the queue |
+| `status [JOB]` | Lists the open jobs in the queue's order, or shows any one job, even a closed one. TABLE is where the job is, ON has the tables that may cut it (`*` for any), and NOTE its latest trouble |
 | `finish JOB --hold N` | Marks a held job as cut, and frees its table |
 | `requeue JOB --hold N` | Queues a held job **to be cut again**, and frees its table |
 | `cancel JOB --hold N` | Drops a held job, and frees its table |
@@ -45,11 +48,13 @@ Each is `spooler SPOOL COMMAND`, where SPOOL is a folder on a local disk. They w
 
 Give `--on` once for each table. A job that's being sent to a table that `route` or `disable` rules out goes back to its place in the queue, and a held job stays held where it is. None of these commands needs the worker to be restarted. They accept a table that the latest worker wasn't given, with a warning, and a job that has no other waits until it's routed again or a worker has that table.
 
+A rushed job counts as the oldest, so the one that was rushed last goes first, and a running worker needs no restart. Only its place changes: it still waits for a table that may cut it, for a running cut or a pause to end, and for its turn on a table where it has failed. One that's being sent or held has its new place if it's queued again. Rushes can't put off a failed job's retry for good: once 100 jobs have been tried ahead of it on a table, and another is rushed past it, it goes first there for one try.
+
 In `tables`, SERVICE is `disabled`, or else `enabled` if the latest worker was given the table, or else `unknown`. STAGE and JOB say what's on it, and WAITING is how many queued jobs name it.
 
 Each job's holds are numbered from 1, and `status` and the log give the number. A decision with `--hold N` is refused unless the job is now in hold N, so it can't end a hold that you haven't seen, and it's safe to give again when in doubt.
 
-Older spools open as they are. But an older build ignores jobs' lists, disabled tables and perhaps hold numbers, and drops them when it saves. So stop its worker before you use this one, and don't run its commands afterward.
+Older spools open as they are, in the order that they had. But an older build ignores jobs' lists, disabled tables and perhaps hold numbers, and drops them when it saves. So stop its worker before you use this one, and don't run its commands afterward.
 
 | Option of `run` | Default | What it sets |
 |-|-|-|
@@ -62,7 +67,7 @@ SIGTERM, SIGHUP or Ctrl-C begins a shutdown. Jobs that are still being sent go b
 
 ## Restoring a backup
 
-**Restoring a backup can cut jobs again.** The spool is believed as it's found, and a backup knows nothing of the cuts, holds, decisions, routes and disabled tables that came after it. Before you start the worker:
+**Restoring a backup can cut jobs again.** The spool is believed as it's found, and a backup knows nothing of the cuts, holds, decisions, routes, rushes and disabled tables that came after it. Before you start the worker:
 
 1. Check and clear every table. One that was held after the backup now counts as free.
 2. Run `status`, and check each job that it lists against the cut cloth and the worker's log.
@@ -71,6 +76,7 @@ SIGTERM, SIGHUP or Ctrl-C begins a shutdown. Jobs that are still being sent go b
 5. Check whether a job that's missing has been cut before you submit it again. A name that was first used after the backup is free again.
 6. Run `tables`, and `disable` each table that's out of service. **One that was disabled after the backup is enabled again,** and one that was enabled since needs `enable` again. Until a worker starts, the list goes by the tables of the backup's latest worker.
 7. Check each open job's ON in `status` against where its cloth is now spread, and `route` it if that's wrong. Lists go back with the backup too, and one from before there were lists has every job on any table.
+8. Check the order in `status`. **Restoring a backup brings back its order too,** so `rush` again each job that's still urgent, and the most urgent last.
 
 ## Messages
 
@@ -97,14 +103,16 @@ Any other answer, a timeout or a disconnection ends the attempt. Before `START` 
 - Only a decision that names a hold's number ends that hold, and only `requeue` queues a held job again. A finished or canceled job accepts no further event. Recovery from a crash holds every cut that may have begun, and keeps every hold.
 - A job is only assigned to a table, and only becomes `cutting` there, if its list allows that table and the table isn't disabled. An attempt can't start or release a job that's on another table.
 - `route` is accepted for exactly the jobs that are queued, being sent or held. It and `disable` queue a job that's being sent to a table that they rule out. They change no other stage, and no job's place, and `enable` changes no job. Nothing else changes an open job's list, or which tables are disabled.
-- The schedule only picks a queued job and a free, enabled table that may cut it. It always picks something if there's such a pair and the table isn't busy or resting. Which of several tables a job takes is only tested.
-- Of the jobs that a table may cut, one that the schedule has down as failed there only goes ahead of one that isn't by taking a turn. A cut gives one turn, and a try that the table answers uses it up, unless it's reported as ruled out by `route` or `disable`. Such a report changes none of the table's pauses, failures or turns. That an attempt makes that report, the choice of whose turn it is, and the extra turn in NOTES.md, are only tested.
+- `rush` is accepted for exactly the jobs that are queued, being sent or held. It puts that job first, keeps all the others in their order, and changes nothing else about any job. A refused one changes nothing. A new job joins at the back, and nothing but a rush changes the order of the open jobs.
+- The schedule only picks a queued job and a free, enabled table that may cut it. It always picks something if there's such a pair and the table isn't busy or resting. That it follows the queue's order, and which of several tables a job takes, are only tested.
+- Of the jobs that a table may cut, one that the schedule has down as failed there only goes ahead of one that isn't by taking a turn. A cut gives one turn, and a try that the table answers uses it up, unless it's reported as ruled out by `route` or `disable`. Such a report changes none of the table's pauses, failures or turns. That an attempt makes that report, the choice of whose turn it is, and the extra turn and overdue jobs in NOTES.md, are only tested.
 
 **The spool**
-- An assignment, an event, a submission, a route or a change of service saves the ledger that was just loaded, with that one change, and only succeeds once the save has. A closed job leaves the ledger only after it's in the history, and loses its instructions only after that.
+- An assignment, an event, a submission, a route, a rush or a change of service saves the ledger that was just loaded, with that one change, and only succeeds once the save has. A closed job leaves the ledger only after it's in the history, and loses its instructions only after that.
+- Loading and saving the ledger keep the open jobs in order. A submission saves its job as the first with `--rush`, and otherwise as the last. That the order comes through the file's JSON is only tested.
 - A new worker saves the ledger with no job left as sending or cutting, and with its own tables as the latest worker's.
 - A name is only accepted if the ledger lacks it and its history record is missing, rather than damaged or unreadable. The job's instructions are saved before the ledger lists it.
-- A decision is only recorded by the command of that name, for the job and the hold that it names. So is a route or a change of service, for the job and the tables that it names.
+- A decision is only recorded by the command of that name, for the job and the hold that it names. So is a route, a rush or a change of service, for the job and the tables that it names.
 
 **An attempt**
 - It connects to the table that its job was assigned to, which has to give that name. It loads the table with the bytes of that job's file.
@@ -124,12 +132,12 @@ Any other answer, a timeout or a disconnection ends the attempt. Before `START` 
 ## What's only tested
 
 - The bytes on the wire, and every timeout, with its default.
-- That saves, and what an operator is told, survive a power cut, and that the locks keep commands and workers apart. The compiler only checks that the ledger isn't loaded or saved without its lock.
+- That saves, the queue's order and what an operator is told survive a power cut, and that the locks keep commands and workers apart. The compiler only checks that the ledger isn't loaded or saved without its lock.
 - That `status`, the log and refusals give the right hold number, and that older spools still open.
 - What `tables`, the column ON and the warnings say, and that `disable` reports a running cut.
 - That a missing or damaged ledger is an error, which `init` doesn't paper over.
-- The handing of jobs to the worker's tasks, that it hangs up on a table that's ruled out, the order and pace of retries, that a failed job is always tried again, and the timing of a shutdown.
+- The handing of jobs to the worker's tasks, that it hangs up on a table that's ruled out, the order and pace of retries, that a failed job is always tried again, even if rushes never stop, that a rush disturbs no sending or pause, and the timing of a shutdown.
 
-The tests play tables that stall, refuse, disconnect, back out, stop reading or give another step's reply, and that fail the test at a second cut. They also inject kills, power cuts and disk faults, replace the spool under its worker, and generate stories of operators' decisions, routes, disabled tables and restarts. test/run.sh tries the built program with real sockets and signals.
+The tests play tables that stall, refuse, disconnect, back out, stop reading or give another step's reply, and that fail the test at a second cut. They also inject kills, power cuts and disk faults, replace the spool under its worker, and generate stories of operators' decisions, routes, rushes, disabled tables and restarts. test/run.sh tries the built program with real sockets and signals.
 
 A job's instructions are held in memory while they're sent. By hand, a backlog of 5,000 jobs went through 8 pretend tables in about a minute, or 70 seconds if each named its table, and a job of 1 GB took 9.

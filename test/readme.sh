@@ -15,5 +15,7 @@ trap 'kill $(jobs -p) 2> /dev/null || true' EXIT
 grep -q '^north cuts coat ' "$output"
 grep -q '^jammed  *held  *north  *\*  *hold 1: ' "$output"
 grep -q '^jammed is finished$' "$output"
+grep -q '^cuff is queued$' "$output"
+grep -q '^vest is rushed$' "$output"
 grep -q '^north  *disabled  *free  *-  *1$' "$output"
 grep -q '^vest  *finished  *-  *north  *cut on north$' "$output"

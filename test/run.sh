@@ -115,3 +115,12 @@ eventually has_stage cape finished
 eventually grep -q 'cape: not started on slow' log
 expect_cuts cape 1
 stop_worker
+
+echo "A recut that's rushed past 40 jobs is cut first, and the others keep their order."
+for n in $(seq 40); do spooler submit "order-$n" small.cut; done
+spooler submit order-recut small.cut --rush
+spooler rush order-40
+start_worker $north
+eventually is_drained
+stop_worker
+[ "$(sed -n 's/^north cuts order-\([^ ]*\) .*/\1/p' cuts)" = "$(echo 40; echo recut; seq 39)" ]
