@@ -70,14 +70,10 @@ pub fn Schedule.catch_up(edit self, ledger: Ledger, now: MonotonicTime) {
     (name, job) => not (@known_routes.get(name) is some(known) and known == job.route)
   )
   overtaken = @overtaken_jobs(ledger)
+  is_queue_changed = not changed.is_empty() or not overtaken.is_empty()
   for table_name, edit track in @tracks {
     track.failed_at.retain((name, _) => ledger.jobs.has(name))
-    track.delays.retain((name, _) => ledger.jobs.has(name))
-    for name, edit delay in track.delays {
-      if delay.tries_ahead >= tries_before_overdue and overtaken.has(name) {
-        delay.is_overdue = true
-      }
-    }
+    if is_queue_changed { track.update_delays(ledger, overtaken) }
 
     // A job arrives at a table when that may first cut it.
     has_new_jobs = changed.any((name, job) => {
@@ -88,7 +84,7 @@ pub fn Schedule.catch_up(edit self, ledger: Ledger, now: MonotonicTime) {
     if has_new_jobs and track.first_tries >= tries_before_extra_turn { track.give_turn(now) }
   }
 
-  if not changed.is_empty() or not overtaken.is_empty() {
+  if is_queue_changed {
     @known_routes = Map.of_pairs(ledger.jobs.map((name, job) => (name, job.route)))
   }
 }
@@ -234,6 +230,13 @@ pub fn Schedule.end(edit self, assignment: Assignment, outcome: Outcome, now: Mo
 fn Track.give_turn(edit self, now: MonotonicTime) {
   @turn_given_at = now
   @first_tries = 0
+}
+
+fn Track.update_delays(edit self, ledger: Ledger, overtaken: Set<Name>) {
+  @delays.retain((name, _) => ledger.jobs.has(name))
+  for name, edit delay in @delays {
+    if delay.tries_ahead >= tries_before_overdue and overtaken.has(name) { delay.is_overdue = true }
+  }
 }
 
 fn Track.start_afresh(edit self) {
