@@ -96,32 +96,41 @@ Any other answer, a timeout or a disconnection ends the attempt. Before `START` 
 
 ## What's proved
 
-**The ledger**
+**The ledger,** which is the spool's list of open jobs
 - It never has two jobs on one table, counting held ones, and never loses an open job.
-- Each event is accepted at exactly the stages that it's meant for. A job only finishes after it was started, on its table's `DONE` or an operator's `finish`, and no operator can decide it during its cut.
+- A job only moves from stage to stage in the allowed ways, so it's sent before it's cut. It only finishes on its table's `DONE`, or by an operator's `finish` once it's held. No operator can decide a job that's `cutting`, but **a held job can be decided while its table is still cutting it**.
 - An open job's hold number starts at 1, goes up by one when a hold ends, and never changes otherwise. A decision that succeeds closes its job or uses up its number.
-- Only a decision that names a hold's number ends that hold, and only `requeue` queues a held job again. A finished or canceled job accepts no further event. Recovery from a crash holds every cut that may have begun, and keeps every hold.
-- A job is only assigned to a table, and only becomes `cutting` there, if its list allows that table and the table isn't disabled. An attempt can't start or release a job that's on another table.
-- `route` is accepted for exactly the jobs that are queued, being sent or held. It and `disable` queue a job that's being sent to a table that they rule out. They change no other stage, and no job's place, and `enable` changes no job. Nothing else changes an open job's list, or which tables are disabled.
+- Only a decision that names a hold's number ends that hold, and only `requeue` queues a held job again. A finished or canceled job stays that way. Recovery from a crash holds every cut that may have begun, and keeps every hold.
+- A job is only assigned to a table, and only becomes `cutting` there, if its list allows that table and the table isn't disabled. An attempt on one table can't start or put back a job that's on another.
+- `route` is accepted for exactly the jobs that are queued, being sent or held. If `route` or `disable` rules out the table that a job is being sent to, the job is queued again. They change no other stage and no job's place, and `enable` changes no job. Nothing else changes an open job's list of tables, or which tables are disabled.
 - `rush` is accepted for exactly the jobs that are queued, being sent or held. It puts that job first, keeps all the others in their order, and changes nothing else about any job. A refused one changes nothing. A new job joins at the back, and nothing but a rush changes the order of the open jobs.
-- The schedule only picks a queued job and a free, enabled table that may cut it. It always picks something if there's such a pair and the table isn't busy or resting. That it follows the queue's order, and which of several tables a job takes, are only tested.
-- Of the jobs that a table may cut, one that the schedule has down as failed there only goes ahead of one that isn't by taking a turn. A cut gives one turn, and a try that the table answers uses it up, unless it's reported as ruled out by `route` or `disable`. Such a report changes none of the table's pauses, failures or turns. That an attempt makes that report, the choice of whose turn it is, and the extra turn and overdue jobs in NOTES.md, are only tested.
+
+**The choice of the next job**
+- Only a queued job is chosen, for a free, enabled table that may cut it. Some job is always chosen if there's such a pair, unless the table is busy or resting.
+- A job that's on record as having failed on a table lets the table's other jobs go first, unless they've failed there too or it gets a turn. Each cut gives the table one turn, for one try by a failed job. The turn is kept if the table doesn't answer.
+- A try that's on record as stopped by `route` or `disable` counts as no failure, starts no pause and uses no turn.
+- **It isn't proved that jobs are cut in the queue's order, or that a rushed job is cut next.** Retries can go ahead of it, as NOTES.md describes. The order of cutting, the choice of a table, who gets a turn, any extra turns, and what's put on record about each try are only tested.
 
 **The spool**
-- An assignment, an event, a submission, a route, a rush or a change of service saves the ledger that was just loaded, with that one change, and only succeeds once the save has. A closed job leaves the ledger only after it's in the history, and loses its instructions only after that.
-- Loading and saving the ledger keep the open jobs in order. A submission saves its job as the first with `--rush`, and otherwise as the last. That the order comes through the file's JSON is only tested.
+- Each change to a job or a table saves the ledger that was just loaded, with that one change, and only succeeds once the save has. A finished or canceled job leaves the ledger only after it's in the history, and loses its instructions only after that.
+- Loading and saving the ledger keep the open jobs in order. A submission saves its job as the first with `--rush`, and otherwise as the last.
 - A new worker saves the ledger with no job left as sending or cutting, and with its own tables as the latest worker's.
 - A name is only accepted if the ledger lacks it and its history record is missing, rather than damaged or unreadable. The job's instructions are saved before the ledger lists it.
-- A decision is only recorded by the command of that name, for the job and the hold that it names. So is a route, a rush or a change of service, for the job and the tables that it names.
+- A decision is only recorded by the command of that name, for the job and the hold that it names. The same goes for `route`, `rush`, `disable` and `enable`, and the job and tables that they name.
 
-**An attempt**
-- It connects to the table that its job was assigned to, which has to give that name. It loads the table with the bytes of that job's file.
+**An attempt** to have one table cut one job
+- It connects to the table that its job was assigned to, which has to give that name. It loads the table with the spool's copy of that job's instructions.
 - Loading only succeeds once the table has accepted the job, answered each chunk with that chunk's own number, and said that it's ready.
-- It calls for the start command at most once, and only after loading has succeeded and the spool has recorded the start on that table. After that save, it first checks for a shutdown and for a table that has backed out. Neither loading nor anything else calls for the command.
+- It gives the start command at most once, and only after loading has succeeded and the spool has recorded the start on that table. Between that save and the command, it checks for a shutdown and for a table that has backed out.
 - Only this job's `DONE` finishes a cut, and only this job's `CUTTING` extends the wait.
-- It never puts its job back in the queue once it has called for the start command. Unless the spool fails, it leaves a started job finished or held. It puts any other back in the queue, unless the ledger refuses, as after a cancel, a `route` or a `disable`.
+- It never puts its job back in the queue once it has tried to give the start command. Unless the spool fails, it leaves a started job finished or held. It puts any other back in the queue, unless the ledger refuses, as after a cancel, a `route` or a `disable`.
 
-**Where the proofs stop.** Each is about one change or one attempt, so "no job is cut twice" across restarts rests on tests too. They end at the calls that read and write files and sockets, and assume that no task is canceled, so the interruptions by a shutdown, a `route` or a `disable` are only tested. They take the files' names, the checksum, and what counts as a busy, resting or backed-out table from the code. The ledger doesn't know which worker or attempt an event comes from, so they also rely on there being only one worker, with one attempt at a time on each table.
+**Where the proofs stop**
+- Each is about one change or one attempt, so "no job is cut twice" across restarts rests on tests too. They also rely on there being only one worker, with one attempt at a time on each table.
+- They end where files and sockets are read and written. That stages, holds, routes and the order are read back as they were saved is only tested, and so are the bytes that a table is sent.
+- They cover what a change does once it's made. That a command which prints its success has made its change, and that `submit` copies the file that you named, are only tested.
+- They assume that nothing is interrupted, so stopping an attempt for a shutdown, a `route` or a `disable` is only tested.
+- They trust the code for the files' names, the checksum, and whether a table is free, busy, resting or has backed out.
 
 ## What's checked at run time
 
