@@ -20,22 +20,29 @@ fn cut(job: Name, instructions: [u8], table_name: Name = "north") {
 // How a conversation ended, and after how many whole seconds.
 data Ending { fault: Text?, seconds: Int }
 
-// Offers a coat to a table that never reads. It says these things, with a pause after each, and
-// then goes silent for an hour.
-fn offer_to_script(script: [Text], chunk_count: Int = 3, pause: Duration = 0s) -> Ending {
+// What a table does once it has no more to say. It hangs up or resets after a second.
+type Parting = silence | hang_up | reset
+
+// Offers a coat to a table that says these things, with a pause after each, and without reading.
+fn offer_to_script(
+  script: [Text],
+  chunk_count: Int = 3,
+  pause: Duration = 0s,
+  parting: Parting = :silence,
+) -> Ending {
   began = Clock.monotonic() + 1s
   fault = tasks.cancel_when(
     () => {
       converse("coat", "x".repeat(chunk_count * 4096), "north") catch e { return some(e.reason) }
       none
     },
-    () => recite(script, pause) catch _ {},
+    () => recite(script, pause, parting) catch _ {},
   )
 
   Ending { fault, seconds: (Clock.monotonic() - began).seconds() }
 }
 
-fn recite(script: [Text], pause: Duration) {
+fn recite(script: [Text], pause: Duration, parting: Parting) {
   listener = net.listen("127.0.0.1", 7001)
   :ok(connection) = listener.next_client() else return
   for piece in script {
@@ -43,7 +50,16 @@ fn recite(script: [Text], pause: Duration) {
     _ = tasks.sleep(pause)
   }
 
-  _ = tasks.sleep(1h)
+  _ = tasks.sleep(1s)
+  match parting {
+    :silence => _ = tasks.sleep(1h)
+    :hang_up => {
+      // Leaving anything unread would make it a reset.
+      var unread = List<u8>()
+      _ = Net.read_some(connection, edit unread, 65_536)
+    }
+    :reset => Net.reset_on_close(connection)
+  }
 }
 
 fn as_lines(replies: [Text]) -> List<Text> { replies.map(reply => "{reply}\n") }
@@ -111,6 +127,20 @@ test "silence ends an attempt at the reply timeout, or after the start at the cu
   seconds = if good_replies[at] == "DONE coat" { 8 } else { 2 }
   expect offer_to_script(as_lines(good_replies[..at]))
     == Ending { fault: "no {good_replies[at]}: silent for {seconds}s", seconds }
+}
+
+test "wherever a table breaks off, and however, the fault says what happened in plain words" {
+  (at, parting) = (each(0..good_replies.size), each(Parting.all))
+  said = good_replies[at].first_bytes(each(0..=good_replies[at].size))
+  why = match parting {
+    :silence => if good_replies[at] == "DONE coat" { "silent for 8s" } else { "silent for 2s" }
+    :hang_up if said.is_empty() => "disconnected"
+    :reset if said.is_empty() => "the connection was lost"
+    :hang_up | :reset => "disconnected in the middle of a reply"
+  }
+
+  ending = offer_to_script(as_lines(good_replies[..at]) + ["{said}"], parting: parting)
+  expect ending.fault == "no {good_replies[at]}: {why}"
 }
 
 test "a reply that trickles in gets no more time" {
