@@ -92,7 +92,7 @@ The worker opens a TCP connection for each attempt. A message is a line that end
 
 Chunks are numbered from 1 and have at most 4,096 bytes. The checksum is the CRC-32 of all their bytes, as 8 hex digits. A table refuses with `REFUSE reason` in place of any answer, and has to discard a job if the connection closes before `START`. Between its `READY` and `START`, it backs out by saying anything at all or by hanging up. If that crosses with `START` on the way, the job is held.
 
-Any other answer, a timeout or a disconnection ends the attempt. Before `START` that means a retry, and from then on a hold.
+Any other answer, a timeout or a disconnection ends the attempt. Before `START` that means a retry, and from then on a hold. A reply with no LF is no answer, and if the table then disconnects, the note and the log say `disconnected in the middle of a reply`.
 
 ## What's proved
 

@@ -148,7 +148,7 @@ fn Link.require_reply(edit self, expected: Str) fails Fault {
 }
 
 fn Link.next_reply(edit self, expected: Str, timeout: Duration) -> Text fails Fault {
-  has_line = tasks.limit_waits(timeout, () => @connection.next_line(edit @replies)) catch e {
+  has_line = tasks.limit_waits(timeout, () => @next_line()) catch e {
     fail missing(
       expected,
       if e.cause is :timed_out { "silent for {timeout}" } else { "{e.reason}" },
@@ -156,7 +156,22 @@ fn Link.next_reply(edit self, expected: Str, timeout: Duration) -> Text fails Fa
   }
 
   if not has_line { fail missing(expected, "disconnected") }
+  if not @replies.line_with_ending().ends_with("\n") {
+    fail missing(expected, "disconnected in the middle of a reply")
+  }
+
   @replies.line().utf8_lossy()
+}
+
+// Moves on to the table's next line, even one that a hang-up or a reset has cut short.
+fn Link.next_line(edit self) -> Bool {
+  @connection.next_line(edit @replies, allow_unfinished_line: true) catch e {
+    if e.cause is not :gone { fail e }
+    var nothing = List<u8>()
+    has_half = @replies.next_from_buffer(edit nothing, ended: true) catch _ { fail e }
+    if not has_half { fail e }
+    true
+  }
 }
 
 fn missing(expected: Str, why: Str) -> Fault { Fault { reason: "no {expected}: {why}" } }
