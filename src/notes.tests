@@ -1,7 +1,7 @@
 // What a job's note tells an operator.
 import server/scenarios { wait }
 import ./factory { north, start_worker, status_of, with_jobs }
-import ./fake_tables { Factory, Floor }
+import ./fake_tables { Factory, Floor, Step }
 
 with scenarios, Factory = Floor.new()
 
@@ -13,5 +13,20 @@ test "the note and the log say when a table hangs up in the middle of its DONE" 
     note = "hold 1: no DONE coat: disconnected in the middle of a reply"
     expect status_of("coat") == "held north {note}"
     expect worker.stderr().contains("no DONE coat: disconnected in the middle of a reply")
+  })
+}
+
+test "a job keeps its note while it's sent again, and loses it once it's cutting" {
+  with_jobs(["coat"], () => {
+    for step in [Step.accept, Step.done] { Factory.plan_trouble("north", step, :half_reply) }
+    Factory.plan_delay("north", :ready, 1500ms)
+    _ = start_worker(north)
+    reason = "disconnected in the middle of a reply"
+    wait(2s)
+    expect status_of("coat") == "sending north not started on north: no ACCEPT coat: {reason}"
+    wait(2s)
+    expect status_of("coat") == "cutting north"
+    wait(5s)
+    expect status_of("coat") == "held north hold 1: no DONE coat: {reason}"
   })
 }
