@@ -174,6 +174,12 @@ pub type Ledger {
         or (@jobs.get(name) is some(now) and now.route == job.route)
     }
   }
+  // A job that's being sent has the note that it had in the queue.
+  claim every method {
+    every name, job in old @jobs {
+      if @jobs.get(name) is some(now) and now.stage is :sending(_) { now.note == job.note }
+    }
+  }
   // A job keeps its place through every event, route and restart.
   claim every method except [submit, rush, drop_closed_jobs] { @jobs.keys() == (old @jobs).keys() }
   // A table is only disabled or enabled on purpose, so never by a decision or a restart.
