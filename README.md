@@ -35,7 +35,7 @@ Each is `spooler SPOOL COMMAND`, where SPOOL is a folder on a local disk. They w
 | `route JOB --on TABLE …` | Replaces the list of tables that may cut a job that's queued, being sent or held |
 | `route JOB --any` | Lets any table cut it |
 | `rush JOB` | Moves a job that's queued, being sent or held to the front of the queue |
-| `status [JOB]` | Lists the open jobs in the queue's order, or shows any one job, even a closed one. TABLE is where the job is, ON has the tables that may cut it (`*` for any), and NOTE its latest trouble |
+| `status [JOB]` | Lists the open jobs in the queue's order, or shows any one job, even a closed one. TABLE is where the job is, ON has the tables that may cut it (`*` for any), and NOTE its latest trouble, which stays while it's sent again and is gone once it's `cutting` |
 | `finish JOB --hold N` | Marks a held job as cut, and frees its table |
 | `requeue JOB --hold N` | Queues a held job **to be cut again**, and frees its table |
 | `cancel JOB --hold N` | Drops a held job, and frees its table |
@@ -102,6 +102,7 @@ Any other answer, a timeout or a disconnection ends the attempt. Before `START` 
 - An open job's hold number starts at 1, goes up by one when a hold ends, and never changes otherwise. A decision that succeeds closes its job or uses up its number.
 - Only a decision that names a hold's number ends that hold, and only `requeue` queues a held job again. A finished or canceled job stays that way. Recovery from a crash holds every cut that may have begun, and keeps every hold.
 - A job is only assigned to a table, and only becomes `cutting` there, if its list allows that table and the table isn't disabled. An attempt on one table can't start or put back a job that's on another.
+- A job that's being sent has the note that it had in the queue.
 - `route` is accepted for exactly the jobs that are queued, being sent or held. If `route` or `disable` rules out the table that a job is being sent to, the job is queued again. They change no other stage and no job's place, and `enable` changes no job. Nothing else changes an open job's list of tables, or which tables are disabled.
 - `rush` is accepted for exactly the jobs that are queued, being sent or held. It puts that job first, keeps all the others in their order, and changes nothing else about any job. A refused one changes nothing. A new job joins at the back, and nothing but a rush changes the order of the open jobs.
 

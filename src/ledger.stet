@@ -93,7 +93,7 @@ pub data Fingerprint { size: Size, checksum: u32 }
 pub data Job {
   instructions: Fingerprint,
   stage: Stage = :queued,
-  // This tells an operator how the job came to its stage.
+  // This tells an operator how the job came to its stage, or to the queue if it's being sent.
   note: Text = "",
   // The hold that the job is in, or else its next. It goes up when a hold ends, so that a hold
   // that begins with a crash, when nothing can be saved, has its number already.
@@ -255,6 +255,7 @@ pub fn Ledger.submit(edit self, name: Name, instructions: Fingerprint, route: Ro
   @jobs[name] = Job { instructions, route }
 }
 
+// The note replaces the job's own, except at an assignment.
 pub fn Ledger.apply(edit self, name: Name, event: Event, note: Str) {
   claim if fails { identical(self, old self) }
   claim every other: Name { other == name or @jobs.get(other) == (old @jobs).get(other) }
@@ -347,7 +348,8 @@ pub fn Ledger.apply(edit self, name: Name, event: Event, note: Str) {
     job.hold_number
   }
 
-  @jobs[name] = Job { ..copy job, stage, note, hold_number }
+  shown: Text = if event is :assign(_) { job.note } else { note }
+  @jobs[name] = Job { ..copy job, stage, note: shown, hold_number }
 }
 
 pub fn Ledger.reroute(edit self, name: Name, route: Route?) {
