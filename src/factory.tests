@@ -5,6 +5,7 @@ import ./main
 
 pub const north = "--table north=127.0.0.1:7001"
 pub const south = "--table south=127.0.0.1:7002"
+pub const east = "--table east=127.0.0.1:7003"
 pub const unplugged = "--table unplugged=127.0.0.1:7009"
 
 // Runs a scene in which these jobs have been queued.

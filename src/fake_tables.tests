@@ -1,9 +1,9 @@
-// Plays the cutting tables north and south. They fail a test in which cloth would be ruined.
+// Plays the cutting tables north, south and east. They fail a test in which cloth would be ruined.
 import crc
 import net
 import tasks
 
-pub const table_names: List<Text> = ["north", "south"]
+pub const table_names: List<Text> = ["north", "south", "east"]
 pub const first_port = 7001
 pub const cut_time = 5s
 
