@@ -18,25 +18,27 @@ Should an endless stream of rushed jobs keep a failed job waiting for good? The 
 12. No table that's free, enabled and not resting is left idle while a job that it may cut is queued.
 13. A rush loses no job, and leaves all the others in the same order among themselves.
 14. Once a rush has succeeded, the new order survives retries, requeues, restarts and power cuts.
+15. Given a choice of free tables, a job tries each before it goes back to one where it failed or went unanswered.
 
 ## Other rules
 - Jobs go oldest first, and a requeued job keeps its place. The job that was rushed last counts as the oldest, wherever these rules speak of age or place.
 - A rush changes only the job's place. It interrupts no sending or cut, ends no pause or hold, and gives no turn, so a rushed job that has failed on a table still lets others pass there.
 - Each table follows the order, turns and pauses here among just the jobs that it may cut. A job whose tables are all busy, held, down, disabled or unknown waits, and holds up no other.
-- Where those rules leave a job a choice of free tables, it takes one that the fewest other queued jobs name, and on a tie the one that the worker was given first. The oldest job chooses first. A job that any table may cut names none.
+- A job's choice of tables, which README.md ranks, is among the free ones that would take it next. The oldest job chooses first, unless it would rather have a free table that another job has first call on. A job that any table may cut names none.
+- A table misses a connection unless it gives its name. A try that `route` or `disable` ends before then counts neither way. A try that's taken back, or that leads to a hold, doesn't make its job prefer another table.
 - If `route` or `disable` rules out the table that a job is being sent to, the job is back in its place in the queue at once, and the worker hangs up on that table within a second. That's no failure: the table's pauses, counts of failures and turn stay as they were.
 - A table that's being sent a job that has been canceled is busy until that sending ends, though `tables` shows it as free. That goes for a job that's canceled in the half second after `route` or `disable` took it back, too.
 - A job's list of tables, the disabled tables and the latest worker's tables survive retries, requeues, restarts and power cuts. No decision enables a table, and `enable` doesn't end a table's pause.
 - A worker becomes the latest once it has the spool, so one that's refused doesn't. Until there is one, every table that a command names gets a warning. A command that's refused gives none.
 - Tables are sorted by their names' bytes, so capitals come first.
 - Retries never stop. A job that no table accepts stays queued, with its latest failure on show, until an operator cancels it.
-- A job that has failed on a table prefers another. On that table it lets pass every job that hasn't failed there, until the table starts it. A table that doesn't answer at all counts against no job.
+- On a table where it has failed, a job lets pass every job that hasn't failed there, until the table starts it. A missed connection costs no job its place on that table.
 - Each cut on a table, even one that's held, gives one turn there: of the queued jobs that had failed there by then, the one whose latest failure is longest ago regains its place for one try. Turns aren't saved up, and one isn't used up if the table doesn't answer.
 - Rule 9 outranks "one turn for each cut" if new jobs keep arriving and none is cut. Once 100 jobs have had a first try on a table since its last turn was given, the next job to arrive that it may cut gives another. A job that's routed to the table counts as arriving, and a try that `route` or `disable` ends counts toward the 100.
 - Rule 9 outranks a rush if rushes never stop. A job that's waiting to be tried again becomes overdue on a table once 100 jobs from ahead of it have had a first try there, and yet another is then rushed past it. It goes first there for one try, though it still needs a turn if it has failed there. Its place in `status` doesn't change.
 - That covers any queued job with a note, since it may have failed on another table or under an earlier worker. A job that has never been given to a table waits for as long as others are rushed past it.
 - When only jobs that have failed on a table are queued, it's offered the one with the fewest failures, and on a tie the oldest. Those counts and the pauses start afresh after a cut, or after a job that was fully sent turns out to be canceled.
-- A new worker forgets the failures and the pauses, and counts each 100 afresh.
+- A new worker forgets the failures, the missed connections and the pauses, and counts each 100 afresh.
 - A name has 1 to 64 ASCII letters, digits, dots, dashes or underscores, and begins with a letter or a digit. Case matters, so the spool needs a disk on which it does too.
 - An empty file of instructions is refused.
 - Nobody can finish, requeue or cancel a job while the worker is waiting for its cut.

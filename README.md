@@ -48,6 +48,13 @@ Each is `spooler SPOOL COMMAND`, where SPOOL is a folder on a local disk. They w
 
 Give `--on` once for each table. A job that's being sent to a table that `route` or `disable` rules out goes back to its place in the queue, and a held job stays held where it is. None of these commands needs the worker to be restarted. They accept a table that the latest worker wasn't given, with a warning, and a job that has no other waits until it's routed again or a worker has that table.
 
+Where a job has a choice of free tables, it prefers, in this order:
+
+1. One where none of its own tries has failed or gone unanswered, or else the one where that last happened longest ago.
+2. One that the fewest other queued jobs name.
+3. One that didn't miss its latest connection, or has had none.
+4. The one that the worker was given first.
+
 A rushed job counts as the oldest, so the one that was rushed last goes first, and a running worker needs no restart. Only its place changes: it still waits for a table that may cut it, for a running cut or a pause to end, and for its turn on a table where it has failed. One that's being sent or held has its new place if it's queued again. Rushes can't put off a failed job's retry for good: once 100 jobs have been tried ahead of it on a table, and another is rushed past it, it goes first there for one try.
 
 In `tables`, SERVICE is `disabled`, or else `enabled` if the latest worker was given the table, or else `unknown`. STAGE and JOB say what's on it, and WAITING is how many queued jobs name it.

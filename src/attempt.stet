@@ -158,7 +158,7 @@ fn release(spool: Spool, job: Name, cutter: Cutter, reason: Str, outcome: Outcom
     }
 
     Log.line("job {job}: not started on {cutter.name}, because an operator ruled that table out")
-    return :recalled
+    return :recalled(was_answered: outcome is not :unreachable)
   }
 
   Log.line("job {job}: queued again, not started on {cutter.name}: {reason}")

@@ -11,8 +11,8 @@ table Ending     | outcome: Outcome | is_setback: Bool | was_answered: Bool? {
   refused        | :failed          | true             | true
   unanswered     | :unreachable     | true             | false
   requeued       | :cut             | false            | true
-  recalled_early | :recalled        | false            | none
-  recalled_late  | :recalled        | false            | true
+  recalled_early | :recalled(false) | false            | none
+  recalled_late  | :recalled(true)  | false            | true
 }
 
 // `attempt` is a whole try. Other steps can come between one's `begin` and its `end`.

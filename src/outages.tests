@@ -39,3 +39,19 @@ test "a missed connection only counts against a table if no other job needs the 
     expect is_alone or status_of("vest") == "cutting south"
   })
 }
+
+test "a table has recovered once it gives its name, even if that job is then routed away" {
+  with_jobs([], () => {
+    submit("cuff", "--on north")
+    Factory.plan_trouble("north", :greeting, :disconnect)
+    step = each(Step.greeting, Step.accept)
+    Factory.plan_trouble("north", step, :stall)
+    _ = start_worker("{north} {south}")
+    wait(2s)
+    expect run_command("spool route cuff --on west").exit_code == 0
+    wait(1s)
+    submit("coat")
+    wait(1s)
+    expect status_of("coat") == if step is :accept { "cutting north" } else { "cutting south" }
+  })
+}

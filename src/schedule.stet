@@ -26,17 +26,22 @@ type Delay { tries_ahead: Size = 0, is_overdue: Bool = false }
 
 // How an attempt ended, as far as retries are concerned.
 pub type Outcome =
-  | cut          // The cut may have begun.
-  | withdrawn    // The job was canceled, or the worker is shutting down.
-  | recalled     // An operator ruled this table out, which is no failure.
-  | failed       // The table answered, but this job didn't get as far as starting.
-  | unreachable  // The table didn't answer, which says nothing about the job.
+  | cut                           // The cut may have begun.
+  | withdrawn                     // The job was canceled, or the worker is shutting down.
+  | recalled(was_answered: Bool)  // An operator ruled this table out, which is no failure.
+  | failed                        // The table answered, but this job didn't get as far as starting.
+  | unreachable                   // The table didn't answer, which says nothing about the job.
 
 // None of this is saved, so a new worker gives every table a fresh chance.
 type Track {
   is_busy: Bool = false,
   rests_until: MonotonicTime? = none,
+  // This sets the pause. A recalled try leaves it alone, even if the table answered.
   missed_connections: Size = 0,
+  missed_latest_connection: Bool = false,
+  // The number of each open job's latest setback here, which is a try that failed or went
+  // unanswered.
+  setbacks: Map<Name, Size> = Map(),
   // How often each job has failed here since the pauses last started afresh.
   failures: Map<Name, Size> = Map(),
   // When each open job last failed here, unless the table has started it since.
@@ -49,9 +54,15 @@ type Track {
   delays: Map<Name, Delay> = Map(),
 }
 
+// What a job has against a table, the weightiest first: the number of its latest setback there, how
+// many queued jobs name the table, and whether the table missed its latest connection.
+type Drawbacks = (Int, Int, Bool)
+
 pub type Schedule {
   tracks: Map<Name, Track>,
   first_pause: Duration,
+  // Setbacks are numbered from 1, across all the tables.
+  setback_count: Size = 0,
   // These are in the order that the ledger last had.
   known_routes: Map<Name, Route?> = Map(),
 }
@@ -73,6 +84,7 @@ pub fn Schedule.catch_up(edit self, ledger: Ledger, now: MonotonicTime) {
   is_queue_changed = not changed.is_empty() or not overtaken.is_empty()
   for table_name, edit track in @tracks {
     track.failed_at.retain((name, _) => ledger.jobs.has(name))
+    track.setbacks.retain((name, _) => ledger.jobs.has(name))
     if is_queue_changed { track.update_delays(ledger, overtaken) }
 
     // A job arrives at a table when that may first cut it.
@@ -100,8 +112,8 @@ fn Schedule.overtaken_jobs(self, ledger: Ledger) -> Set<Name> {
   overtaken
 }
 
-// Picks the table whose next job has the fewest setbacks there, so that a job that failed prefers
-// another table. Then the oldest job chooses first, and takes the table that's least in demand.
+// Each free table has a next job, and the oldest of those takes the table that it prefers. But one
+// that would rather have another job's table chooses last, since that job may leave it free.
 pub fn Schedule.pick(self, ledger: Ledger, now: MonotonicTime) -> Assignment? {
   claim if result is some(picked) {
     ledger.stage_of(picked.job) == :queued
@@ -141,7 +153,7 @@ pub fn Schedule.pick(self, ledger: Ledger, now: MonotonicTime) -> Assignment? {
   }
 
   waiting = ledger.waiting_counts()
-  var best: ((Int, Int, Int), Assignment)? = none
+  var best: ((Bool, Int, Drawbacks), Assignment)? = none
   for table_name, track in @tracks {
     if not track.is_idle(now) or not ledger.is_table_free(table_name) { continue }
     queued = ledger.jobs.keys()
@@ -151,7 +163,15 @@ pub fn Schedule.pick(self, ledger: Ledger, now: MonotonicTime) -> Assignment? {
     place = ledger.jobs.position(job) else panic("a queued job is in the ledger")
 
     // The job may count itself, since it names either all of the tables that may cut it or none.
-    rank = (track.setbacks(job), place, waiting.get(table_name) else 0)
+    drawbacks = track.drawbacks(job, waiting.get(table_name) else 0)
+    prefers_another = @tracks.any((name, other) => {
+      other.drawbacks(job, waiting.get(name) else 0) < drawbacks
+        and other.is_idle(now)
+        and ledger.may_cut(name, job)
+        and ledger.is_table_free(name)
+    })
+
+    rank = (prefers_another, place, drawbacks)
     if best is some((lowest, _)) and lowest <= rank { continue }
     retries_behind = track.retries_behind(ledger, queued, place)
     best = (rank, Assignment { job, table_name, is_turn: job == turn, retries_behind })
@@ -172,7 +192,7 @@ pub fn Schedule.end(edit self, assignment: Assignment, outcome: Outcome, now: Mo
   claim if was is some(earlier) and @tracks.get(assignment.table_name) is some(later) {
     if outcome is :cut {
       later.turn_given_at == now
-    } else if assignment.is_turn and outcome is not (:unreachable | :recalled) {
+    } else if assignment.is_turn and outcome is not (:unreachable | :recalled(_)) {
       later.turn_given_at is none
     } else {
       later.turn_given_at == earlier.turn_given_at
@@ -180,16 +200,27 @@ pub fn Schedule.end(edit self, assignment: Assignment, outcome: Outcome, now: Mo
   }
 
   // A recall frees the table, and is held against neither it nor the job.
-  claim if outcome is :recalled and was is some(earlier) {
+  claim if outcome is :recalled(was_answered) and was is some(earlier) {
     @tracks.get(assignment.table_name) is some(later)
-      and later
-        == Track { ..earlier, is_busy: false, first_tries: later.first_tries, delays: later.delays }
+      and later == Track {
+        ..earlier,
+        is_busy: false,
+        missed_latest_connection: earlier.missed_latest_connection and not was_answered,
+        first_tries: later.first_tries,
+        delays: later.delays,
+      }
   }
 
   edit track = @tracks.get(assignment.table_name) else panic("only known tables are picked")
   track.is_busy = false
+  if outcome is not :recalled(false) { track.missed_latest_connection = outcome is :unreachable }
+  if outcome is :failed | :unreachable {
+    @setback_count += 1
+    track.setbacks[assignment.job] = @setback_count
+  }
+
   if outcome is not :unreachable {
-    if outcome is not :recalled {
+    if outcome is not :recalled(_) {
       if assignment.is_turn { track.turn_given_at = none }
       track.delays.swap_remove(assignment.job)
     }
@@ -210,7 +241,7 @@ pub fn Schedule.end(edit self, assignment: Assignment, outcome: Outcome, now: Mo
       return track.start_afresh()
     }
     :withdrawn => return track.start_afresh()
-    :recalled => return
+    :recalled(_) => return
     :unreachable => {
       track.missed_connections += 1
       track.missed_connections
@@ -273,8 +304,6 @@ fn Track.retries_behind(self, ledger: Ledger, queued: [Name], place: Int) -> Lis
   })
 }
 
-// A job that has failed here still has one setback after the pauses start afresh.
-fn Track.setbacks(self, job: Name) -> Int {
-  failures = if @failed_at.has(job) { @failures.get(job) else 1 } else { 0 }
-  @missed_connections + failures
+fn Track.drawbacks(self, job: Name, demand: Int) -> Drawbacks {
+  (@setbacks.get(job) else 0, demand, @missed_latest_connection)
 }

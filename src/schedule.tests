@@ -74,7 +74,12 @@ test "a table that's down doesn't change the order of the jobs" {
 
 test "a table that answers again has its missed connections forgiven" {
   outcomes = List.filled(4, Outcome.unreachable) + [:failed, :failed]
-  expect picks(["a", "b"], ["coat"], outcomes)[3..] == ["coat on b", "coat on a", "coat on a"]
+  expect picks(["a", "b"], ["coat"], outcomes)[3..] == ["coat on b", "coat on a", "coat on b"]
+
+  var schedule = Schedule.new(["a"], 1s)
+  now = schedule.play("a", outcomes.map(outcome => ("coat", outcome)))
+  schedule.end(Assignment { job: "coat", table_name: "a" }, :unreachable, now)
+  expect not schedule.has_idle_table(now + 999ms) and schedule.has_idle_table(now + 1s)
 }
 
 test "the pause doubles, up to 32 times the first" {
@@ -151,7 +156,7 @@ test "with no cut, it takes 100 first tries and then a new job to give a turn" {
 
 test "jobs that go ahead of a failed one and are recalled count toward its extra turn" {
   var schedule = Schedule.new(["a"], 1s), attempts: List<(Name, Outcome)> = [("tent", :failed)]
-  for index in 0..100 { attempts.push(("job{index}", :recalled)) }
+  for index in 0..100 { attempts.push(("job{index}", :recalled(true))) }
   now = schedule.play("a", attempts)
   jobs = queue_of(["tent", "coat"])
   schedule.catch_up(jobs, now)
@@ -181,7 +186,7 @@ fn Schedule.feed(edit self, edit jobs: Ledger, count: Int, outcome: Outcome) -> 
     picked = @next(jobs, now)
     expect picked.job != "tent"
     @end(picked, outcome, now)
-    if outcome is :cut | :recalled { jobs.apply(picked.job, :decide(:cancel, none), "") }
+    if outcome is :cut | :recalled(_) { jobs.apply(picked.job, :decide(:cancel, none), "") }
     now += 1m
   }
 
@@ -204,7 +209,7 @@ test "it takes 100 first tries ahead of a failed job, and then a rush past it, t
   (tries, arrival) = (each(99, 100), each(Arrival.all))
   var schedule = Schedule.new(["a"], 1s), jobs = tent_at_the_back()
   _ = schedule.play("a", [("tent", :failed)])
-  now = schedule.feed(edit jobs, tries, each(Outcome.cut, Outcome.failed, Outcome.recalled))
+  now = schedule.feed(edit jobs, tries, each(Outcome.cut, Outcome.failed, Outcome.recalled(true)))
 
   submit_to(edit jobs, "hood", [])
   if arrival is :rushed { schedule.catch_up(jobs, now) }
@@ -227,7 +232,7 @@ test "an overdue job goes first for one try, which the table has to answer" {
 
   attempts: List<(Name, Outcome)> = [
     ("tent", :unreachable),
-    ("tent", :recalled),
+    ("tent", :recalled(true)),
     ("tent", :failed),
     ("hood", :cut),
     ("hood", :cut),
@@ -335,6 +340,17 @@ test "a job prefers a table that's in demand to one on which it has failed" {
   now = schedule.play("b", [("coat", :failed)])
   submit_to(edit jobs, "vest", ["a"])
   expect schedule.pick(jobs, now) == Assignment { job: "coat", table_name: "a" }
+}
+
+test "a job that would rather have another job's table waits to see whether it's left free" {
+  var schedule = Schedule.new(["a", "b", "c"], 1s), jobs = Ledger.new()
+  submit_to(edit jobs, "coat", ["a", "b"])
+  submit_to(edit jobs, "vest", ["b", "c"])
+  _ = schedule.play("b", [("coat", :failed)])
+  now = schedule.play("a", [("coat", :failed)])
+  expect schedule.pick(jobs, now) == Assignment { job: "vest", table_name: "c" }
+  jobs.apply("vest", :assign("c"), "")
+  expect schedule.pick(jobs, now) == Assignment { job: "coat", table_name: "b" }
 }
 
 // The worker is given a, b and c.

@@ -9,7 +9,7 @@ table Ending | outcome: Outcome {
   requeued   | :cut
   canceled   | :withdrawn
   unanswered | :unreachable
-  recalled   | :recalled
+  recalled   | :recalled(true)
 }
 
 // The lists that a job can have. The table that's being fed is north.
