@@ -1,6 +1,6 @@
 // Moving a job to the front of the queue.
 import sim
-import server/scenarios { CommandResult, power_loss, run_command, wait }
+import server/scenarios { CommandResult, power_loss, run_command, wait, wait_for }
 import ./factory { listed_jobs, north, south, stage_of, start_worker, status_of, submit, with_jobs }
 import ./fake_tables { Factory, Floor, started_cuts, steps_before_start }
 
@@ -176,5 +176,33 @@ test "a rush that races with the worker's saves isn't lost, and doesn't undo the
     expect started_cuts().join(", ") is "coat on north, cuff on north, vest on north"
       | "cuff on north, coat on north, vest on north"
     for job in ["coat", "vest", "cuff"] { expect stage_of(job) == "finished" }
+  })
+}
+
+test "one rush, after 100 older jobs, sends no retries ahead of the rushed job" {
+  set_time_limit(120s)
+  older = List.filled_by(110, at => "a{at + 1}")
+  refused = List.filled_by(40, at => "b{at + 1}")
+  with_jobs([], () => {
+    for job in older { submit(job, "--on north") }
+    for job in refused {
+      submit(job, "--on south")
+      Factory.plan_trouble("south", :accept, :refuse)
+    }
+
+    expect run_command("spool disable north").exit_code == 0
+    _ = start_worker("{north} {south} --retry-pause 10ms")
+    wait_for(1m, () => Factory.offers().size == 40)
+    expect run_command("spool disable south").exit_code == 0
+    for job in refused {
+      expect run_command("spool route {job} --on north").exit_code == 0
+    }
+
+    expect run_command("spool enable north").exit_code == 0
+
+    wait_for(10m, () => Factory.cuts().size == 101)
+    submit("recut", "--rush")
+    wait_for(10m, () => Factory.cuts().size == 151)
+    expect Factory.cuts()[101..].map(cut => cut.job) == ["recut"] + older[101..] + refused
   })
 }
