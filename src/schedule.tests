@@ -275,6 +275,34 @@ test "neither unanswered tries nor those from behind a failed job let it go ahea
   expect schedule.next(jobs, now).job == "hood"
 }
 
+// The table cuts some jobs, and then one is rushed, perhaps over and over.
+data Stretch { cuts: Run, place: u8, rushes: Repeats }
+
+type Run = Int where 0 <= it <= 110
+type Repeats = Int where 1 <= it <= 33
+type Stretches = List<Stretch> where it.size <= 3
+
+test "however many jobs are ahead of the retries, under 100 rushes leave them in the listed order" (
+  stretches: Stretches,
+) {
+  var schedule = Schedule.new(["a"], 1s), jobs = queue_of(List.filled_by(130, at => "job{at}"))
+  for job in jobs.jobs.keys()[120..] {
+    jobs.apply(job, :assign("b"), "")
+    jobs.apply(job, :release("b"), "not started on b: too wide")
+  }
+
+  for stretch in stretches + [Stretch { cuts: 2, place: 0, rushes: 1 }] {
+    listed = jobs.jobs.keys()
+    for job in listed.first_items(stretch.cuts) {
+      expect schedule.feed_all(edit jobs, Clock.monotonic(), _ => :cut) == [job]
+    }
+
+    left = jobs.jobs.keys()
+    if left.is_empty() { return }
+    for _ in 0..stretch.rushes { jobs.rush(left[left.size - 1 - stretch.place % left.size]) }
+  }
+}
+
 // Makes an attempt on every idle table at once, as the worker does, and returns their jobs.
 fn Schedule.feed_all(
   edit self,
