@@ -1,7 +1,7 @@
 # Notes
 
 ## Open question
-Should an endless stream of rushed jobs keep a failed job waiting for good? The ticket for `rush` puts each of them first, but rule 9 says that the failed job is tried again. Rule 9 is kept, so after 100 such jobs a retry can go ahead of a rush. See "Rule 9 outranks a rush" below.
+Should a try that goes unanswered restart a job's count of 100 rushes? The ticket counts them "since its last try", so it does, unless the job is overdue already. But then a job that keeps being offered to a dead table may never become overdue, while rushed jobs that name its other table keep that one busy.
 
 ## Rules that must always hold
 1. No job is cut twice, unless an operator requeues it.
@@ -12,7 +12,7 @@ Should an endless stream of rushed jobs keep a failed job waiting for good? The 
 6. Once shutdown has begun, no cut starts, and the worker ends in a limited time.
 7. A hold only ends by a decision that names that very hold. It keeps its number through any restart, crash or power cut, and a job never reuses one.
 8. Giving a decision again, after it has succeeded, never changes anything, however late it comes.
-9. A job that has failed is always tried again, even if new jobs never stop arriving.
+9. A job that has failed is always tried again, even if new jobs or rushes never stop.
 10. A job only becomes `cutting` on a table that, at that moment, may cut it and isn't disabled, however close in time the `route` or `disable` came.
 11. None of `route`, `disable`, `enable` and `tables` ends a hold, or gets a job cut twice.
 12. No table that's free, enabled and not resting is left idle while a job that it may cut is queued.
@@ -35,8 +35,9 @@ Should an endless stream of rushed jobs keep a failed job waiting for good? The 
 - On a table where it has failed, a job lets pass every job that hasn't failed there, until the table starts it. A missed connection costs no job its place on that table.
 - Each cut on a table, even one that's held, gives one turn there: of the queued jobs that had failed there by then, the one whose latest failure is longest ago regains its place for one try. Turns aren't saved up, and one isn't used up if the table doesn't answer.
 - Rule 9 outranks "one turn for each cut" if new jobs keep arriving and none is cut. Once 100 jobs have had a first try on a table since its last turn was given, the next job to arrive that it may cut gives another. A job that's routed to the table counts as arriving, and a try that `route` or `disable` ends counts toward the 100.
-- Rule 9 outranks a rush if rushes never stop. A job that's waiting to be tried again becomes overdue on a table once 100 jobs from ahead of it have had a first try there, and yet another is then rushed past it. It goes first there for one try, though it still needs a turn if it has failed there. Its place in `status` doesn't change.
-- That covers any queued job with a note, since it may have failed on another table or under an earlier worker. A job that has never been given to a table waits for as long as others are rushed past it.
+- An overdue job goes first for one try, which isn't used up by a missed connection, a `route` or a `disable`. Its place in `status` doesn't change. Of several, the first is the one with the most rushes since its last try ended, and on a tie the oldest.
+- Where an overdue job has failed, it takes the table's turn, or gets an extra one. But after a turn that fails, the table makes another try before it gives one, so refused jobs don't idle it.
+- Any queued job with a note can become overdue, since it may have failed on another table or under an earlier worker. Rushes that came while it was held don't count. A job that has never been given to a table waits for as long as others are rushed past it.
 - When only jobs that have failed on a table are queued, it's offered the one with the fewest failures, and on a tie the oldest. Those counts and the pauses start afresh after a cut, or after a job that was fully sent turns out to be canceled.
 - A new worker forgets the failures, the missed connections and the pauses, and counts each 100 afresh.
 - A name has 1 to 64 ASCII letters, digits, dots, dashes or underscores, and begins with a letter or a digit. Case matters, so the spool needs a disk on which it does too.

@@ -55,7 +55,9 @@ Where a job has a choice of free tables, it prefers, in this order:
 3. One that didn't miss its latest connection, or has had none.
 4. The one that the worker was given first.
 
-A rushed job counts as the oldest, so the one that was rushed last goes first, and a running worker needs no restart. Only its place changes: it still waits for a table that may cut it, for a running cut or a pause to end, and for its turn on a table where it has failed. One that's being sent or held has its new place if it's queued again. Rushes can't put off a failed job's retry for good: once 100 jobs have been tried ahead of it on a table, and another is rushed past it, it goes first there for one try.
+A rushed job counts as the oldest, so the one that was rushed last goes first, and a running worker needs no restart. Only its place changes: it still waits for a table that may cut it, for a running cut or a pause to end, and for its turn on a table where it has failed. One that's being sent or held has its new place if it's queued again.
+
+Rushes can't put off a failed job's retry for good. Once 100 have come since its last try, it's overdue, and goes first for one try. Every `rush` or `submit --rush` that succeeds counts, even of one job over and over, and jobs that were simply older don't. A new worker counts afresh.
 
 In `tables`, SERVICE is `disabled`, or else `enabled` if the latest worker was given the table, or else `unknown`. STAGE and JOB say what's on it, and WAITING is how many queued jobs name it.
 

@@ -37,6 +37,8 @@ pub fn Stage.is_closed(self) -> Bool { self is :finished | :canceled }
 // Each job's holds are numbered in order, so that a decision can say which one it's about.
 pub type HoldNumber = Int where it >= 1, "has to be 1 or more"
 
+pub type RushCount = Int where it >= 0
+
 pub table Decision | past_tense: Str {
   finish           | "finished"
   requeue          | "requeued"
@@ -128,6 +130,8 @@ pub type Ledger {
   pub readonly disabled: Set<Name> = Set(),
   // The tables that the latest worker was given.
   pub readonly worker_tables: List<Name> = [],
+  // A worker can't count rushes by the order, since it may miss some, and some move nothing.
+  pub readonly rush_count: RushCount = 0,
 }
   // No table has two jobs, and a held job counts as one.
   // allow(slow-guard): The inner loop only runs once for each table.
@@ -185,6 +189,7 @@ pub type Ledger {
   // A table is only disabled or enabled on purpose, so never by a decision or a restart.
   claim every method except [disable, enable] { identical(@disabled, old @disabled) }
   claim every method except [begin_worker] { @worker_tables == old @worker_tables }
+  claim every method except [rush] { @rush_count == old @rush_count }
 
 pub Ledger is Json { is_saved = true }
 
@@ -380,6 +385,7 @@ pub fn Ledger.reroute(edit self, name: Name, route: Route?) {
 pub fn Ledger.rush(edit self, name: Name) {
   claim succeeds == ((old self).stage_of(name) is some(:queued | :sending(_) | :held(_)))
   claim if fails { identical(self, old self) }
+  claim if succeeds { @rush_count == old @rush_count + 1 }
 
   // The job is first, and the others follow in the order that they had.
   claim if succeeds {
@@ -392,6 +398,7 @@ pub fn Ledger.rush(edit self, name: Name) {
   job = @jobs.get(name) else fail Refusal.no_such_job
   if job.stage is not (:queued | :sending(_) | :held(_)) { fail Refusal.wrong_stage(job.stage) }
 
+  @rush_count = @rush_count.checked_add(1) else panic("a spool never runs out of rushes")
   var jobs = Map<Name, Job>()
   jobs[name] = job
   names = @jobs.keys()

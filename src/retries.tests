@@ -75,7 +75,8 @@ test "a failed job is tried again, even if rushed jobs keep arriving" {
     Factory.plan_trouble("north", :accept, :refuse)
     _ = start_worker(north)
     wait(500ms)
-    if each(true, false) {
+    is_worker_new = each(true, false)
+    if is_worker_new {
       power_loss()
       submit("first", "--rush")
       _ = start_worker(north)
@@ -88,6 +89,24 @@ test "a failed job is tried again, even if rushed jobs keep arriving" {
       submit("hood{number}", "--rush")
     }
 
-    expect Factory.cuts().find_where(cut => cut.job == "coat") == 100
+    // It goes ahead of the 100th job that's rushed under this worker.
+    expect Factory.cuts().find_where(cut => cut.job == "coat")
+      == if is_worker_new { 100 } else { 99 }
+  })
+}
+
+test "each rush in a pause counts toward an overdue job, unless it's refused" {
+  with_jobs(["coat", "vest"], () => {
+    Factory.plan_trouble("north", :accept, :refuse)
+    _ = start_worker("{north} --retry-pause 20s")
+    wait(100ms)
+    rushes = each(99, 100)
+    for _ in 0..rushes { expect run_command("spool rush vest").exit_code == 0 }
+    for command in ["rush belt", "submit vest vest.cut --rush"] {
+      expect run_command("spool {command}").exit_code == 1
+    }
+
+    expect Factory.visits() == 1
+    expect offers_until_cut(1) == if rushes == 100 { "coat coat" } else { "coat vest" }
   })
 }

@@ -1,5 +1,5 @@
 // Decides which job goes to which table, and how long a table rests after a failure.
-import ./ledger { Ledger, Name, Route, allows }
+import ./ledger { Ledger, Name, Route, RushCount, allows }
 
 // The pause doubles with each repeated failure, at most this many times.
 const max_doublings = 5
@@ -8,21 +8,18 @@ const max_doublings = 5
 // many have gone ahead in vain, the next arrival gives one.
 const tries_before_extra_turn = 100
 
-// If rushed jobs kept arriving, a job's place would never come up again. So once this many have
-// been tried ahead of one that's waiting for a retry, the next rush past it makes it overdue.
-const tries_before_overdue = 100
+// If rushes kept coming, a job's place would never come up again. So once this many have come since
+// its last try, it's overdue, and goes first.
+const rushes_before_overdue = 100
 
 pub data Assignment {
   job: Name,
   table_name: Name,
   // The job has failed on this table, and has regained its place for one try.
   is_turn: Bool = false,
-  // The jobs further back in the queue that are waiting for a retry, and that this table may cut.
-  retries_behind: List<Name> = [],
+  // If the job is overdue, this is the count of rushes at which its wait began.
+  overdue_since: RushCount? = none,
 }
-
-// How long a job that's waiting for a retry has been kept back by its place in the queue.
-type Delay { tries_ahead: Size = 0, is_overdue: Bool = false }
 
 // How an attempt ended, as far as retries are concerned.
 pub type Outcome =
@@ -50,8 +47,8 @@ type Track {
   turn_given_at: MonotonicTime? = none,
   // How many jobs have had their first try here since a turn was last given.
   first_tries: Size = 0,
-  // Each lasts until the job's next try here.
-  delays: Map<Name, Delay> = Map(),
+  // The latest try here, apart from missed connections, was a turn that failed.
+  has_turn_just_failed: Bool = false,
 }
 
 // What a job has against a table, the weightiest first: the number of its latest setback there, how
@@ -63,7 +60,8 @@ pub type Schedule {
   first_pause: Duration,
   // Setbacks are numbered from 1, across all the tables.
   setback_count: Size = 0,
-  // These are in the order that the ledger last had.
+  // For each job that's waiting to be tried again, the count of rushes when it came back.
+  waiting_since: Map<Name, RushCount> = Map(),
   known_routes: Map<Name, Route?> = Map(),
 }
 
@@ -77,15 +75,13 @@ pub fn Schedule.has_idle_table(self, now: MonotonicTime) -> Bool {
 
 // Takes note of arrivals and rushes, and forgets the jobs that have left the ledger.
 pub fn Schedule.catch_up(edit self, ledger: Ledger, now: MonotonicTime) {
+  @note_rushes(ledger)
   changed = ledger.jobs.filter(
     (name, job) => not (@known_routes.get(name) is some(known) and known == job.route)
   )
-  overtaken = @overtaken_jobs(ledger)
-  is_queue_changed = not changed.is_empty() or not overtaken.is_empty()
   for table_name, edit track in @tracks {
     track.failed_at.retain((name, _) => ledger.jobs.has(name))
     track.setbacks.retain((name, _) => ledger.jobs.has(name))
-    if is_queue_changed { track.update_delays(ledger, overtaken) }
 
     // A job arrives at a table when that may first cut it.
     has_new_jobs = changed.any((name, job) => {
@@ -96,24 +92,34 @@ pub fn Schedule.catch_up(edit self, ledger: Ledger, now: MonotonicTime) {
     if has_new_jobs and track.first_tries >= tries_before_extra_turn { track.give_turn(now) }
   }
 
-  if is_queue_changed {
+  if not changed.is_empty() {
     @known_routes = Map.of_pairs(ledger.jobs.map((name, job) => (name, job.route)))
   }
 }
 
-// Returns the jobs that another has been rushed past, since the schedule last caught up.
-fn Schedule.overtaken_jobs(self, ledger: Ledger) -> Set<Name> {
-  var overtaken = Set<Name>(), furthest_back = 0
-  for name, _ in ledger.jobs {
-    old_place = @known_routes.position(name) else @known_routes.size
-    if old_place < furthest_back { overtaken.add(name) } else { furthest_back = old_place }
+// Starts counting rushes for each job that has come back to the queue.
+pub fn Schedule.note_rushes(edit self, ledger: Ledger) {
+  @waiting_since.retain((name, _) => ledger.jobs.has(name))
+  for name, job in ledger.jobs {
+    if job.has_come_back() and not @waiting_since.has(name) {
+      @waiting_since[name] = ledger.rush_count
+    }
   }
-
-  overtaken
 }
 
-// Each free table has a next job, and the oldest of those takes the table that it prefers. But one
-// that would rather have another job's table chooses last, since that job may leave it free.
+// Returns them with the most rushes since their last try first, and on a tie the oldest. By age
+// alone, one that's rushed often enough would always be ahead of the rest.
+fn Schedule.overdue_jobs(self, ledger: Ledger) -> List<Name> {
+  ledger.jobs.keys()
+    .filter(name => {
+      @waiting_since.get(name) is some(since) and ledger.rush_count - since >= rushes_before_overdue
+    })
+    .sorted_by(name => @waiting_since[name])
+}
+
+// Each free table has a next job. The most overdue of those, or else the oldest, takes the table
+// that it prefers. But one that would rather have another job's table chooses last, since that job
+// may leave it free.
 pub fn Schedule.pick(self, ledger: Ledger, now: MonotonicTime) -> Assignment? {
   claim if result is some(picked) {
     ledger.stage_of(picked.job) == :queued
@@ -143,6 +149,7 @@ pub fn Schedule.pick(self, ledger: Ledger, now: MonotonicTime) -> Assignment? {
   claim if result is some(picked) and @tracks.get(picked.table_name) is some(track) {
     if picked.is_turn {
       track.turn_given_at is not none
+        or (picked.overdue_since is not none and not track.has_turn_just_failed)
     } else if track.failed_at.has(picked.job) {
       every name, job in ledger.jobs {
         job.stage is not :queued
@@ -153,13 +160,17 @@ pub fn Schedule.pick(self, ledger: Ledger, now: MonotonicTime) -> Assignment? {
   }
 
   waiting = ledger.waiting_counts()
-  var best: ((Bool, Int, Drawbacks), Assignment)? = none
+  all_overdue = @overdue_jobs(ledger)
+  var best: ((Bool, Int, Int, Drawbacks), Assignment)? = none
   for table_name, track in @tracks {
     if not track.is_idle(now) or not ledger.is_table_free(table_name) { continue }
     queued = ledger.jobs.keys()
       .filter(name => ledger.stage_of(name) == :queued and ledger.may_cut(table_name, name))
-    turn = track.whose_turn(queued)
-    job = track.next_job(queued, turn) else continue
+    overdue = all_overdue.filter(
+      name => ledger.stage_of(name) == :queued and ledger.may_cut(table_name, name)
+    )
+    turn = track.whose_turn(queued, overdue)
+    job = track.next_job(queued, overdue, turn) else continue
     place = ledger.jobs.position(job) else panic("a queued job is in the ledger")
 
     // The job may count itself, since it names either all of the tables that may cut it or none.
@@ -171,10 +182,10 @@ pub fn Schedule.pick(self, ledger: Ledger, now: MonotonicTime) -> Assignment? {
         and ledger.is_table_free(name)
     })
 
-    rank = (prefers_another, place, drawbacks)
+    rank = (prefers_another, all_overdue.find(job) else all_overdue.size, place, drawbacks)
     if best is some((lowest, _)) and lowest <= rank { continue }
-    retries_behind = track.retries_behind(ledger, queued, place)
-    best = (rank, Assignment { job, table_name, is_turn: job == turn, retries_behind })
+    overdue_since = if overdue.has(job) { @waiting_since.get(job) } else { none }
+    best = (rank, Assignment { job, table_name, is_turn: job == turn, overdue_since })
   }
 
   best.map(((_, assignment)) => assignment)
@@ -184,6 +195,7 @@ pub fn Schedule.pick(self, ledger: Ledger, now: MonotonicTime) -> Assignment? {
 pub fn Schedule.begin(edit self, assignment: Assignment) {
   edit track = @tracks.get(assignment.table_name) else panic("only known tables are picked")
   track.is_busy = true
+  @waiting_since.swap_remove(assignment.job)
 }
 
 pub fn Schedule.end(edit self, assignment: Assignment, outcome: Outcome, now: MonotonicTime) {
@@ -207,7 +219,7 @@ pub fn Schedule.end(edit self, assignment: Assignment, outcome: Outcome, now: Mo
         is_busy: false,
         missed_latest_connection: earlier.missed_latest_connection and not was_answered,
         first_tries: later.first_tries,
-        delays: later.delays,
+        has_turn_just_failed: false,
       }
   }
 
@@ -220,18 +232,15 @@ pub fn Schedule.end(edit self, assignment: Assignment, outcome: Outcome, now: Mo
   }
 
   if outcome is not :unreachable {
-    if outcome is not :recalled(_) {
-      if assignment.is_turn { track.turn_given_at = none }
-      track.delays.swap_remove(assignment.job)
-    }
+    if assignment.is_turn and outcome is not :recalled(_) { track.turn_given_at = none }
+    track.has_turn_just_failed = assignment.is_turn and outcome is :failed
 
     // A recalled job counts too, or a stream of them could keep a failed job waiting for good.
-    if not track.failed_at.has(assignment.job) {
-      track.first_tries += 1
-      for name in assignment.retries_behind {
-        track.delays.get_or_insert(name, Delay {}).tries_ahead += 1
-      }
-    }
+    if not track.failed_at.has(assignment.job) { track.first_tries += 1 }
+  }
+
+  if outcome is :unreachable | :recalled(_) and assignment.overdue_since is some(since) {
+    @waiting_since[assignment.job] = since
   }
 
   times_failed = match outcome {
@@ -263,13 +272,6 @@ fn Track.give_turn(edit self, now: MonotonicTime) {
   @first_tries = 0
 }
 
-fn Track.update_delays(edit self, ledger: Ledger, overtaken: Set<Name>) {
-  @delays.retain((name, _) => ledger.jobs.has(name))
-  for name, edit delay in @delays {
-    if delay.tries_ahead >= tries_before_overdue and overtaken.has(name) { delay.is_overdue = true }
-  }
-}
-
 fn Track.start_afresh(edit self) {
   @missed_connections = 0
   @failures.clear()
@@ -280,28 +282,25 @@ fn Track.is_idle(self, now: MonotonicTime) -> Bool {
 }
 
 // Returns the job that regains its place, if there's a turn to take.
-fn Track.whose_turn(self, queued: [Name]) -> Name? {
+fn Track.whose_turn(self, queued: [Name], overdue: [Name]) -> Name? {
+  // An overdue job needn't wait for a cut, but several that are refused mustn't idle the table.
+  if not @has_turn_just_failed and overdue.first_where(job => @failed_at.has(job)) is some(job) {
+    return job
+  }
+
   given_at = try @turn_given_at
   waiting = queued.filter(job => @failed_at.get(job) is some(time) and time < given_at)
   waiting.min_by(job => @failed_at[job])
 }
 
-fn Track.next_job(self, queued: [Name], turn: Name?) -> Name? {
-  if queued.all(job => @failed_at.has(job)) {
+fn Track.next_job(self, queued: [Name], overdue: [Name], turn: Name?) -> Name? {
+  if overdue.first_where(job => not @failed_at.has(job) or job == turn) is some(job) {
+    job
+  } else if queued.all(job => @failed_at.has(job)) {
     queued.min_by(job => @failures.get(job) else 0)
   } else {
-    candidates = queued.filter(job => not @failed_at.has(job) or job == turn)
-    candidates.first_where(job => @delays.get(job)?.is_overdue == true) else candidates.first()
+    queued.first_where(job => not @failed_at.has(job) or job == turn)
   }
-}
-
-// A job that failed on another table, or under an earlier worker, may have only this table left.
-fn Track.retries_behind(self, ledger: Ledger, queued: [Name], place: Int) -> List<Name> {
-  queued.filter(name => {
-    ledger.jobs.position(name) is some(at)
-      and at > place
-      and (@failed_at.has(name) or ledger.jobs.value_at(at).has_come_back())
-  })
 }
 
 fn Track.drawbacks(self, job: Name, demand: Int) -> Drawbacks {

@@ -203,32 +203,60 @@ fn tent_at_the_back() -> Ledger {
   queue_of(List.filled_by(111, index => if index < 110 { "job{index}" } else { "tent" }))
 }
 
-type Arrival = submitted | rushed | submitted_and_rushed | rushed_from_ahead
-
-test "it takes 100 first tries ahead of a failed job, and then a rush past it, to make it overdue" {
-  (tries, arrival) = (each(99, 100), each(Arrival.all))
-  var schedule = Schedule.new(["a"], 1s), jobs = tent_at_the_back()
-  _ = schedule.play("a", [("tent", :failed)])
-  now = schedule.feed(edit jobs, tries, each(Outcome.cut, Outcome.failed, Outcome.recalled(true)))
-
-  submit_to(edit jobs, "hood", [])
-  if arrival is :rushed { schedule.catch_up(jobs, now) }
-  match arrival {
-    :submitted => {}
-    :rushed | :submitted_and_rushed => jobs.rush("hood")
-    :rushed_from_ahead => jobs.rush("job109")
+// Rushes hood, or else a new job each time.
+fn rush_often(edit jobs: Ledger, times: Int, is_one_job: Bool = true) {
+  for at in 0..times {
+    job: Name = if is_one_job { "hood" } else { "hood{at}" }
+    if not jobs.jobs.has(job) { submit_to(edit jobs, job, []) }
+    jobs.rush(job)
   }
+}
 
-  picked = schedule.next(jobs, now)
-  expect (picked.job == "tent") == (tries == 100 and arrival is :rushed | :submitted_and_rushed)
+// Has the table try the tent, which comes back to the queue.
+fn Schedule.try_tent(edit self, edit jobs: Ledger, table_name: Name, outcome: Outcome) {
+  @try_in_vain(edit jobs, Assignment { job: "tent", table_name }, outcome, Clock.monotonic())
+}
+
+fn Schedule.try_in_vain(
+  edit self,
+  edit jobs: Ledger,
+  picked: Assignment,
+  outcome: Outcome,
+  now: MonotonicTime,
+) {
+  jobs.apply(picked.job, :assign(picked.table_name), "")
+  @begin(picked)
+  jobs.apply(picked.job, :release(picked.table_name), "not started")
+  @note_rushes(jobs)
+  @end(picked, outcome, now)
+}
+
+test "it takes 100 rushes to make a failed job overdue, however many jobs were tried ahead of it" {
+  (tries, rushes) = (each(0, 99, 100), each(0, 1, 99, 100))
+  var schedule = Schedule.new(["a"], 1s), jobs = tent_at_the_back()
+  schedule.try_tent(edit jobs, "a", :failed)
+  now = schedule.feed(edit jobs, tries, each(Outcome.cut, Outcome.failed, Outcome.recalled(true)))
+  submit_to(edit jobs, "hood", [])
+  rush_often(edit jobs, rushes, is_one_job: each(true, false))
+  expect (schedule.next(jobs, now).job == "tent") == (rushes == 100)
+}
+
+test "only the rushes since a job's last try count, wherever that was" {
+  var schedule = Schedule.new(["a", "b"], 1s), jobs = tent_at_the_back()
+  schedule.try_tent(edit jobs, "a", :failed)
+  rush_often(edit jobs, 60)
+  schedule.try_tent(edit jobs, each("a", "b"), each(Outcome.failed, Outcome.unreachable))
+  jobs.disable("b")
+  rush_often(edit jobs, 99)
+  expect schedule.next(jobs, Clock.monotonic() + 1m).job == "hood"
+  rush_often(edit jobs, 1)
+  expect schedule.next(jobs, Clock.monotonic() + 1m).job == "tent"
 }
 
 test "an overdue job goes first for one try, which the table has to answer" {
-  var schedule = Schedule.new(["a"], 1s), jobs = tent_at_the_back()
-  _ = schedule.play("a", [("tent", :failed)])
-  var now = schedule.feed(edit jobs, 100, :cut)
-  submit_to(edit jobs, "hood", [])
-  jobs.rush("hood")
+  var schedule = Schedule.new(["a"], 1s), jobs = tent_at_the_back(), now = Clock.monotonic() + 1m
+  schedule.try_tent(edit jobs, "a", :failed)
+  rush_often(edit jobs, 100)
 
   attempts: List<(Name, Outcome)> = [
     ("tent", :unreachable),
@@ -241,7 +269,7 @@ test "an overdue job goes first for one try, which the table has to answer" {
   for (job, outcome) in attempts {
     picked = schedule.next(jobs, now)
     expect picked.job == job
-    schedule.end(picked, outcome, now)
+    schedule.try_in_vain(edit jobs, picked, outcome, now)
     now += 1m
   }
 }
@@ -254,9 +282,8 @@ test "a job that failed elsewhere becomes overdue too, but not one that has neve
     jobs.apply("tent", :release("b"), "not started on b: too wide")
   }
 
-  now = schedule.feed(edit jobs, 100, :cut)
-  submit_to(edit jobs, "hood", [])
-  jobs.rush("hood")
+  now = schedule.feed(edit jobs, 1, :cut)
+  rush_often(edit jobs, 100)
   expect schedule.next(jobs, now).job == if has_failed { "tent" } else { "hood" }
 }
 

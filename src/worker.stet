@@ -117,6 +117,8 @@ fn dispatch(spool: Spool, settings: Settings) {
       schedule.begin(assignment)
       _ = queue.put(assignments, assignment)
     } else if tasks.limit_waits(poll_interval, () => queue.pop(reports)) is :ok(report) {
+      // The table is about to rest, and the ledger may not be read again until it has.
+      if report.outcome is :failed | :unreachable { schedule.note_rushes(spool.read()) }
       schedule.end(report.assignment, report.outcome, Clock.monotonic())
     }
   }
