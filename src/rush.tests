@@ -93,6 +93,33 @@ test "a rushed job keeps its note and its failures, and its table's pause goes o
   })
 }
 
+test "a job that was refused along with 19 others is cut first once it's rushed" {
+  jobs = List.filled_by(40, at => "j{at + 1}")
+  with_jobs(jobs.map(job => job[..]), () => {
+    for _ in 0..20 { Factory.plan_trouble("north", :accept, :refuse) }
+    _ = start_worker(north)
+    wait_for(1m, () => Factory.offers().size == 20)
+    wait(100ms)
+    rush("j20")
+    wait_for(5m, () => Factory.cuts().size == 40)
+    expect Factory.cuts().map(cut => cut.job) == ["j20"] + jobs[..19] + jobs[20..]
+  })
+}
+
+test "a rush drops a job's failures even if it's first already" {
+  with_jobs(["coat"], () => {
+    for job in ["coat", "vest"] { Factory.refuse_always(job) }
+    _ = start_worker(north)
+    wait_for(10m, () => Factory.offers().size == 14)
+    submit("vest")
+    wait_for(1m, () => Factory.offers().size == 15)
+    wait(100ms)
+    rush("coat")
+    wait(1500ms)
+    expect Factory.offers()[14..] == ["vest on north", "coat on north"]
+  })
+}
+
 test "a rushed job chooses its table first" {
   with_jobs(["coat", "vest"], () => {
     rush("vest")
