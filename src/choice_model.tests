@@ -16,24 +16,36 @@ table Ending     | outcome: Outcome | is_setback: Bool | was_answered: Bool? {
 }
 
 // `attempt` is a whole try. Other steps can come between one's `begin` and its `end`.
-type Step = attempt(Ending) | begin | end(Ending) | submit(List<Table>) | cancel(place: u8)
+type Step =
+  | attempt(Ending)
+  | begin
+  | end(Ending)
+  | submit(List<Table>)
+  | cancel(place: u8)
+  | rush(place: u8, Times)
 
+type Times = Int where 1 <= it <= 20
 type Steps = List<Step> where it.size <= 60
 
-data Try { job: Name, table_name: Name, ending: Ending }
+data Try { job: Name, table_name: Name, began: MonotonicTime, ending: Ending }
 
 type Shop {
   schedule: Schedule,
   ledger: Ledger,
   now: MonotonicTime,
-  running: List<Assignment> = [],
+  running: List<(Assignment, MonotonicTime)> = [],
   history: List<Try> = [],
+  rushed_at: Map<Name, MonotonicTime> = Map(),
+  rushes: Int = 0,
 }
 
 fn Shop.latest_setback(self, job: Name, table_name: Name) -> Int? {
-  @history.find_last_where(
-    past => past.job == job and past.table_name == table_name and past.ending.is_setback
-  )
+  @history.find_last_where(past => {
+    past.job == job
+      and past.table_name == table_name
+      and past.ending.is_setback
+      and not (@rushed_at.get(job) is some(time) and past.began < time)
+  })
 }
 
 fn Shop.missed_latest_connection(self, table_name: Name) -> Bool {
@@ -80,17 +92,25 @@ fn Shop.begin(edit self) {
     expect free.all(name => @latest_setback(job, name) is not none)
   }
 
+  // Until a job can be overdue, none is passed over on a table where nothing counts against it.
+  for older, _ in @ledger.jobs {
+    if older == job or @rushes >= 100 { break }
+    if @ledger.stage_of(older) == :queued and @ledger.may_cut(picked.table_name, older) {
+      expect @latest_setback(older, picked.table_name) is not none
+    }
+  }
+
   @ledger.apply(job, :assign(picked.table_name), "")
   @schedule.begin(picked)
-  @running.push(picked)
+  @running.push((picked, @now))
 }
 
 fn Shop.end(edit self, at: Int, ending: Ending) {
   if @running.is_empty() { return }
-  ended = @running.remove(at)
+  (ended, began) = @running.remove(at)
   @ledger.apply(ended.job, :release(ended.table_name), "not started")
   @schedule.end(ended, ending.outcome, @now)
-  @history.push(Try { job: ended.job, table_name: ended.table_name, ending })
+  @history.push(Try { job: ended.job, table_name: ended.table_name, began, ending })
 }
 
 fn Shop.act(edit self, step: Step) {
@@ -105,6 +125,13 @@ fn Shop.act(edit self, step: Step) {
     :submit(list) => {
       route = route_to(list.map(named => "{named.name}"))
       @ledger.submit("job{@ledger.jobs.size}", Fingerprint { size: 1, checksum: 0 }, route)
+    }
+    :rush(place, times) => {
+      job = @job_at(place)
+      if @ledger.stage_of(job) == :canceled { return }
+      for _ in 0..times { @ledger.rush(job) }
+      @rushed_at[job] = @now
+      @rushes += times
     }
     :cancel(place) => {
       job = @job_at(place)

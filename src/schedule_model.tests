@@ -40,16 +40,25 @@ type Step =
 type Steps = List<Step> where it.size <= 60
 
 // `was_turn` says that the job had failed here, and had regained its place for this try.
-data Attempt { job: Name, ending: Ending, was_turn: Bool, was_overdue: Bool, rushes_before: Int }
+data Attempt {
+  job: Name,
+  ending: Ending,
+  was_turn: Bool,
+  was_overdue: Bool,
+  rushes_before: Int,
+  was_rushed_since: Bool = false,
+}
 
 fn Attempt.is_cut(self) -> Bool { @ending is :finished | :requeued }
+
+fn Attempt.counts_as_failure(self) -> Bool { @ending is :refused and not @was_rushed_since }
 
 fn Attempt.is_void(self) -> Bool { @ending is :unanswered | :recalled }
 
 // Returns the position of the job's latest failure, unless the table has started it since.
 fn latest_failure(history: [Attempt], job: Name) -> Int? {
   at = try history.find_last_where(past => past.job == job and not past.is_void())
-  if history[at].ending is :refused { at } else { none }
+  if history[at].counts_as_failure() { at } else { none }
 }
 
 // Returns the overdue jobs, with the most rushes since their last try first.
@@ -91,7 +100,7 @@ fn next_job(history: [Attempt], queued: [Name], overdue: [Name]) -> Name? {
 
   fresh_start = history.find_last_where(past => past.is_cut() or past.ending is :canceled) else 0
   queued.min_by(
-    job => history[fresh_start..].count(past => past.job == job and past.ending is :refused)
+    job => history[fresh_start..].count(past => past.job == job and past.counts_as_failure())
   )
 }
 
@@ -141,6 +150,10 @@ test "whatever befalls its attempts, a table is offered jobs in the model's orde
         job = queued[place % queued.size]
         for _ in 0..burst.times { ledger.rush(job) }
         rushes += burst.times
+        for edit past in history {
+          if past.job == job { past.was_rushed_since = true }
+        }
+
         order.retain(other => other != job)
         order.insert(0, job)
       }
