@@ -19,10 +19,11 @@ Should a try that goes unanswered restart a job's count of 100 rushes? The ticke
 13. A rush loses no job, and leaves all the others in the same order among themselves.
 14. Once a rush has succeeded, the new order survives retries, requeues, restarts and power cuts.
 15. Given a choice of free tables, a job tries each before it goes back to one where it failed or went unanswered.
+16. A rush ends no hold or pause, and gets no job cut twice.
 
 ## Other rules
 - Jobs go oldest first, and a requeued job keeps its place. The job that was rushed last counts as the oldest, wherever these rules speak of age or place.
-- A rush changes only the job's place. It interrupts no sending or cut, ends no pause or hold, and gives no turn, so a rushed job that has failed on a table still lets others pass there.
+- A rush interrupts no sending or cut, and leaves other jobs' failures and the tables' missed connections as they were. If a table fails a job that was rushed during that try, it rests as after a first failure.
 - Each table follows the order, turns and pauses here among just the jobs that it may cut. A job whose tables are all busy, held, down, disabled or unknown waits, and holds up no other.
 - A job's choice of tables, which README.md ranks, is among the free ones that would take it next. The oldest job chooses first, unless it would rather have a free table that another job has first call on. A job that any table may cut names none.
 - A table misses a connection unless it gives its name. A try that `route` or `disable` ends before then counts neither way. A try that's taken back, or that leads to a hold, doesn't make its job prefer another table.

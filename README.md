@@ -55,7 +55,7 @@ Where a job has a choice of free tables, it prefers, in this order:
 3. One that didn't miss its latest connection, or has had none.
 4. The one that the worker was given first.
 
-A rushed job counts as the oldest, so the one that was rushed last goes first, and a running worker needs no restart. Only its place changes: it still waits for a table that may cut it, for a running cut or a pause to end, and for its turn on a table where it has failed. One that's being sent or held has its new place if it's queued again.
+A rushed job counts as the oldest, so the one that was rushed last goes first, and a running worker needs no restart. No try that began before the rush counts against it, on any table, even if it was first already. It keeps its note, and still waits for a table that may cut it, and for a running cut or a pause to end. If a later try fails, it lets others pass on that table, as any job does. One that's being sent or held has its new place if it's queued again.
 
 Rushes can't put off a failed job's retry for good. Once 100 have come since its last try, it's overdue, and goes first for one try. Every `rush` or `submit --rush` that succeeds counts, even of one job over and over, and jobs that were simply older don't. A new worker counts afresh.
 
@@ -63,7 +63,7 @@ In `tables`, SERVICE is `disabled`, or else `enabled` if the latest worker was g
 
 Each job's holds are numbered from 1, and `status` and the log give the number. A decision with `--hold N` is refused unless the job is now in hold N, so it can't end a hold that you haven't seen, and it's safe to give again when in doubt.
 
-Older spools open as they are, in the order that they had. But an older build ignores jobs' lists, disabled tables and perhaps hold numbers, and drops them when it saves. So stop its worker before you use this one, and don't run its commands afterward.
+Older spools open as they are, in the order that they had. But an older build ignores the count of rushes, and perhaps jobs' lists, disabled tables and hold numbers, and drops them when it saves. So stop its worker before you use this one, and don't run its commands afterward.
 
 | Option of `run` | Default | What it sets |
 |-|-|-|

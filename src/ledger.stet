@@ -101,6 +101,8 @@ pub data Job {
   // that begins with a crash, when nothing can be saved, has its number already.
   hold_number: HoldNumber = 1,
   route: Route? = none,
+  // The ledger's count of rushes just after this job's latest, or 0 if it has had none.
+  last_rush: RushCount = 0,
 }
 
 pub Job is Json { is_saved = true }
@@ -392,13 +394,17 @@ pub fn Ledger.rush(edit self, name: Name) {
     @jobs.keys() == [name] + (old @jobs).keys().filter(other => other != name)
   }
 
-  // No job is lost, and nothing about one changes but its place.
-  claim every other: Name { @jobs.get(other) == (old @jobs).get(other) }
+  // No job is lost, and nothing about one changes but its place and the record of this rush.
+  claim every other: Name { other == name or @jobs.get(other) == (old @jobs).get(other) }
+  claim if succeeds and (old @jobs).get(name) is some(was) {
+    @jobs.get(name) == Job { ..was, last_rush: @rush_count }
+  }
 
-  job = @jobs.get(name) else fail Refusal.no_such_job
+  edit job = @jobs.get(name) else fail Refusal.no_such_job
   if job.stage is not (:queued | :sending(_) | :held(_)) { fail Refusal.wrong_stage(job.stage) }
-
   @rush_count = @rush_count.checked_add(1) else panic("a spool never runs out of rushes")
+  job.last_rush = @rush_count
+
   var jobs = Map<Name, Job>()
   jobs[name] = job
   names = @jobs.keys()

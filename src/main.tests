@@ -202,6 +202,47 @@ test "an old spool keeps its order until a job is rushed, and a refusal moves no
   })
 }
 
+test "a spool from before rushes were counted opens with its notes, which a rush keeps" {
+  with_old_spool(() => {
+    start = `{"instructions":{"size":5,"checksum":1509581228},"hold_number":1,`
+    cut_short = `"note":"no DONE coat: disconnected in the middle of a reply"}`
+    silent = `"note":"not started on north: no TABLE north: silent for 10s"}`
+    jobs = [
+      `"coat":` + start + `"stage":{"held":"south"},` + cut_short,
+      `"hood":` + start + `"stage":{"sending":"east"},` + silent,
+      `"vest":` + start + `"stage":"queued",` + silent,
+    ]
+
+    tables = `"disabled":[],"worker_tables":["north","south","east"]`
+    write_file("spool/ledger.json", `{"jobs":{` + jobs.join(",") + "}," + tables + "}")
+    write_file("spool/instructions/hood", "X0Y0*")
+    for job in ["vest", "vest", "coat"] {
+      expect run_command("spool rush {job}") == CommandResult { stdout: "{job} is rushed\n" }
+    }
+
+    saved = read_file("spool/ledger.json")
+    expect run_command("spool rush cuff")
+      == refused("cuff: not possible, because the job is finished")
+    expect read_file("spool/ledger.json") == saved
+    expect run_command("spool status").stdout == """
+      JOB   STAGE   TABLE  ON  NOTE
+      coat  held    south  *   hold 1: no DONE coat: disconnected in the middle of a reply
+      vest  queued  -      *   not started on north: no TABLE north: silent for 10s
+      hood  queued  -      *   not started on east: the worker ended
+
+      """
+    expect run_command("spool requeue coat --hold 1")
+      == CommandResult { stdout: "coat is requeued\n" }
+    expect run_command("spool status").stdout == """
+      JOB   STAGE   TABLE  ON  NOTE
+      coat  queued  -      *   requeued by an operator
+      vest  queued  -      *   not started on north: no TABLE north: silent for 10s
+      hood  queued  -      *   not started on east: the worker ended
+
+      """
+  })
+}
+
 test "a closed job leaves the list and gives up its instructions, but can still be looked up" {
   with_spool(() => {
     expect run_command("spool status coat") == refused("there's no such job")

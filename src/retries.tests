@@ -110,3 +110,18 @@ test "each rush in a pause counts toward an overdue job, unless it's refused" {
     expect offers_until_cut(1) == if rushes == 100 { "coat coat" } else { "coat vest" }
   })
 }
+
+test "a failed job is tried again, even if one that's always refused is rushed after every try" {
+  set_time_limit(120s)
+  with_jobs(["coat", "bad"], () => {
+    Factory.plan_trouble("north", :accept, :refuse)
+    Factory.refuse_always("bad")
+    _ = start_worker(north)
+    for number in 1..=100 {
+      wait_for(1m, () => Factory.offers().size == number + 1)
+      expect run_command("spool rush bad").exit_code == 0
+    }
+
+    expect offers_until_cut(1) == "coat {"bad ".repeat(100)}coat"
+  })
+}

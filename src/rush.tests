@@ -2,7 +2,7 @@
 import sim
 import server/scenarios { CommandResult, power_loss, run_command, wait, wait_for }
 import ./factory { listed_jobs, north, south, stage_of, start_worker, status_of, submit, with_jobs }
-import ./fake_tables { Factory, Floor, started_cuts, steps_before_start }
+import ./fake_tables { Factory, Floor, Trouble, started_cuts, steps_before_start }
 
 with scenarios, Factory = Floor.new()
 
@@ -79,7 +79,7 @@ test "a job that's rushed as it's sent has its new place when it's queued again"
   })
 }
 
-test "a rushed job keeps its note and its failures, and its table's pause goes on" {
+test "a rushed job keeps its note but not its failures, and its table's pause goes on" {
   with_jobs(["coat", "vest", "cuff"], () => {
     Factory.plan_trouble("north", :accept, :refuse)
     _ = start_worker("{north} --retry-pause 4s")
@@ -89,7 +89,7 @@ test "a rushed job keeps its note and its failures, and its table's pause goes o
     wait(2s)
     expect status_of("coat") == failure and Factory.visits() == 1
     wait(15s)
-    expect started_cuts() == ["cuff on north", "coat on north", "vest on north"]
+    expect started_cuts() == ["coat on north", "cuff on north", "vest on north"]
   })
 }
 
@@ -117,6 +117,30 @@ test "a rush drops a job's failures even if it's first already" {
     rush("coat")
     wait(1500ms)
     expect Factory.offers()[14..] == ["vest on north", "coat on north"]
+  })
+}
+
+test "a rush shortens no pause that has begun, and a try that it overtakes costs only a first pause" {
+  with_jobs(["coat"], () => {
+    for trouble in [Trouble.refuse, Trouble.refuse, Trouble.stall] {
+      Factory.plan_trouble("north", :accept, trouble)
+    }
+
+    _ = start_worker(north)
+    wait_for(1m, () => Factory.offers().size == 3)
+    submit("vest")
+    is_during_try = each(true, false)
+    if is_during_try { rush("coat") }
+    wait(2500ms)
+    if not is_during_try {
+      rush("coat")
+      wait(3s)
+    }
+
+    expect status_of("coat") == "queued - not started on north: no ACCEPT coat: silent for 2s"
+    expect Factory.visits() == 3
+    wait(1s)
+    expect started_cuts() == ["coat on north"]
   })
 }
 

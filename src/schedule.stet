@@ -19,6 +19,8 @@ pub data Assignment {
   is_turn: Bool = false,
   // If the job is overdue, this is the count of rushes at which its wait began.
   overdue_since: RushCount? = none,
+  // The job's latest rush when this try began.
+  last_rush: RushCount = 0,
 }
 
 // How an attempt ended, as far as retries are concerned.
@@ -62,6 +64,8 @@ pub type Schedule {
   setback_count: Size = 0,
   // For each job that's waiting to be tried again, the count of rushes when it came back.
   waiting_since: Map<Name, RushCount> = Map(),
+  // Each job's latest rush. Nothing is on record against it from a try that began before that.
+  known_rushes: Map<Name, RushCount> = Map(),
   known_routes: Map<Name, Route?> = Map(),
 }
 
@@ -97,10 +101,17 @@ pub fn Schedule.catch_up(edit self, ledger: Ledger, now: MonotonicTime) {
   }
 }
 
-// Starts counting rushes for each job that has come back to the queue.
+// Clears the record of each job that has been rushed, and starts counting rushes for each that has
+// come back to the queue.
 pub fn Schedule.note_rushes(edit self, ledger: Ledger) {
+  @known_rushes.retain((name, _) => ledger.jobs.has(name))
   @waiting_since.retain((name, _) => ledger.jobs.has(name))
   for name, job in ledger.jobs {
+    if job.last_rush != (@known_rushes.get(name) else 0) {
+      @known_rushes[name] = job.last_rush
+      for _, edit track in @tracks { track.forgive(name) }
+    }
+
     if job.has_come_back() and not @waiting_since.has(name) {
       @waiting_since[name] = ledger.rush_count
     }
@@ -185,7 +196,8 @@ pub fn Schedule.pick(self, ledger: Ledger, now: MonotonicTime) -> Assignment? {
     rank = (prefers_another, all_overdue.find(job) else all_overdue.size, place, drawbacks)
     if best is some((lowest, _)) and lowest <= rank { continue }
     overdue_since = if overdue.has(job) { @waiting_since.get(job) } else { none }
-    best = (rank, Assignment { job, table_name, is_turn: job == turn, overdue_since })
+    last_rush = ledger.jobs.value_at(place).last_rush
+    best = (rank, Assignment { job, table_name, is_turn: job == turn, overdue_since, last_rush })
   }
 
   best.map(((_, assignment)) => assignment)
@@ -226,7 +238,9 @@ pub fn Schedule.end(edit self, assignment: Assignment, outcome: Outcome, now: Mo
   edit track = @tracks.get(assignment.table_name) else panic("only known tables are picked")
   track.is_busy = false
   if outcome is not :recalled(false) { track.missed_latest_connection = outcome is :unreachable }
-  if outcome is :failed | :unreachable {
+
+  was_rushed = @known_rushes.get(assignment.job) is some(latest) and latest > assignment.last_rush
+  if outcome is :failed | :unreachable and not was_rushed {
     @setback_count += 1
     track.setbacks[assignment.job] = @setback_count
   }
@@ -255,6 +269,11 @@ pub fn Schedule.end(edit self, assignment: Assignment, outcome: Outcome, now: Mo
       track.missed_connections += 1
       track.missed_connections
     }
+    // The table still rests, as after a first failure.
+    :failed if was_rushed => {
+      track.missed_connections = 0
+      1
+    }
     :failed => {
       track.missed_connections = 0
       track.failed_at[assignment.job] = now
@@ -270,6 +289,12 @@ pub fn Schedule.end(edit self, assignment: Assignment, outcome: Outcome, now: Mo
 fn Track.give_turn(edit self, now: MonotonicTime) {
   @turn_given_at = now
   @first_tries = 0
+}
+
+fn Track.forgive(edit self, job: Name) {
+  @setbacks.swap_remove(job)
+  @failures.swap_remove(job)
+  @failed_at.swap_remove(job)
 }
 
 fn Track.start_afresh(edit self) {

@@ -390,6 +390,44 @@ test "however rushed jobs keep every table busy, each failed job is tried again"
   expect waiting == []
 }
 
+// One of four jobs is rushed this many times, and then each table refuses a job.
+data Volley { job: Index, rushes: Many }
+
+type Index = Int where 0 <= it <= 3
+type Many = Int where 1 <= it <= 101
+type Volleys = List<Volley> where 1 <= it.size <= 4
+
+test "however often the same refused jobs are rushed, each failed job keeps being tried" (
+  volleys: Volleys,
+  has_two_tables: Bool,
+) {
+  table_names: List<Name> = if has_two_tables { ["a", "b"] } else { ["a"] }
+  names: List<Name> = ["coat", "vest", "tent", "sail"]
+  var schedule = Schedule.new(table_names, 1s), jobs = queue_of(names)
+  for at in 0..4 {
+    _ = schedule.feed_all(edit jobs, Clock.monotonic() + 1m * at, _ => :failed)
+  }
+
+  // After its 100 rushes, a job waits at most two rounds for each of the four.
+  var rushes_seen = [0; 4], rounds_late = [0; 4]
+  for at in 4..120 {
+    volley = volleys[at % volleys.size]
+    schedule.note_rushes(jobs)
+    for _ in 0..volley.rushes { jobs.rush(names[volley.job]) }
+    tried = schedule.feed_all(edit jobs, Clock.monotonic() + 1m * at, _ => :failed)
+    for index in 0..4 {
+      rushes_seen[index] = if tried.has(names[index]) {
+        0
+      } else {
+        rushes_seen[index] + volley.rushes
+      }
+
+      rounds_late[index] = if rushes_seen[index] < 100 { 0 } else { rounds_late[index] + 1 }
+      expect rounds_late[index] <= 8
+    }
+  }
+}
+
 test "a job prefers a table that's in demand to one on which it has failed" {
   var schedule = Schedule.new(["a", "b"], 1s), jobs = queue_of(["coat"])
   now = schedule.play("b", [("coat", :failed)])

@@ -117,7 +117,7 @@ fn dispatch(spool: Spool, settings: Settings) {
       schedule.begin(assignment)
       _ = queue.put(assignments, assignment)
     } else if tasks.limit_waits(poll_interval, () => queue.pop(reports)) is :ok(report) {
-      // The table is about to rest, and the ledger may not be read again until it has.
+      // Rushes from before this try ended mustn't be taken for ones that come in the pause.
       if report.outcome is :failed | :unreachable { schedule.note_rushes(spool.read()) }
       schedule.end(report.assignment, report.outcome, Clock.monotonic())
     }
