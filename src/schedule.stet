@@ -64,6 +64,8 @@ pub type Schedule {
   setback_count: Size = 0,
   // For each job that's waiting to be tried again, the count of rushes when it came back.
   waiting_since: Map<Name, RushCount> = Map(),
+  // The table of each job's latest try, until that ends. A recalled try may end after the next.
+  running_on: Map<Name, Name> = Map(),
   // Each job's latest rush. Nothing is on record against it from a try that began before that.
   known_rushes: Map<Name, RushCount> = Map(),
   known_routes: Map<Name, Route?> = Map(),
@@ -207,6 +209,7 @@ pub fn Schedule.pick(self, ledger: Ledger, now: MonotonicTime) -> Assignment? {
 pub fn Schedule.begin(edit self, assignment: Assignment) {
   edit track = @tracks.get(assignment.table_name) else panic("only known tables are picked")
   track.is_busy = true
+  @running_on[assignment.job] = assignment.table_name
   @waiting_since.swap_remove(assignment.job)
 }
 
@@ -253,8 +256,11 @@ pub fn Schedule.end(edit self, assignment: Assignment, outcome: Outcome, now: Mo
     if not track.failed_at.has(assignment.job) { track.first_tries += 1 }
   }
 
-  if outcome is :unreachable | :recalled(_) and assignment.overdue_since is some(since) {
-    @waiting_since[assignment.job] = since
+  if @running_on.get(assignment.job) == assignment.table_name {
+    @running_on.swap_remove(assignment.job)
+    if outcome is :unreachable | :recalled(_) and assignment.overdue_since is some(since) {
+      @waiting_since[assignment.job] = since  // It's still owed its try.
+    }
   }
 
   times_failed = match outcome {

@@ -274,6 +274,19 @@ test "an overdue job goes first for one try, which the table has to answer" {
   }
 }
 
+test "a recall that's reported after the job's next try doesn't make it overdue again" {
+  var schedule = Schedule.new(["a", "b"], 1s), jobs = tent_at_the_back()
+  schedule.try_tent(edit jobs, "b", :unreachable)
+  rush_often(edit jobs, 100)
+  now = Clock.monotonic() + 1m
+  recalled = schedule.next(jobs, now)
+  expect recalled.job == "tent" and recalled.table_name == "a"
+  schedule.begin(recalled)
+  schedule.try_tent(edit jobs, "b", :failed)
+  schedule.end(recalled, :recalled(true), now)
+  expect schedule.next(jobs, now).job == "hood"
+}
+
 test "a job that failed elsewhere becomes overdue too, but not one that has never been tried" {
   var schedule = Schedule.new(["a"], 1s), jobs = tent_at_the_back()
   has_failed = each(true, false)
