@@ -113,13 +113,15 @@ Any other answer, a timeout or a disconnection ends the attempt. Before `START` 
 - A job is only assigned to a table, and only becomes `cutting` there, if its list allows that table and the table isn't disabled. An attempt on one table can't start or put back a job that's on another.
 - A job that's being sent has the note that it had in the queue.
 - `route` is accepted for exactly the jobs that are queued, being sent or held. If `route` or `disable` rules out the table that a job is being sent to, the job is queued again. They change no other stage and no job's place, and `enable` changes no job. Nothing else changes an open job's list of tables, or which tables are disabled.
-- `rush` is accepted for exactly the jobs that are queued, being sent or held. It puts that job first, keeps all the others in their order, and changes nothing else about any job. A refused one changes nothing. A new job joins at the back, and nothing but a rush changes the order of the open jobs.
+- `rush` is accepted for exactly the jobs that are queued, being sent or held. It puts that job first, keeps all the others in their order, adds one to the count of rushes, records that on the job, and changes nothing else about any job. A refused one changes nothing. A new job joins at the back, and nothing but a rush changes that count or the order of the open jobs.
 
 **The choice of the next job**
 - Only a queued job is chosen, for a free, enabled table that may cut it. Some job is always chosen if there's such a pair, unless the table is busy or resting.
 - A job that's on record as having failed on a table lets the table's other jobs go first, unless they've failed there too or it gets a turn. Each cut gives the table one turn, for one try by a failed job. The turn is kept if the table doesn't answer.
+- A job only goes ahead of an older one that has no failure on record on that table if 100 rushes have come since its recorded wait began.
+- When the worker takes note of a rush, that ends no table's pause, and frees none that's busy.
 - A try that's on record as stopped by `route` or `disable` counts as no failure, starts no pause and uses no turn.
-- **It isn't proved that jobs are cut in the queue's order, or that a rushed job is cut next.** Retries can go ahead of it, as NOTES.md describes. The order of cutting, the choice of a table, who gets a turn, any extra turns, and what's put on record about each try are only tested.
+- **It isn't proved that jobs are cut in the queue's order, or that a rushed job is cut next.** Overdue jobs can go ahead of it, as NOTES.md describes. That a rush drops a job's failures, the choice of a table, who gets a turn, any extra turns, and what's put on record about each try and wait are only tested.
 
 **The spool**
 - Each change to a job or a table saves the ledger that was just loaded, with that one change, and only succeeds once the save has. A finished or canceled job leaves the ledger only after it's in the history, and loses its instructions only after that.
@@ -137,7 +139,7 @@ Any other answer, a timeout or a disconnection ends the attempt. Before `START` 
 
 **Where the proofs stop**
 - Each is about one change or one attempt, so "no job is cut twice" across restarts rests on tests too. They also rely on there being only one worker, with one attempt at a time on each table.
-- They end where files and sockets are read and written. That stages, holds, routes and the order are read back as they were saved is only tested, and so are the bytes that a table is sent.
+- They end where files and sockets are read and written. That stages, holds, notes, routes, rushes and the order are read back as they were saved is only tested, and so are the bytes that a table is sent.
 - They cover what a change does once it's made. That a command which prints its success has made its change, and that `submit` copies the file that you named, are only tested.
 - They assume that nothing is interrupted, so stopping an attempt for a shutdown, a `route` or a `disable` is only tested.
 - They trust the code for the files' names, the checksum, and whether a table is free, busy, resting or has backed out.
@@ -153,7 +155,7 @@ Any other answer, a timeout or a disconnection ends the attempt. Before `START` 
 - The bytes on the wire, and every timeout, with its default.
 - That saves, the queue's order and what an operator is told survive a power cut, and that the locks keep commands and workers apart. The compiler only checks that the ledger isn't loaded or saved without its lock.
 - That `status`, the log and refusals give the right hold number, and that older spools still open.
-- What `tables`, the column ON and the warnings say, and that `disable` reports a running cut.
+- What notes, `tables`, the column ON and the warnings say, and that `disable` reports a running cut.
 - That a missing or damaged ledger is an error, which `init` doesn't paper over.
 - The handing of jobs to the worker's tasks, that it hangs up on a table that's ruled out, the order and pace of retries, that a failed job is always tried again, even if rushes never stop, that a rush disturbs no sending or pause, and the timing of a shutdown.
 

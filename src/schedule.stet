@@ -106,6 +106,13 @@ pub fn Schedule.catch_up(edit self, ledger: Ledger, now: MonotonicTime) {
 // Clears the record of each job that has been rushed, and starts counting rushes for each that has
 // come back to the queue.
 pub fn Schedule.note_rushes(edit self, ledger: Ledger) {
+  // A rush ends no pause, and frees no table.
+  claim every table_name, earlier in old @tracks {
+    @tracks.get(table_name) is some(later)
+      and later.rests_until == earlier.rests_until
+      and later.is_busy == earlier.is_busy
+  }
+
   @known_rushes.retain((name, _) => ledger.jobs.has(name))
   @waiting_since.retain((name, _) => ledger.jobs.has(name))
   for name, job in ledger.jobs {
@@ -123,6 +130,8 @@ pub fn Schedule.note_rushes(edit self, ledger: Ledger) {
 // Returns them with the most rushes since their last try first, and on a tie the oldest. By age
 // alone, one that's rushed often enough would always be ahead of the rest.
 fn Schedule.overdue_jobs(self, ledger: Ledger) -> List<Name> {
+  claim every name in result { @has_waited_100_rushes(ledger, name) }
+
   ledger.jobs.keys()
     .filter(name => {
       @waiting_since.get(name) is some(since) and ledger.rush_count - since >= rushes_before_overdue
@@ -158,24 +167,16 @@ pub fn Schedule.pick(self, ledger: Ledger, now: MonotonicTime) -> Assignment? {
     }
   }
 
-  // A job that has failed on the table only goes ahead of one that hasn't by taking a turn.
-  claim if result is some(picked) and @tracks.get(picked.table_name) is some(track) {
-    if picked.is_turn {
-      track.turn_given_at is not none
-        or (picked.overdue_since is not none and not track.has_turn_just_failed)
-    } else if track.failed_at.has(picked.job) {
-      every name, job in ledger.jobs {
-        job.stage is not :queued
-          or not allows(job.route, picked.table_name)
-          or track.failed_at.has(name)
-      }
-    }
-  }
+  claim if result is some(picked) { @respects_turns(ledger, picked) }
+  claim if result is some(picked) { @respects_order(ledger, picked) }
 
   waiting = ledger.waiting_counts()
   all_overdue = @overdue_jobs(ledger)
   var best: ((Bool, Int, Int, Drawbacks), Assignment)? = none
   for table_name, track in @tracks {
+    invariant if best is some((_, picked)) { @respects_turns(ledger, picked) }
+    invariant if best is some((_, picked)) { @respects_order(ledger, picked) }
+
     if not track.is_idle(now) or not ledger.is_table_free(table_name) { continue }
     queued = ledger.jobs.keys()
       .filter(name => ledger.stage_of(name) == :queued and ledger.may_cut(table_name, name))
@@ -203,6 +204,36 @@ pub fn Schedule.pick(self, ledger: Ledger, now: MonotonicTime) -> Assignment? {
   }
 
   best.map(((_, assignment)) => assignment)
+}
+
+// A job that has failed on the table only goes ahead of one that hasn't by taking a turn.
+spec fn Schedule.respects_turns(self, ledger: Ledger, picked: Assignment) -> Bool {
+  track = @tracks.get(picked.table_name) else return false
+  if picked.is_turn {
+    track.turn_given_at is not none
+      or (@has_waited_100_rushes(ledger, picked.job) and not track.has_turn_just_failed)
+  } else {
+    not track.failed_at.has(picked.job) or every name, job in ledger.jobs {
+      job.stage is not :queued
+        or not allows(job.route, picked.table_name)
+        or track.failed_at.has(name)
+    }
+  }
+}
+
+// It takes 100 rushes for a job to go ahead of an older one that hasn't failed on the table.
+spec fn Schedule.respects_order(self, ledger: Ledger, picked: Assignment) -> Bool {
+  track = @tracks.get(picked.table_name) else return false
+  place = ledger.jobs.position(picked.job) else return false
+  @has_waited_100_rushes(ledger, picked.job) or every name in ledger.jobs.keys()[..place] {
+    ledger.stage_of(name) != :queued
+      or not ledger.may_cut(picked.table_name, name)
+      or track.failed_at.has(name)
+  }
+}
+
+spec fn Schedule.has_waited_100_rushes(self, ledger: Ledger, job: Name) -> Bool {
+  @waiting_since.get(job) is some(since) and ledger.rush_count - since >= 100
 }
 
 // A table is busy until its attempt ends, even if its job is canceled and leaves it in the ledger.
