@@ -1,7 +1,9 @@
 # Notes
 
-## Open question
+## Open questions
 Should a try that goes unanswered restart a job's count of 100 rushes? The ticket counts them "since its last try", so it does, unless the job is overdue already. But then a job that keeps being offered to a dead table may never become overdue, while rushed jobs that name its other table keep that one busy.
+
+Does rule 15 cover a try that's taken back, or that leads to a hold and a `requeue`? The ticket's order of preference only counts tries that failed or went unanswered, so rule 15 is read that way too, and such a job may go back to the same table.
 
 ## Rules that must always hold
 1. No job is cut twice, unless an operator requeues it.
@@ -18,7 +20,7 @@ Should a try that goes unanswered restart a job's count of 100 rushes? The ticke
 12. No table that's free, enabled and not resting is left idle while a job that it may cut is queued.
 13. A rush loses no job, and leaves all the others in the same order among themselves.
 14. Once a rush has succeeded, the new order survives retries, requeues, restarts and power cuts.
-15. Given a choice of free tables, a job tries each before it goes back to one where it failed or went unanswered.
+15. Given a choice of free tables, a job tries each before it tries any again.
 16. A rush ends no hold or pause, and gets no job cut twice.
 
 ## Other rules
@@ -26,7 +28,7 @@ Should a try that goes unanswered restart a job's count of 100 rushes? The ticke
 - A rush interrupts no sending or cut, and leaves other jobs' failures and the tables' missed connections as they were. If a table fails a job that was rushed during that try, it rests as after a first failure.
 - Each table follows the order, turns and pauses here among just the jobs that it may cut. A job whose tables are all busy, held, down, disabled or unknown waits, and holds up no other.
 - A job's choice of tables, which README.md ranks, is among the free ones that would take it next. The oldest job chooses first, unless it would rather have a free table that another job has first call on. A job that any table may cut names none.
-- A table misses a connection unless it gives its name. A try that `route` or `disable` ends before then counts neither way. A try that's taken back, or that leads to a hold, doesn't make its job prefer another table.
+- A table misses a connection unless it gives its name. A try that `route` or `disable` ends before then counts neither way.
 - If `route` or `disable` rules out the table that a job is being sent to, the job is back in its place in the queue at once, and the worker hangs up on that table within a second. That's no failure: the table's pauses, counts of failures and turn stay as they were.
 - A table that's being sent a job that has been canceled is busy until that sending ends, though `tables` shows it as free. That goes for a job that's canceled in the half second after `route` or `disable` took it back, too.
 - A job's list of tables, the disabled tables and the latest worker's tables survive retries, requeues, restarts and power cuts. No decision enables a table, and `enable` doesn't end a table's pause.
