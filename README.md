@@ -59,6 +59,8 @@ A rushed job counts as the oldest, so the one that was rushed last goes first, a
 
 Rushes can't put off a failed job's retry for good. Once 100 have come since its last try, it's overdue, and goes first for one try. Every `rush` or `submit --rush` that succeeds counts, even of one job over and over, and jobs that were simply older don't. A new worker counts afresh.
 
+An unanswered try restarts that count too, unless the job is overdue already. So a job that keeps being offered to a dead table can wait as long as rushes keep its other tables busy. The remedy is to rush it, or to disable the dead table.
+
 In `tables`, SERVICE is `disabled`, or else `enabled` if the latest worker was given the table, or else `unknown`. STAGE and JOB say what's on it, and WAITING is how many queued jobs name it.
 
 Each job's holds are numbered from 1, and `status` and the log give the number. A decision with `--hold N` is refused unless the job is now in hold N, so it can't end a hold that you haven't seen, and it's safe to give again when in doubt.
