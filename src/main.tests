@@ -243,6 +243,49 @@ test "a spool from before rushes were counted opens with its notes, which a rush
   })
 }
 
+test "a spool with routes, rushes and a cut that its worker left behind opens as it was saved" {
+  start = `{"instructions":{"size":5,"checksum":1509581228},`
+  coat = start + `"stage":{"cutting":"north"},"note":"","hold_number":3,"last_rush":2}`
+  vest = start + `"stage":"queued","note":"","hold_number":1,"route":["south"],"last_rush":0}`
+  cuff = start + `"stage":"finished","note":"cut on north","hold_number":1,"last_rush":1}`
+  rest = `"disabled":["south"],"worker_tables":["south","north"],"rush_count":2}`
+  with_spool(() => {
+    write_file("spool/ledger.json", `{"jobs":{"coat":` + coat + `,"vest":` + vest + "}," + rest)
+    write_file("spool/history/cuff", cuff)
+    for job in ["coat", "vest"] { write_file("spool/instructions/{job}", "X0Y0*") }
+
+    expect run_command("spool init") == refused(`"spool" is a spool already`)
+    expect run_command("spool submit hood empty.cut") == refused(`"empty.cut" is empty`)
+    jobs = """
+      JOB   STAGE   TABLE  ON     NOTE
+      coat  held    north  *      hold 3: the worker ended during the cut
+      vest  queued  -      south
+
+      """
+    expect run_command("spool status") == CommandResult { stdout: jobs }
+
+    expect run_command("spool finish coat --hold 3")
+      == CommandResult { stdout: "coat is finished\n" }
+    finished = """
+      JOB   STAGE     TABLE  ON  NOTE
+      coat  finished  -      *   finished by an operator
+
+      """
+    expect run_command("spool status coat") == CommandResult { stdout: finished }
+
+    expect run_command("spool enable south") == CommandResult { stdout: "south is enabled\n" }
+    expect run_command("spool route vest --any")
+      == CommandResult { stdout: "vest may be cut on any table\n" }
+    tables = """
+      TABLE  SERVICE  STAGE  JOB  WAITING
+      north  enabled  free   -    0
+      south  enabled  free   -    0
+
+      """
+    expect run_command("spool tables") == CommandResult { stdout: tables }
+  })
+}
+
 test "a closed job leaves the list and gives up its instructions, but can still be looked up" {
   with_spool(() => {
     expect run_command("spool status coat") == refused("there's no such job")
