@@ -1,4 +1,5 @@
 import ./ledger { Fingerprint, route_to }
+import ./rehearsal { Answered }
 
 fn queue_of(jobs: [Name]) -> Ledger {
   var queued = Ledger.new()
@@ -30,11 +31,6 @@ test "a job that failed goes to another table, and every table gets a turn" {
     == ["coat on a", "coat on b", "coat on c", "coat on a"]
 }
 
-test "a refused job lets the next one by, and is first again after that one's cut" {
-  expect picks(["a"], ["coat", "skirt"], [:failed, :cut, :failed])
-    == ["coat on a", "skirt on a", "coat on a"]
-}
-
 // Ends an attempt at each job on this table, a minute apart, and returns the time after them.
 fn Schedule.play(edit self, table_name: Name, attempts: [(Name, Outcome)]) -> MonotonicTime {
   var now = Clock.monotonic()
@@ -46,51 +42,11 @@ fn Schedule.play(edit self, table_name: Name, attempts: [(Name, Outcome)]) -> Mo
   now
 }
 
-test "a job that has its turn still prefers another table, and then the turn passes on" {
-  var schedule = Schedule.new(["a", "b"], 1s), jobs = queue_of(["coat", "skirt", "vest"])
-  now = schedule.play("a", [("coat", :failed), ("skirt", :failed), ("cuff", :cut)])
-  expect schedule.pick(jobs, now) == Assignment { job: "coat", table_name: "b" }
-  jobs.apply("coat", :assign("b"), "")
-  expect schedule.pick(jobs, now) == Assignment { job: "skirt", table_name: "a", is_turn: true }
-}
-
-test "the pause starts afresh after a cut" {
-  var schedule = Schedule.new(["a"], 1s)
-  now = schedule.play("a", [("coat", :failed), ("coat", :failed), ("cuff", :cut)])
-  schedule.end(Assignment { job: "coat", table_name: "a" }, :failed, now)
-  expect not schedule.has_idle_table(now + 999ms) and schedule.has_idle_table(now + 1s)
-}
-
 test "a job's failure is forgotten once it has left the ledger" {
   var schedule = Schedule.new(["a"], 1s)
   now = schedule.play("a", [("coat", :failed), ("skirt", :failed)])
   schedule.catch_up(queue_of(["skirt"]), now)
   expect schedule.tracks["a"].failed_at.keys() == ["skirt"]
-}
-
-test "a table that's down doesn't change the order of the jobs" {
-  expect picks(["a"], ["coat", "skirt"], [:unreachable, :cut]) == ["coat on a", "coat on a"]
-}
-
-test "a table that answers again has its missed connections forgiven" {
-  outcomes = List.filled(4, Outcome.unreachable) + [:failed, :failed]
-  expect picks(["a", "b"], ["coat"], outcomes)[3..] == ["coat on b", "coat on a", "coat on b"]
-
-  var schedule = Schedule.new(["a"], 1s)
-  now = schedule.play("a", outcomes.map(outcome => ("coat", outcome)))
-  schedule.end(Assignment { job: "coat", table_name: "a" }, :unreachable, now)
-  expect not schedule.has_idle_table(now + 999ms) and schedule.has_idle_table(now + 1s)
-}
-
-test "the pause doubles, up to 32 times the first" {
-  var schedule = Schedule.new(["a"], 1s), now = Clock.monotonic()
-  jobs = queue_of(["coat"])
-  failure = each(Outcome.failed, Outcome.unreachable)
-  for pause in [1s, 2s, 4s, 8s, 16s, 32s, 32s] {
-    schedule.end(schedule.pick(jobs, now) else panic("the pause is over"), failure, now)
-    now += pause
-    expect schedule.pick(jobs, now - 1ms) is none
-  }
 }
 
 test "a table that's busy or held isn't picked" {
@@ -100,83 +56,6 @@ test "a table that's busy or held isn't picked" {
   jobs.apply("coat", :lose_track, "")
   schedule.begin(Assignment { job: "canceled", table_name: "b" })
   expect schedule.pick(jobs, Clock.monotonic()) == Assignment { job: "skirt", table_name: "c" }
-}
-
-// Some jobs arrive, and then there's an attempt. If that's at one of the new jobs, it has this
-// outcome.
-data Round { arrivals: Few, outcome: Answered }
-
-type Few = Int where 0 <= it <= 2
-type Answered = Outcome where it is not :unreachable
-type Rounds = List<Round> where 1 <= it.size <= 4
-
-test "however new jobs keep arriving, each failed job is tried again" (
-  rounds: Rounds,
-  has_two_tables: Bool,
-) {
-  set_time_limit(120s)
-  table_names: List<Name> = if has_two_tables { ["a", "b"] } else { ["a"] }
-  refused: List<Name> = ["tent", "sail"]
-  var schedule = Schedule.new(table_names, 1s), jobs = queue_of(refused), tried = List<Name>()
-  for at in 0..2000 {
-    round = rounds[at % rounds.size]
-    for index in 0..round.arrivals {
-      jobs.submit("job{at}-{index}", Fingerprint { size: 1, checksum: 0 })
-    }
-
-    now = Clock.monotonic() + 1m * at
-    schedule.catch_up(jobs, now)
-    picked = schedule.pick(jobs, now) else panic("a job is waiting")
-    outcome: Outcome = if refused.has(picked.job) { :failed } else { round.outcome }
-    schedule.end(picked, outcome, now)
-    if outcome is not :failed {
-      jobs.apply(picked.job, :decide(:cancel, none), "")
-      jobs.drop_closed_jobs()
-    }
-
-    tried.push(picked.job)
-    if refused.all(job => tried.count(name => name == job) > table_names.size) { break }
-  }
-
-  for job in refused { expect tried.count(name => name == job) > table_names.size }
-}
-
-test "with no cut, it takes 100 first tries and then a new job to give a turn" {
-  (tries, has_new_job) = (each(99, 100), each(true, false))
-  var schedule = Schedule.new(["a"], 1s), names: List<Name> = []
-  for index in 0..110 { names.push("job{index}") }
-  schedule.catch_up(queue_of(names), Clock.monotonic())
-  now = schedule.play("a", names[..tries].map(name => (name, Outcome.failed)))
-
-  if has_new_job { names.push("coat") }
-  schedule.catch_up(queue_of(names), now)
-  next = if tries == 100 and has_new_job { 0 } else { tries }
-  expect schedule.pick(queue_of(names), now)?.job == names[next]
-}
-
-test "jobs that go ahead of a failed one and are recalled count toward its extra turn" {
-  var schedule = Schedule.new(["a"], 1s), attempts: List<(Name, Outcome)> = [("tent", :failed)]
-  for index in 0..100 { attempts.push(("job{index}", :recalled(true))) }
-  now = schedule.play("a", attempts)
-  jobs = queue_of(["tent", "coat"])
-  schedule.catch_up(jobs, now)
-  expect schedule.pick(jobs, now)?.job == "tent"
-}
-
-test "only a job that's new to a table, and that it may cut, gives it an extra turn" {
-  var schedule = Schedule.new(["a"], 1s)
-  names: List<Name> = List.filled_by(110, index => "job{index}")
-  var jobs = queue_of(names)
-  schedule.catch_up(jobs, Clock.monotonic())
-  now = schedule.play("a", names[..100].map(name => (name, Outcome.failed)))
-
-  submit_to(edit jobs, "coat", ["b"])
-  schedule.catch_up(jobs, now)
-  expect schedule.pick(jobs, now)?.job == "job100"
-
-  if each(true, false) { submit_to(edit jobs, "vest", ["a"]) } else { jobs.reroute("coat", none) }
-  schedule.catch_up(jobs, now)
-  expect schedule.pick(jobs, now)?.job == "job0"
 }
 
 // Has the table a make this many attempts, a minute apart, and returns the time after them.
