@@ -1,6 +1,6 @@
 // How long a table rests after a failure.
 import ./rehearsal { Rehearsal }
-import ./schedule { Outcome }
+import ./schedule { Assignment, Outcome }
 
 fn expect_pause(shop: Rehearsal, pause: Duration) {
   expect not shop.schedule.has_idle_table(shop.now + pause - 1ms)
@@ -34,4 +34,17 @@ test "a table that answers again has its missed connections forgiven" {
   shop = Rehearsal(["a"], ["coat"])
   for outcome in outcomes + [:unreachable] { shop.try_job("coat", "a", outcome) }
   expect_pause(shop, 1s)
+}
+
+test "the pause doubles even if the job is canceled during the try that fails" {
+  var shop = Rehearsal(["a"], ["coat"])
+  shop.try_job("coat", "a", :failed)
+  shop.wait_out_pauses()
+  again = Assignment { job: "coat", table_name: "a" }
+  shop.begin(again)
+  shop.cancel("coat")
+  shop.submit("vest")
+  expect shop.pick() is none
+  shop.report(again, :failed)
+  expect_pause(shop, 2s)
 }
