@@ -109,7 +109,7 @@ fn Shop.end(edit self, at: Int, ending: Ending) {
   if @running.is_empty() { return }
   (ended, began) = @running.remove(at)
   @ledger.apply(ended.job, :release(ended.table_name), "not started")
-  @schedule.end(ended, ending.outcome, @now)
+  @schedule.end(ended, ending.outcome, @ledger, @now)
   @history.push(Try { job: ended.job, table_name: ended.table_name, began, ending })
 }
 

@@ -60,8 +60,7 @@ pub fn Rehearsal.put_back(edit self, job: Name, table_name: Name) {
 }
 
 pub fn Rehearsal.report(edit self, ended: Assignment, outcome: Outcome) {
-  if outcome is :failed | :unreachable { @schedule.note_rushes(@ledger) }
-  @schedule.end(ended, outcome, @now)
+  @schedule.end(ended, outcome, @ledger, @now)
 }
 
 // Makes the try that the schedule picks.

@@ -1,12 +1,7 @@
 // Decides which job goes to which table, and how long a table rests after a failure.
+part track
+
 import ./ledger { Ledger, Name, Route, RushCount, allows }
-
-// The pause doubles with each repeated failure, at most this many times.
-const max_doublings = 5
-
-// If new jobs kept arriving and none was cut, a failed job would never get a turn. So once this
-// many have gone ahead in vain, the next arrival gives one.
-const tries_before_extra_turn = 100
 
 // If rushes kept coming, a job's place would never come up again. So once this many have come since
 // its last try, it's overdue, and goes first.
@@ -31,35 +26,13 @@ pub type Outcome =
   | failed                        // The table answered, but this job didn't get as far as starting.
   | unreachable                   // The table didn't answer, which says nothing about the job.
 
-// None of this is saved, so a new worker gives every table a fresh chance.
-type Track {
-  is_busy: Bool = false,
-  rests_until: MonotonicTime? = none,
-  // This sets the pause. A recalled try leaves it alone, even if the table answered.
-  missed_connections: Size = 0,
-  missed_latest_connection: Bool = false,
-  // The number of each open job's latest setback here, which is a try that failed or went
-  // unanswered.
-  setbacks: Map<Name, Size> = Map(),
-  // How often each job has failed here since the pauses last started afresh.
-  failures: Map<Name, Size> = Map(),
-  // When each open job last failed here, unless the table has started it since.
-  failed_at: Map<Name, MonotonicTime> = Map(),
-  // Until it's taken, there's a turn for one of the jobs that had failed by this time.
-  turn_given_at: MonotonicTime? = none,
-  // How many jobs have had their first try here since a turn was last given.
-  first_tries: Size = 0,
-  // The latest try here, apart from missed connections, was a turn that failed.
-  has_turn_just_failed: Bool = false,
-}
-
 // What a job has against a table, the weightiest first: the number of its latest setback there, how
 // many queued jobs name the table, and whether the table missed its latest connection.
 type Drawbacks = (Int, Int, Bool)
 
+// None of this is saved, so a new worker gives every table a fresh chance.
 pub type Schedule {
   tracks: Map<Name, Track>,
-  first_pause: Duration,
   // Setbacks are numbered from 1, across all the tables.
   setback_count: Size = 0,
   // For each job that's waiting to be tried again, the count of rushes when it came back.
@@ -72,7 +45,8 @@ pub type Schedule {
 }
 
 pub fn Schedule.new(table_names: [Name], first_pause: Duration) -> Schedule {
-  Schedule { tracks: Map.of(table_names, name => (name, Track {})), first_pause }
+  track = Track { pauses: Pauses { first: first_pause } }
+  Schedule { tracks: Map.of(table_names, name => (name, track)) }
 }
 
 pub fn Schedule.has_idle_table(self, now: MonotonicTime) -> Bool {
@@ -86,8 +60,8 @@ pub fn Schedule.catch_up(edit self, ledger: Ledger, now: MonotonicTime) {
     (name, job) => not (@known_routes.get(name) is some(known) and known == job.route)
   )
   for table_name, edit track in @tracks {
-    track.failed_at.retain((name, _) => ledger.jobs.has(name))
-    track.setbacks.retain((name, _) => ledger.jobs.has(name))
+    track.turns.yielding_since.retain((name, _) => ledger.jobs.has(name))
+    track.latest_setbacks.retain((name, _) => ledger.jobs.has(name))
 
     // A job arrives at a table when that may first cut it.
     has_new_jobs = changed.any((name, job) => {
@@ -95,7 +69,7 @@ pub fn Schedule.catch_up(edit self, ledger: Ledger, now: MonotonicTime) {
         and not (@known_routes.get(name) is some(known) and allows(known, table_name))
     })
 
-    if has_new_jobs and track.first_tries >= tries_before_extra_turn { track.give_turn(now) }
+    if has_new_jobs { track.turns.note_arrival(now) }
   }
 
   if not changed.is_empty() {
@@ -105,11 +79,11 @@ pub fn Schedule.catch_up(edit self, ledger: Ledger, now: MonotonicTime) {
 
 // Clears the record of each job that has been rushed, and starts counting rushes for each that has
 // come back to the queue.
-pub fn Schedule.note_rushes(edit self, ledger: Ledger) {
+fn Schedule.note_rushes(edit self, ledger: Ledger) {
   // A rush ends no pause, and frees no table.
   claim every table_name, earlier in old @tracks {
     @tracks.get(table_name) is some(later)
-      and later.rests_until == earlier.rests_until
+      and later.pauses.rests_until == earlier.pauses.rests_until
       and later.is_busy == earlier.is_busy
   }
 
@@ -183,7 +157,7 @@ pub fn Schedule.pick(self, ledger: Ledger, now: MonotonicTime) -> Assignment? {
     overdue = all_overdue.filter(
       name => ledger.stage_of(name) == :queued and ledger.may_cut(table_name, name)
     )
-    turn = track.whose_turn(queued, overdue)
+    turn = track.turns.whose_turn(queued, overdue)
     job = track.next_job(queued, overdue, turn) else continue
     place = ledger.jobs.position(job) else panic("a queued job is in the ledger")
 
@@ -210,13 +184,13 @@ pub fn Schedule.pick(self, ledger: Ledger, now: MonotonicTime) -> Assignment? {
 spec fn Schedule.respects_turns(self, ledger: Ledger, picked: Assignment) -> Bool {
   track = @tracks.get(picked.table_name) else return false
   if picked.is_turn {
-    track.turn_given_at is not none
-      or (@has_waited_100_rushes(ledger, picked.job) and not track.has_turn_just_failed)
+    track.turns.given_at is not none
+      or (@has_waited_100_rushes(ledger, picked.job) and not track.turns.has_just_failed)
   } else {
-    not track.failed_at.has(picked.job) or every name, job in ledger.jobs {
+    not track.turns.yielding_since.has(picked.job) or every name, job in ledger.jobs {
       job.stage is not :queued
         or not allows(job.route, picked.table_name)
-        or track.failed_at.has(name)
+        or track.turns.yielding_since.has(name)
     }
   }
 }
@@ -228,7 +202,7 @@ spec fn Schedule.respects_order(self, ledger: Ledger, picked: Assignment) -> Boo
   @has_waited_100_rushes(ledger, picked.job) or every name in ledger.jobs.keys()[..place] {
     ledger.stage_of(name) != :queued
       or not ledger.may_cut(picked.table_name, name)
-      or track.failed_at.has(name)
+      or track.turns.yielding_since.has(name)
   }
 }
 
@@ -244,127 +218,120 @@ pub fn Schedule.begin(edit self, assignment: Assignment) {
   @waiting_since.swap_remove(assignment.job)
 }
 
-pub fn Schedule.end(edit self, assignment: Assignment, outcome: Outcome, now: MonotonicTime) {
+pub fn Schedule.end(
+  edit self,
+  ended: Assignment,
+  outcome: Outcome,
+  ledger: Ledger,
+  now: MonotonicTime,
+) {
   // A cut gives a turn, and a turn is for one try that the table answers and that isn't recalled.
-  spec was = (old @tracks).get(assignment.table_name)
-  claim if was is some(earlier) and @tracks.get(assignment.table_name) is some(later) {
+  spec was = (old @tracks).get(ended.table_name)
+  claim if was is some(earlier) and @tracks.get(ended.table_name) is some(later) {
     if outcome is :cut {
-      later.turn_given_at == now
-    } else if assignment.is_turn and outcome is not (:unreachable | :recalled(_)) {
-      later.turn_given_at is none
+      later.turns.given_at == now
+    } else if ended.is_turn and outcome is not (:unreachable | :recalled(_)) {
+      later.turns.given_at is none
     } else {
-      later.turn_given_at == earlier.turn_given_at
+      later.turns.given_at == earlier.turns.given_at
     }
   }
 
   // A recall frees the table, and is held against neither it nor the job.
   claim if outcome is :recalled(was_answered) and was is some(earlier) {
-    @tracks.get(assignment.table_name) is some(later)
+    @tracks.get(ended.table_name) is some(later)
       and later == Track {
         ..earlier,
         is_busy: false,
         missed_latest_connection: earlier.missed_latest_connection and not was_answered,
-        first_tries: later.first_tries,
-        has_turn_just_failed: false,
+        turns: Turns {
+          ..earlier.turns,
+          first_tries: later.turns.first_tries,
+          has_just_failed: false,
+        },
       }
   }
 
-  edit track = @tracks.get(assignment.table_name) else panic("only known tables are picked")
-  track.is_busy = false
-  if outcome is not :recalled(false) { track.missed_latest_connection = outcome is :unreachable }
-
-  was_rushed = @known_rushes.get(assignment.job) is some(latest) and latest > assignment.last_rush
-  if outcome is :failed | :unreachable and not was_rushed {
-    @setback_count += 1
-    track.setbacks[assignment.job] = @setback_count
+  match outcome {
+    :cut => @end_cut(ended, now)
+    :withdrawn => @end_withdrawn(ended)
+    :recalled(was_answered) => @end_recalled(ended, was_answered)
+    :failed => @end_failed(ended, ledger, now)
+    :unreachable => @end_unreachable(ended, ledger, now)
   }
 
-  if outcome is not :unreachable {
-    if assignment.is_turn and outcome is not :recalled(_) { track.turn_given_at = none }
-    track.has_turn_just_failed = assignment.is_turn and outcome is :failed
-
-    // A recalled job counts too, or a stream of them could keep a failed job waiting for good.
-    if not track.failed_at.has(assignment.job) { track.first_tries += 1 }
-  }
-
-  if @running_on.get(assignment.job) == assignment.table_name {
-    @running_on.swap_remove(assignment.job)
-    if outcome is :unreachable | :recalled(_) and assignment.overdue_since is some(since) {
-      @waiting_since[assignment.job] = since  // It's still owed its try.
-    }
-  }
-
-  times_failed = match outcome {
-    :cut => {
-      track.failed_at.swap_remove(assignment.job)
-      track.give_turn(now)
-      return track.start_afresh()
-    }
-    :withdrawn => return track.start_afresh()
-    :recalled(_) => return
-    :unreachable => {
-      track.missed_connections += 1
-      track.missed_connections
-    }
-    // The table still rests, as after a first failure.
-    :failed if was_rushed => {
-      track.missed_connections = 0
-      1
-    }
-    :failed => {
-      track.missed_connections = 0
-      track.failed_at[assignment.job] = now
-      edit count = track.failures.get_or_insert(assignment.job, 0)
-      count += 1
-      count
-    }
-  }
-
-  track.rests_until = now + @first_pause * 2.pow(min(times_failed - 1, max_doublings))
+  @track_of(ended).is_busy = false
+  if @running_on.get(ended.job) == ended.table_name { @running_on.swap_remove(ended.job) }
 }
 
-fn Track.give_turn(edit self, now: MonotonicTime) {
-  @turn_given_at = now
-  @first_tries = 0
+fn Schedule.end_cut(edit self, ended: Assignment, now: MonotonicTime) {
+  edit track = @track_of(ended)
+  track.missed_latest_connection = false
+  track.pauses.start_afresh()
+  track.turns.note_cut(ended.job, now)
 }
 
-fn Track.forgive(edit self, job: Name) {
-  @setbacks.swap_remove(job)
-  @failures.swap_remove(job)
-  @failed_at.swap_remove(job)
+fn Schedule.end_withdrawn(edit self, ended: Assignment) {
+  edit track = @track_of(ended)
+  track.missed_latest_connection = false
+  track.pauses.start_afresh()
+  track.turns.note_try(ended.job, uses_turn: ended.is_turn)
 }
 
-fn Track.start_afresh(edit self) {
-  @missed_connections = 0
-  @failures.clear()
+fn Schedule.end_recalled(edit self, ended: Assignment, was_answered: Bool) {
+  @keep_overdue(ended)
+  edit track = @track_of(ended)
+  if was_answered { track.missed_latest_connection = false }
+
+  // A recalled job counts too, or a stream of them could keep a failed job waiting for good.
+  track.turns.note_try(ended.job, uses_turn: false)
 }
 
-fn Track.is_idle(self, now: MonotonicTime) -> Bool {
-  not @is_busy and not (@rests_until is some(end) and now < end)
-}
+fn Schedule.end_failed(edit self, ended: Assignment, ledger: Ledger, now: MonotonicTime) {
+  @note_setback(ended, ledger)
+  edit track = @track_of(ended)
+  track.missed_latest_connection = false
+  track.pauses.missed_connections = 0
+  track.turns.note_try(ended.job, uses_turn: ended.is_turn, has_failed: true)
 
-// Returns the job that regains its place, if there's a turn to take.
-fn Track.whose_turn(self, queued: [Name], overdue: [Name]) -> Name? {
-  // An overdue job needn't wait for a cut, but several that are refused mustn't idle the table.
-  if not @has_turn_just_failed and overdue.first_where(job => @failed_at.has(job)) is some(job) {
-    return job
-  }
-
-  given_at = try @turn_given_at
-  waiting = queued.filter(job => @failed_at.get(job) is some(time) and time < given_at)
-  waiting.min_by(job => @failed_at[job])
-}
-
-fn Track.next_job(self, queued: [Name], overdue: [Name], turn: Name?) -> Name? {
-  if overdue.first_where(job => not @failed_at.has(job) or job == turn) is some(job) {
-    job
-  } else if queued.all(job => @failed_at.has(job)) {
-    queued.min_by(job => @failures.get(job) else 0)
+  // A rush drops the failure, but the table still rests.
+  if ended.was_rushed_since(ledger) {
+    track.pauses.rest(now, times_failed: 1)
   } else {
-    queued.first_where(job => not @failed_at.has(job) or job == turn)
+    track.pauses.rest_after_failure(ended.job, now)
+    track.turns.yielding_since[ended.job] = now
   }
 }
 
-fn Track.drawbacks(self, job: Name, demand: Int) -> Drawbacks {
-  (@setbacks.get(job) else 0, demand, @missed_latest_connection)
+fn Schedule.end_unreachable(edit self, ended: Assignment, ledger: Ledger, now: MonotonicTime) {
+  @note_setback(ended, ledger)
+  @keep_overdue(ended)
+  edit track = @track_of(ended)
+  track.missed_latest_connection = true
+  track.pauses.rest_after_missed_connection(now)
+}
+
+fn Schedule.note_setback(edit self, ended: Assignment, ledger: Ledger) {
+  // There may be no `catch_up` until the pause is over. By then, rushes from before this try ended
+  // would be taken for ones that came in the pause.
+  @note_rushes(ledger)
+
+  if ended.was_rushed_since(ledger) { return }
+  @setback_count += 1
+  @track_of(ended).latest_setbacks[ended.job] = @setback_count
+}
+
+// A job that was overdue is still owed its try, unless it has had another since this one began.
+fn Schedule.keep_overdue(edit self, ended: Assignment) {
+  if @running_on.get(ended.job) == ended.table_name and ended.overdue_since is some(since) {
+    @waiting_since[ended.job] = since
+  }
+}
+
+fn Schedule.track_of(self, assignment: Assignment) -> edit Track {
+  @tracks.get(assignment.table_name) else panic("only known tables are picked")
+}
+
+fn Assignment.was_rushed_since(self, ledger: Ledger) -> Bool {
+  ledger.jobs.get(@job) is some(job) and job.last_rush > @last_rush
 }

@@ -6,5 +6,5 @@ test "a job's failure is forgotten once it has left the ledger" {
   for job in ["coat", "skirt"] { shop.try_job(job, "a", :failed) }
   shop.cancel("coat")
   _ = shop.pick()
-  expect shop.schedule.tracks["a"].failed_at.keys() == ["skirt"]
+  expect shop.schedule.tracks["a"].turns.yielding_since.keys() == ["skirt"]
 }

@@ -36,7 +36,7 @@ type Step =
   | route(place: u8, On)
   | rush(place: u8, Burst)
 
-// These are too few for an extra turn, which schedule.tests covers.
+// These are too few for an extra turn, which schedule_turns.tests covers.
 type Steps = List<Step> where it.size <= 60
 
 // `was_turn` says that the job had failed here, and had regained its place for this try.
@@ -167,7 +167,7 @@ test "whatever befalls its attempts, a table is offered jobs in the model's orde
 
         schedule.begin(assignment)
         end_attempt(edit ledger, job, ending)
-        schedule.end(assignment, ending.outcome, now)
+        schedule.end(assignment, ending.outcome, ledger, now)
       }
     }
   }

@@ -112,22 +112,27 @@ fn shut_down_on_failure(work: fn() fails io.Error | error.Error | Refusal) -> Bo
 
 fn dispatch(spool: Spool, settings: Settings) {
   var schedule = Schedule.new(settings.table_names(), settings.retry_pause)
+  var report: Report? = none
   while not Shutdown.has_reached(:draining) {
-    if assign_next(spool, edit schedule) is some(assignment) {
+    if assign_next(spool, edit schedule, report.take()) is some(assignment) {
       schedule.begin(assignment)
       _ = queue.put(assignments, assignment)
-    } else if tasks.limit_waits(poll_interval, () => queue.pop(reports)) is :ok(report) {
-      // Rushes from before this try ended mustn't be taken for ones that come in the pause.
-      if report.outcome is :failed | :unreachable { schedule.note_rushes(spool.read()) }
-      schedule.end(report.assignment, report.outcome, Clock.monotonic())
+    } else if tasks.limit_waits(poll_interval, () => queue.pop(reports)) is :ok(arrived) {
+      report = arrived
     }
   }
 }
 
-fn assign_next(spool: Spool, edit schedule: Schedule) -> Assignment? {
-  now = Clock.monotonic()
-  if not schedule.has_idle_table(now) { return none }
+// A long ledger is slow to read, so one read serves for both the report and the next choice.
+fn assign_next(spool: Spool, edit schedule: Schedule, report: Report?) -> Assignment? {
+  if report is none and not schedule.has_idle_table(Clock.monotonic()) { return none }
   spool.assign(ledger => {
+    if report is some(ended) {
+      schedule.end(ended.assignment, ended.outcome, ledger, Clock.monotonic())
+    }
+
+    now = Clock.monotonic()
+    if not schedule.has_idle_table(now) { return none }
     schedule.catch_up(ledger, now)
     schedule.pick(ledger, now)
   })
