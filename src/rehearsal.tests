@@ -29,8 +29,10 @@ pub fn Rehearsal.cancel(edit self, job: Name) {
 
 pub fn Rehearsal.wait_out_pauses(edit self) { @now += 1m }
 
+pub fn Rehearsal.catch_up(edit self) { @schedule.catch_up(@ledger, @now) }
+
 pub fn Rehearsal.pick(edit self) -> Assignment? {
-  @schedule.catch_up(@ledger, @now)
+  @catch_up()
   @schedule.pick(@ledger, @now)
 }
 
@@ -90,7 +92,7 @@ pub fn Rehearsal.try_all_tables(edit self, outcome_for: fn(Name) -> Outcome) -> 
 // Makes this try, whatever the schedule picks, to set a scene.
 pub fn Rehearsal.try_job(edit self, job: Name, table_name: Name, outcome: Outcome) {
   @wait_out_pauses()
-  _ = @pick()
+  @catch_up()
   forced = Assignment { job, table_name, last_rush: @ledger.jobs[job].last_rush }
   @begin(forced)
   @end(forced, outcome)

@@ -30,18 +30,25 @@ pub type Outcome =
 // many queued jobs name the table, and whether the table missed its latest connection.
 type Drawbacks = (Int, Int, Bool)
 
+// What the schedule knows about a job, from the first `catch_up` that finds it in the ledger to the
+// first that doesn't.
+type JobRecord {
+  // Its route at the latest `catch_up`.
+  route: Route? = none,
+  // Its latest rush. Nothing is on record against it from a try that began before that.
+  last_rush: RushCount = 0,
+  // While it's waiting to be tried again, the count of rushes when it came back.
+  waiting_since: RushCount? = none,
+  // The table of its latest try, until that ends. A recalled try may end after the next.
+  running_on: Name? = none,
+}
+
 // None of this is saved, so a new worker gives every table a fresh chance.
 pub type Schedule {
   tracks: Map<Name, Track>,
+  jobs: Map<Name, JobRecord> = Map(),
   // Setbacks are numbered from 1, across all the tables.
   setback_count: Size = 0,
-  // For each job that's waiting to be tried again, the count of rushes when it came back.
-  waiting_since: Map<Name, RushCount> = Map(),
-  // The table of each job's latest try, until that ends. A recalled try may end after the next.
-  running_on: Map<Name, Name> = Map(),
-  // Each job's latest rush. Nothing is on record against it from a try that began before that.
-  known_rushes: Map<Name, RushCount> = Map(),
-  known_routes: Map<Name, Route?> = Map(),
 }
 
 pub fn Schedule.new(table_names: [Name], first_pause: Duration) -> Schedule {
@@ -53,33 +60,37 @@ pub fn Schedule.has_idle_table(self, now: MonotonicTime) -> Bool {
   @tracks.any((_, track) => track.is_idle(now))
 }
 
-// Takes note of arrivals and rushes, and forgets the jobs that have left the ledger.
+// Takes note of what has changed in the ledger. This has to come before each `pick`.
 pub fn Schedule.catch_up(edit self, ledger: Ledger, now: MonotonicTime) {
-  @note_rushes(ledger)
-  changed = ledger.jobs.filter(
-    (name, job) => not (@known_routes.get(name) is some(known) and known == job.route)
-  )
-  for table_name, edit track in @tracks {
+  @forget_closed_jobs(ledger)
+  @note_arrivals(ledger, now)
+  @forgive_rushed_jobs(ledger)
+  @start_waits(ledger)
+}
+
+fn Schedule.forget_closed_jobs(edit self, ledger: Ledger) {
+  @jobs.retain((name, _) => ledger.jobs.has(name))
+  for _, edit track in @tracks {
     track.turns.yielding_since.retain((name, _) => ledger.jobs.has(name))
     track.latest_setbacks.retain((name, _) => ledger.jobs.has(name))
-
-    // A job arrives at a table when that may first cut it.
-    has_new_jobs = changed.any((name, job) => {
-      allows(job.route, table_name)
-        and not (@known_routes.get(name) is some(known) and allows(known, table_name))
-    })
-
-    if has_new_jobs { track.turns.note_arrival(now) }
-  }
-
-  if not changed.is_empty() {
-    @known_routes = Map.of_pairs(ledger.jobs.map((name, job) => (name, job.route)))
   }
 }
 
-// Clears the record of each job that has been rushed, and starts counting rushes for each that has
-// come back to the queue.
-fn Schedule.note_rushes(edit self, ledger: Ledger) {
+// A job arrives at a table when it's submitted or routed there.
+fn Schedule.note_arrivals(edit self, ledger: Ledger, now: MonotonicTime) {
+  for name, job in ledger.jobs {
+    known: read JobRecord? = @jobs.get(name)
+    if known is some(record) and record.route == job.route { continue }
+    for table_name, edit track in @tracks {
+      was_there = known is some(record) and allows(record.route, table_name)
+      if allows(job.route, table_name) and not was_there { track.turns.note_arrival(now) }
+    }
+
+    @jobs.get_or_insert(name, JobRecord {}).route = job.route
+  }
+}
+
+fn Schedule.forgive_rushed_jobs(edit self, ledger: Ledger) {
   // A rush ends no pause, and frees no table.
   claim every table_name, earlier in old @tracks {
     @tracks.get(table_name) is some(later)
@@ -87,16 +98,19 @@ fn Schedule.note_rushes(edit self, ledger: Ledger) {
       and later.is_busy == earlier.is_busy
   }
 
-  @known_rushes.retain((name, _) => ledger.jobs.has(name))
-  @waiting_since.retain((name, _) => ledger.jobs.has(name))
   for name, job in ledger.jobs {
-    if job.last_rush != (@known_rushes.get(name) else 0) {
-      @known_rushes[name] = job.last_rush
+    if edit @jobs.get(name) is some(record) and record.last_rush != job.last_rush {
+      record.last_rush = job.last_rush
       for _, edit track in @tracks { track.forgive(name) }
     }
+  }
+}
 
-    if job.has_come_back() and not @waiting_since.has(name) {
-      @waiting_since[name] = ledger.rush_count
+// Starts counting rushes for each job that has come back to the queue.
+fn Schedule.start_waits(edit self, ledger: Ledger) {
+  for name, job in ledger.jobs {
+    if job.has_come_back() and edit @jobs.get(name) is some(record) {
+      record.waiting_since = record.waiting_since else ledger.rush_count
     }
   }
 }
@@ -106,11 +120,18 @@ fn Schedule.note_rushes(edit self, ledger: Ledger) {
 fn Schedule.overdue_jobs(self, ledger: Ledger) -> List<Name> {
   claim every name in result { @has_waited_100_rushes(ledger, name) }
 
-  ledger.jobs.keys()
-    .filter(name => {
-      @waiting_since.get(name) is some(since) and ledger.rush_count - since >= rushes_before_overdue
-    })
-    .sorted_by(name => @waiting_since[name])
+  var overdue = List<(RushCount, Name)>()
+  for name, _ in ledger.jobs {
+    if @overdue_since(ledger, name) is some(since) { overdue.push((since, name)) }
+  }
+
+  overdue.sorted_by(entry => entry.0).map(entry => entry.1)
+}
+
+// If the job is overdue, returns the count of rushes at which its wait began.
+fn Schedule.overdue_since(self, ledger: Ledger, job: Name) -> RushCount? {
+  since = try @jobs.get(job)?.waiting_since
+  if ledger.rush_count - since >= rushes_before_overdue { since } else { none }
 }
 
 // Each free table has a next job. The most overdue of those, or else the oldest, takes the table
@@ -172,7 +193,7 @@ pub fn Schedule.pick(self, ledger: Ledger, now: MonotonicTime) -> Assignment? {
 
     rank = (prefers_another, all_overdue.find(job) else all_overdue.size, place, drawbacks)
     if best is some((lowest, _)) and lowest <= rank { continue }
-    overdue_since = if overdue.has(job) { @waiting_since.get(job) } else { none }
+    overdue_since = @overdue_since(ledger, job)
     last_rush = ledger.jobs.value_at(place).last_rush
     best = (rank, Assignment { job, table_name, is_turn: job == turn, overdue_since, last_rush })
   }
@@ -207,15 +228,15 @@ spec fn Schedule.respects_order(self, ledger: Ledger, picked: Assignment) -> Boo
 }
 
 spec fn Schedule.has_waited_100_rushes(self, ledger: Ledger, job: Name) -> Bool {
-  @waiting_since.get(job) is some(since) and ledger.rush_count - since >= 100
+  @jobs.get(job)?.waiting_since is some(since) and ledger.rush_count - since >= 100
 }
 
 // A table is busy until its attempt ends, even if its job is canceled and leaves it in the ledger.
 pub fn Schedule.begin(edit self, assignment: Assignment) {
-  edit track = @tracks.get(assignment.table_name) else panic("only known tables are picked")
-  track.is_busy = true
-  @running_on[assignment.job] = assignment.table_name
-  @waiting_since.swap_remove(assignment.job)
+  @track_of(assignment).is_busy = true
+  edit record = @jobs.get(assignment.job) else panic("only known jobs are picked")
+  record.running_on = assignment.table_name
+  record.waiting_since = none
 }
 
 pub fn Schedule.end(
@@ -261,7 +282,7 @@ pub fn Schedule.end(
   }
 
   @track_of(ended).is_busy = false
-  if @running_on.get(ended.job) == ended.table_name { @running_on.swap_remove(ended.job) }
+  if edit @record_if_latest(ended) is some(record) { record.running_on = none }
 }
 
 fn Schedule.end_cut(edit self, ended: Assignment, now: MonotonicTime) {
@@ -314,18 +335,25 @@ fn Schedule.end_unreachable(edit self, ended: Assignment, ledger: Ledger, now: M
 fn Schedule.note_setback(edit self, ended: Assignment, ledger: Ledger) {
   // There may be no `catch_up` until the pause is over. By then, rushes from before this try ended
   // would be taken for ones that came in the pause.
-  @note_rushes(ledger)
+  @forgive_rushed_jobs(ledger)
+  @start_waits(ledger)
 
   if ended.was_rushed_since(ledger) { return }
   @setback_count += 1
   @track_of(ended).latest_setbacks[ended.job] = @setback_count
 }
 
-// A job that was overdue is still owed its try, unless it has had another since this one began.
+// A job that was overdue is still owed its try.
 fn Schedule.keep_overdue(edit self, ended: Assignment) {
-  if @running_on.get(ended.job) == ended.table_name and ended.overdue_since is some(since) {
-    @waiting_since[ended.job] = since
+  if ended.overdue_since is some(since) and edit @record_if_latest(ended) is some(record) {
+    record.waiting_since = since
   }
+}
+
+// Returns the job's record, unless the job has been closed or tried again since this try began.
+fn Schedule.record_if_latest(self, ended: Assignment) -> edit JobRecord? {
+  edit record = @jobs.get(ended.job) else return none
+  if record.running_on == ended.table_name { record } else { none }
 }
 
 fn Schedule.track_of(self, assignment: Assignment) -> edit Track {

@@ -7,6 +7,7 @@ test "a table that's busy or held isn't picked" {
   shop.ledger.apply("coat", :assign("a"), "")
   shop.ledger.apply("coat", :start("a"), "")
   shop.ledger.apply("coat", :lose_track, "")
+  shop.catch_up()
   shop.begin(Assignment { job: "vest", table_name: "b" })
   shop.cancel("vest")
   expect shop.pick() == Assignment { job: "skirt", table_name: "c" }
