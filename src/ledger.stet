@@ -228,6 +228,14 @@ pub fn Ledger.may_cut(self, table_name: Name, name: Name) -> Bool {
   @jobs.get(name) is some(job) and allows(job.route, table_name) and not @disabled.has(table_name)
 }
 
+// Returns those of these jobs that are queued, and that the table may cut.
+pub fn Ledger.queued_for(self, table_name: Name, names: [Name]) -> List<Name> {
+  if @disabled.has(table_name) { return [] }
+  names.filter(
+    name => @jobs.get(name) is some(job) and job.stage is :queued and allows(job.route, table_name)
+  )
+}
+
 pub fn Ledger.job_cutting_on(self, table_name: Name) -> Name? {
   for name, job in @jobs {
     if job.stage == :cutting(table_name) { return name }

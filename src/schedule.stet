@@ -26,9 +26,29 @@ pub type Outcome =
   | failed                        // The table answered, but this job didn't get as far as starting.
   | unreachable                   // The table didn't answer, which says nothing about the job.
 
-// What a job has against a table, the weightiest first: the number of its latest setback there, how
-// many queued jobs name the table, and whether the table missed its latest connection.
-type Drawbacks = (Int, Int, Bool)
+// How a table's next job stands against the other tables'. The lowest goes first, and each field
+// only settles ties in those above it.
+data Rank {
+  // The job would rather have another job's table. It chooses last, since that may be left free.
+  prefers_another: Bool,
+  // Its place among the overdue jobs, or behind them all.
+  overdue_place: Int,
+  queue_place: Int,
+  drawbacks: Drawbacks,
+}
+
+// What a job has against a table, the weightiest first.
+data Drawbacks {
+  // The number of the job's latest setback there, or 0 if it has had none.
+  latest_setback: Size,
+  // How many queued jobs name the table. The job may count itself, since it names either all of the
+  // tables that may cut it or none.
+  demand: Int,
+  missed_latest_connection: Bool,
+}
+
+Rank is Ordered
+Drawbacks is Ordered
 
 // What the schedule knows about a job, from the first `catch_up` that finds it in the ledger to the
 // first that doesn't.
@@ -99,6 +119,7 @@ fn Schedule.forgive_rushed_jobs(edit self, ledger: Ledger) {
   }
 
   for name, job in ledger.jobs {
+    if job.last_rush == 0 { continue }
     if edit @jobs.get(name) is some(record) and record.last_rush != job.last_rush {
       record.last_rush = job.last_rush
       for _, edit track in @tracks { track.forgive(name) }
@@ -121,8 +142,10 @@ fn Schedule.overdue_jobs(self, ledger: Ledger) -> List<Name> {
   claim every name in result { @has_waited_100_rushes(ledger, name) }
 
   var overdue = List<(RushCount, Name)>()
-  for name, _ in ledger.jobs {
-    if @overdue_since(ledger, name) is some(since) { overdue.push((since, name)) }
+  for name, job in ledger.jobs {
+    if job.has_come_back() and @overdue_since(ledger, name) is some(since) {
+      overdue.push((since, name))
+    }
   }
 
   overdue.sorted_by(entry => entry.0).map(entry => entry.1)
@@ -135,8 +158,7 @@ fn Schedule.overdue_since(self, ledger: Ledger, job: Name) -> RushCount? {
 }
 
 // Each free table has a next job. The most overdue of those, or else the oldest, takes the table
-// that it prefers. But one that would rather have another job's table chooses last, since that job
-// may leave it free.
+// that it prefers.
 pub fn Schedule.pick(self, ledger: Ledger, now: MonotonicTime) -> Assignment? {
   claim if result is some(picked) {
     ledger.stage_of(picked.job) == :queued
@@ -165,40 +187,93 @@ pub fn Schedule.pick(self, ledger: Ledger, now: MonotonicTime) -> Assignment? {
   claim if result is some(picked) { @respects_turns(ledger, picked) }
   claim if result is some(picked) { @respects_order(ledger, picked) }
 
-  waiting = ledger.waiting_counts()
-  all_overdue = @overdue_jobs(ledger)
-  var best: ((Bool, Int, Int, Drawbacks), Assignment)? = none
-  for table_name, track in @tracks {
-    invariant if best is some((_, picked)) { @respects_turns(ledger, picked) }
-    invariant if best is some((_, picked)) { @respects_order(ledger, picked) }
+  free = @free_tables(ledger, now)
+  overdue = @overdue_jobs(ledger)
+  demand = ledger.waiting_counts()
+  var candidates = List<Assignment>()
+  for at, table_name in free {
+    invariant every next in candidates {
+      free.has(next.table_name)
+        and ledger.stage_of(next.job) == :queued
+        and ledger.may_cut(next.table_name, next.job)
+    }
 
-    if not track.is_idle(now) or not ledger.is_table_free(table_name) { continue }
-    queued = ledger.jobs.keys()
-      .filter(name => ledger.stage_of(name) == :queued and ledger.may_cut(table_name, name))
-    overdue = all_overdue.filter(
-      name => ledger.stage_of(name) == :queued and ledger.may_cut(table_name, name)
-    )
-    turn = track.turns.whose_turn(queued, overdue)
-    job = track.next_job(queued, overdue, turn) else continue
-    place = ledger.jobs.position(job) else panic("a queued job is in the ledger")
+    invariant every next in candidates { @respects_turns(ledger, next) }
+    invariant every next in candidates { @respects_order(ledger, next) }
+    invariant if candidates.is_empty() {
+      every name in free[..at] { has_no_job_for(ledger, name) }
+    }
 
-    // The job may count itself, since it names either all of the tables that may cut it or none.
-    drawbacks = track.drawbacks(job, waiting.get(table_name) else 0)
-    prefers_another = @tracks.any((name, other) => {
-      other.drawbacks(job, waiting.get(name) else 0) < drawbacks
-        and other.is_idle(now)
-        and ledger.may_cut(name, job)
-        and ledger.is_table_free(name)
-    })
-
-    rank = (prefers_another, all_overdue.find(job) else all_overdue.size, place, drawbacks)
-    if best is some((lowest, _)) and lowest <= rank { continue }
-    overdue_since = @overdue_since(ledger, job)
-    last_rush = ledger.jobs.value_at(place).last_rush
-    best = (rank, Assignment { job, table_name, is_turn: job == turn, overdue_since, last_rush })
+    if @next_for(table_name, ledger, overdue) is some(next) { candidates.push(next) }
   }
 
-  best.map(((_, assignment)) => assignment)
+  candidates.min_by(candidate => @rank(candidate, ledger, free, overdue, demand))
+}
+
+// Returns them in the order that the worker was given them, which settles a tie in rank.
+fn Schedule.free_tables(self, ledger: Ledger, now: MonotonicTime) -> List<Name> {
+  @tracks.keys().filter(name => @tracks[name].is_idle(now) and ledger.is_table_free(name))
+}
+
+// Returns the try that this table would make next, whatever the others would.
+fn Schedule.next_for(self, table_name: Name, ledger: Ledger, all_overdue: [Name]) -> Assignment? {
+  proved require every name in all_overdue { @has_waited_100_rushes(ledger, name) }
+  claim if result is some(next) {
+    next.table_name == table_name
+      and ledger.stage_of(next.job) == :queued
+      and ledger.may_cut(table_name, next.job)
+  }
+
+  claim if result is none { has_no_job_for(ledger, table_name) }
+  claim if result is some(next) { @respects_turns(ledger, next) }
+  claim if result is some(next) { @respects_order(ledger, next) }
+
+  track = @tracks.get(table_name) else panic("only known tables are picked")
+  queued = ledger.queued_for(table_name, ledger.jobs.keys())
+  overdue = ledger.queued_for(table_name, all_overdue)
+  turn = track.turns.whose_turn(queued, overdue)
+  job = try track.next_job(queued, overdue, turn)
+  Assignment {
+    job,
+    table_name,
+    is_turn: job == turn,
+    overdue_since: @overdue_since(ledger, job),
+    last_rush: ledger.jobs.get(job)?.last_rush else panic("a queued job is in the ledger"),
+  }
+}
+
+fn Schedule.rank(
+  self,
+  candidate: Assignment,
+  ledger: Ledger,
+  free: [Name],
+  overdue: [Name],
+  demand: Map<Name, Int>,
+) -> Rank {
+  job = candidate.job
+  drawbacks = @drawbacks(job, candidate.table_name, demand)
+  Rank {
+    prefers_another: free.any(
+      other => ledger.may_cut(other, job) and @drawbacks(job, other, demand) < drawbacks
+    ),
+    overdue_place: overdue.find(job) else overdue.size,
+    queue_place: ledger.jobs.position(job) else panic("a queued job is in the ledger"),
+    drawbacks,
+  }
+}
+
+fn Schedule.drawbacks(self, job: Name, table_name: Name, demand: Map<Name, Int>) -> Drawbacks {
+  track = @tracks.get(table_name) else panic("only known tables are picked")
+  Drawbacks {
+    latest_setback: track.latest_setbacks.get(job) else 0,
+    demand: demand.get(table_name) else 0,
+    missed_latest_connection: track.missed_latest_connection,
+  }
+}
+
+spec fn has_no_job_for(ledger: Ledger, table_name: Name) -> Bool {
+  ledger.disabled.has(table_name)
+    or every _, job in ledger.jobs { not (job.stage is :queued and allows(job.route, table_name)) }
 }
 
 // A job that has failed on the table only goes ahead of one that hasn't by taking a turn.

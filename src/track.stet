@@ -47,10 +47,6 @@ fn Track.is_idle(self, now: MonotonicTime) -> Bool {
   not @is_busy and not (@pauses.rests_until is some(end) and now < end)
 }
 
-fn Track.drawbacks(self, job: Name, demand: Int) -> Drawbacks {
-  (@latest_setbacks.get(job) else 0, demand, @missed_latest_connection)
-}
-
 fn Track.next_job(self, queued: [Name], overdue: [Name], turn: Name?) -> Name? {
   yielding = @turns.yielding_since
   if overdue.first_where(job => not yielding.has(job) or job == turn) is some(job) {
@@ -69,9 +65,9 @@ fn Track.forgive(edit self, job: Name) {
 }
 
 fn Pauses.rest_after_failure(edit self, job: Name, now: MonotonicTime) {
-  times_failed = (@failure_counts.get(job) else 0) + 1
-  @failure_counts[job] = times_failed
-  @rest(now, times_failed)
+  edit count = @failure_counts.get_or_insert(job, 0)
+  count += 1
+  @rest(now, times_failed: count)
 }
 
 fn Pauses.rest_after_missed_connection(edit self, now: MonotonicTime) {
