@@ -24,25 +24,25 @@ pub fn run(spool: Spool, job: Name, cutter: Cutter, timeouts: Timeouts) -> Outco
   claim before Link.start(_, started) {
     started == job
       and Link.load(_, job, _) returned _
-      and last Spool.record(_, job, :start(cutter.name), _) returned _
+      and last Spool.record(_, job, :start(cutter.name)) returned _
       and last Shutdown.has_reached(:draining) returned false
   }
 
   // The looks for a shutdown and for a table that has backed out follow the save, which can be
   // slow.
   claim before Link.start(_, _) {
-    after Spool.record(_, _, _, _) returned _ {
+    after Spool.record(_, _, _) returned _ {
       Shutdown.has_reached(:draining) returned false and Link.require_silence returned _
     }
   }
 
   // A job only goes back to the queue if that command was never sent, and is only finished on the
   // table's word. An operator's decisions are never made for them.
-  claim before Spool.record(_, recorded, event, _) {
+  claim before Spool.record(_, recorded, event) {
     recorded == job and match event {
-      :start(table_name) | :release(table_name) =>
+      :start(table_name) | :release(table_name, _) =>
         table_name == cutter.name and not Link.start called
-      :lose_track => Link.start called
+      :lose_track(_) => Link.start called
       :done => Link.start called and Link.wait_for_done(_, job, _) returned _
       :assign(_) | :decide(_, _) => false
     }
@@ -65,15 +65,19 @@ pub fn run(spool: Spool, job: Name, cutter: Cutter, timeouts: Timeouts) -> Outco
   // cancel or a recall.
   claim if succeeds {
     Link.start called
-      or Spool.record(_, job, :release(cutter.name), _) returned _
       or Spool.record failed Refusal(_)
+      or any Spool.record(_, recorded, event) returned _ {
+        recorded == job and event is :release(table_name, _) and table_name == cutter.name
+      }
   }
 
   // One that was started is finished if the table said so, and otherwise held.
   claim if succeeds {
     Link.start never called
-      or Spool.record(_, job, :done, _) returned _
-      or (Spool.record(_, job, :lose_track, _) returned _ and Link.wait_for_done never returned _)
+      or Spool.record(_, job, :done) returned _
+      or any Spool.record(_, recorded, event) returned _ {
+        recorded == job and event is :lose_track(_) and Link.wait_for_done never returned _
+      }
   }
 
   // The schedule hears of a cut, which gives a failed job a turn, exactly if there may have been
@@ -94,7 +98,7 @@ pub fn run(spool: Spool, job: Name, cutter: Cutter, timeouts: Timeouts) -> Outco
   }
 
   // This has to be on the disk before the command goes out, or a crash could lead to a second cut.
-  spool.record(job, :start(cutter.name), "") catch Refusal(_) {
+  spool.record(job, :start(cutter.name)) catch Refusal(_) {
     return release(spool, job, cutter, "the spool refused its start", :withdrawn)
   }
 
@@ -111,7 +115,7 @@ pub fn run(spool: Spool, job: Name, cutter: Cutter, timeouts: Timeouts) -> Outco
     return hold(spool, job, fault.reason)
   }
 
-  spool.record(job, :done, "cut on {cutter.name}")
+  spool.record(job, :done)
   Log.line("job {job}: finished on {cutter.name}")
   :cut
 }
@@ -147,11 +151,7 @@ fn read_instructions(spool: Spool, job: Name) -> List<u8> fails Fault {
 
 // Puts a job back in the queue and returns `outcome`, unless an operator has recalled the job.
 fn release(spool: Spool, job: Name, cutter: Cutter, reason: Str, outcome: Outcome) -> Outcome {
-  spool.record(
-    job,
-    :release(cutter.name),
-    "not started on {cutter.name}: {reason}",
-  ) catch Refusal(refusal) {
+  spool.record(job, :release(cutter.name, reason)) catch Refusal(refusal) {
     if refusal is :wrong_stage(:canceled) {
       Log.line("job {job}: not started on {cutter.name}, because it was canceled")
       return outcome
@@ -166,7 +166,7 @@ fn release(spool: Spool, job: Name, cutter: Cutter, reason: Str, outcome: Outcom
 }
 
 fn hold(spool: Spool, job: Name, reason: Str) -> Outcome {
-  held = spool.record(job, :lose_track, reason)
+  held = spool.record(job, :lose_track(reason))
   status.log_if_held(job, held)
   :cut
 }

@@ -100,7 +100,7 @@ fn Shop.begin(edit self) {
     }
   }
 
-  @ledger.apply(job, :assign(picked.table_name), "")
+  @ledger.apply(job, :assign(picked.table_name))
   @schedule.begin(picked)
   @running.push((picked, @now))
 }
@@ -108,7 +108,7 @@ fn Shop.begin(edit self) {
 fn Shop.end(edit self, at: Int, ending: Ending) {
   if @running.is_empty() { return }
   (ended, began) = @running.remove(at)
-  @ledger.apply(ended.job, :release(ended.table_name), "not started")
+  @ledger.apply(ended.job, :release(ended.table_name, "refused"))
   @schedule.end(ended, ending.outcome, @ledger, @now)
   @history.push(Try { job: ended.job, table_name: ended.table_name, began, ending })
 }
@@ -135,7 +135,7 @@ fn Shop.act(edit self, step: Step) {
     }
     :cancel(place) => {
       job = @job_at(place)
-      if @ledger.stage_of(job) == :queued { @ledger.apply(job, :decide(:cancel, none), "") }
+      if @ledger.stage_of(job) == :queued { @ledger.apply(job, :decide(:cancel, none)) }
     }
   }
 }

@@ -49,18 +49,18 @@ pub table Decision | past_tense: Str {
 // another.
 pub type Event =
   | assign(Name)                   // The worker picked this table.
-  | release(Name)                  // The worker gave up, and never sent the start command.
+  | release(Name, reason: Text)    // The worker gave up, and never sent the start command.
   | start(Name)                    // The worker is about to send the start command.
   | done                           // The table said that it finished.
-  | lose_track                     // The table didn't say so.
+  | lose_track(reason: Text)       // The table didn't say so.
   | decide(Decision, HoldNumber?)  // An operator said what to do, and about which hold.
 
 table next_stage(stage: Stage, event: Event) -> Stage? {
   :queued                            | :assign(name)        => :sending(name)
-  :sending(_) or :cutting(_)         | :release(_)          => :queued
+  :sending(_) or :cutting(_)         | :release(_, _)       => :queued
   :sending(name)                     | :start(_)            => :cutting(name)
   :cutting(_)                        | :done                => :finished
-  :cutting(name)                     | :lose_track          => :held(name)
+  :cutting(name)                     | :lose_track(_)       => :held(name)
   :held(_)                           | :decide(:finish, _)  => :finished
   :held(_)                           | :decide(:requeue, _) => :queued
   :queued or :sending(_) or :held(_) | :decide(:cancel, _)  => :canceled
@@ -119,10 +119,25 @@ fn Job.require_hold(self, number: HoldNumber?) {
   }
 }
 
+fn Job.note_after(self, event: Event) -> Text {
+  match event {
+    :assign(_) => @note
+    :release(table_name, reason) => not_started_note(table_name, reason)
+    :start(_) => ""
+    :done => "cut on {@stage.table_name() else panic("a cut is on a table")}"
+    :lose_track(reason) => reason
+    :decide(decision, _) => "{decision.past_tense} by an operator"
+  }
+}
+
+fn not_started_note(table_name: Name, reason: Str) -> Text {
+  "not started on {table_name}: {reason}"
+}
+
 // Takes a job back from the table that it's being sent to.
 fn Job.recall(edit self, table_name: Name, reason: Str) {
   @stage = :queued
-  @note = "not started on {table_name}: {reason}"
+  @note = not_started_note(table_name, reason)
 }
 
 // The jobs are in the queue's order: as they were submitted, except that a rush moves one to the
@@ -270,8 +285,7 @@ pub fn Ledger.submit(edit self, name: Name, instructions: Fingerprint, route: Ro
   @jobs[name] = Job { instructions, route }
 }
 
-// The note replaces the job's own, except at an assignment.
-pub fn Ledger.apply(edit self, name: Name, event: Event, note: Str) {
+pub fn Ledger.apply(edit self, name: Name, event: Event) {
   claim if fails { identical(self, old self) }
   claim every other: Name { other == name or @jobs.get(other) == (old @jobs).get(other) }
   claim @jobs.has(name) == (old @jobs).has(name)
@@ -283,9 +297,9 @@ pub fn Ledger.apply(edit self, name: Name, event: Event, note: Str) {
     :assign(table_name) => was == :queued
       and (old self).is_table_free(table_name)
       and (old self).may_cut(table_name, name)
-    :release(table_name) => was == :sending(table_name) or was == :cutting(table_name)
+    :release(table_name, _) => was == :sending(table_name) or was == :cutting(table_name)
     :start(table_name) => was == :sending(table_name) and (old self).may_cut(table_name, name)
-    :done | :lose_track => was is some(:cutting(_))
+    :done | :lose_track(_) => was is some(:cutting(_))
     :decide(_, some(number)) => was is some(:held(_)) and its_hold == number
     :decide(decision, none) => decision is :cancel and was is some(:queued | :sending(_))
   }
@@ -294,9 +308,9 @@ pub fn Ledger.apply(edit self, name: Name, event: Event, note: Str) {
   claim if succeeds {
     match event {
       :assign(table_name) => @stage_of(name) == :sending(table_name)
-      :release(_) | :decide(:requeue, _) => @stage_of(name) == :queued
+      :release(_, _) | :decide(:requeue, _) => @stage_of(name) == :queued
       :start(table_name) => @stage_of(name) == :cutting(table_name)
-      :lose_track => was is some(:cutting(table_name)) and @stage_of(name) == :held(table_name)
+      :lose_track(_) => was is some(:cutting(table_name)) and @stage_of(name) == :held(table_name)
       :done | :decide(:finish, _) => @stage_of(name) == :finished
       :decide(:cancel, _) => @stage_of(name) == :canceled
     }
@@ -315,7 +329,7 @@ pub fn Ledger.apply(edit self, name: Name, event: Event, note: Str) {
 
   // A cut that may have begun ends as finished or held, unless its start command never went out.
   claim if was is some(:cutting(table_name)) and succeeds {
-    event == :release(table_name)
+    (event is :release(released_by, _) and released_by == table_name)
       or @stage_of(name) == :finished
       or @stage_of(name) == :held(table_name)
   }
@@ -351,7 +365,8 @@ pub fn Ledger.apply(edit self, name: Name, event: Event, note: Str) {
     fail Refusal.table_ruled_out
   }
 
-  if event is :release(table_name) | :start(table_name) and job.stage.table_name() != table_name {
+  if event is :release(table_name, _) | :start(table_name)
+      and job.stage.table_name() != table_name {
     fail Refusal.wrong_stage(job.stage)
   }
 
@@ -363,8 +378,7 @@ pub fn Ledger.apply(edit self, name: Name, event: Event, note: Str) {
     job.hold_number
   }
 
-  shown: Text = if event is :assign(_) { job.note } else { note }
-  @jobs[name] = Job { ..copy job, stage, note: shown, hold_number }
+  @jobs[name] = Job { ..copy job, stage, note: job.note_after(event), hold_number }
 }
 
 pub fn Ledger.reroute(edit self, name: Name, route: Route?) {

@@ -177,11 +177,11 @@ fn show(spool: Spool, listing: Str) {
 }
 
 fn decide(spool: Spool, job: Name, decision: Decision, hold: HoldNumber?) {
-  claim before Spool.record(_, decided, event, _) {
+  claim before Spool.record(_, decided, event) {
     decided == job and event == :decide(decision, hold)
   }
 
-  spool.record(job, :decide(decision, hold), "{decision.past_tense} by an operator")
+  spool.record(job, :decide(decision, hold))
   Console.print("{job} is {decision.past_tense}")
 }
 

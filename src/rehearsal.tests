@@ -23,7 +23,7 @@ pub fn Rehearsal.submit(edit self, job: Name, on: [Name] = []) {
 }
 
 pub fn Rehearsal.cancel(edit self, job: Name) {
-  @ledger.apply(job, :decide(:cancel, none), "")
+  @ledger.apply(job, :decide(:cancel, none))
   @ledger.drop_closed_jobs()
 }
 
@@ -37,7 +37,7 @@ pub fn Rehearsal.pick(edit self) -> Assignment? {
 }
 
 pub fn Rehearsal.begin(edit self, assignment: Assignment) {
-  @ledger.apply(assignment.job, :assign(assignment.table_name), "")
+  @ledger.apply(assignment.job, :assign(assignment.table_name))
   @schedule.begin(assignment)
 }
 
@@ -45,8 +45,8 @@ pub fn Rehearsal.begin(edit self, assignment: Assignment) {
 pub fn Rehearsal.end(edit self, ended: Assignment, outcome: Outcome) {
   match outcome {
     :cut => {
-      @ledger.apply(ended.job, :start(ended.table_name), "")
-      @ledger.apply(ended.job, :done, "")
+      @ledger.apply(ended.job, :start(ended.table_name))
+      @ledger.apply(ended.job, :done)
       @ledger.drop_closed_jobs()
     }
     :withdrawn => @cancel(ended.job)
@@ -58,7 +58,7 @@ pub fn Rehearsal.end(edit self, ended: Assignment, outcome: Outcome) {
 
 // These two are the halves of `end`, for a test in which the report comes late or never.
 pub fn Rehearsal.put_back(edit self, job: Name, table_name: Name) {
-  @ledger.apply(job, :release(table_name), "not started")
+  @ledger.apply(job, :release(table_name, "refused"))
 }
 
 pub fn Rehearsal.report(edit self, ended: Assignment, outcome: Outcome) {

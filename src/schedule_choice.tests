@@ -4,9 +4,9 @@ import ./schedule { Assignment, Outcome }
 
 test "a table that's busy or held isn't picked" {
   var shop = Rehearsal(["a", "b", "c"], ["coat", "vest", "skirt"])
-  shop.ledger.apply("coat", :assign("a"), "")
-  shop.ledger.apply("coat", :start("a"), "")
-  shop.ledger.apply("coat", :lose_track, "")
+  shop.ledger.apply("coat", :assign("a"))
+  shop.ledger.apply("coat", :start("a"))
+  shop.ledger.apply("coat", :lose_track("silent"))
   shop.catch_up()
   shop.begin(Assignment { job: "vest", table_name: "b" })
   shop.cancel("vest")

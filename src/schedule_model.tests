@@ -106,15 +106,19 @@ fn next_job(history: [Attempt], queued: [Name], overdue: [Name]) -> Name? {
 
 fn end_attempt(edit ledger: Ledger, job: Name, ending: Ending) {
   events: List<Event> = match ending {
-    :refused | :unanswered => [:release("north")]
+    :refused | :unanswered => [:release("north", "refused")]
     :finished => [:start("north"), :done]
-    :requeued => [:start("north"), :lose_track, :decide(:requeue, ledger.jobs[job].hold_number)]
+    :requeued => [
+      :start("north"),
+      :lose_track("silent"),
+      :decide(:requeue, ledger.jobs[job].hold_number),
+    ]
     :canceled => [:decide(:cancel, none)]
     :recalled => []
   }
 
-  ledger.apply(job, :assign("north"), "")
-  for event in events { ledger.apply(job, event, ending.name) }
+  ledger.apply(job, :assign("north"))
+  for event in events { ledger.apply(job, event) }
   if ending is :recalled { ledger.reroute(job, route_to(On.elsewhere.names)) }
 }
 
@@ -139,7 +143,7 @@ test "whatever befalls its attempts, a table is offered jobs in the model's orde
         order.push("job{at}")
       }
       :cancel(place) => if not queued.is_empty() {
-        ledger.apply(queued[place % queued.size], :decide(:cancel, none), "")
+        ledger.apply(queued[place % queued.size], :decide(:cancel, none))
       }
       :route(place, on) => if not queued.is_empty() {
         job = queued[place % queued.size]

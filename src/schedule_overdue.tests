@@ -19,7 +19,7 @@ fn rush_often(edit shop: Rehearsal, times: Int, is_one_job: Bool = true) {
 
 // Gives the job a note from a try that this schedule never saw.
 fn fail_under_earlier_worker(edit shop: Rehearsal, job: Name) {
-  shop.ledger.apply(job, :assign("b"), "")
+  shop.ledger.apply(job, :assign("b"))
   shop.put_back(job, "b")
 }
 

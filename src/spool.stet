@@ -140,29 +140,29 @@ pub fn Spool.submit(self, name: Name, instructions: [u8], route: Route?, is_rush
 // Gives a table the job that `pick` chooses, if any.
 pub fn Spool.assign(self, pick: fn(Ledger) -> Assignment?) -> Assignment? {
   // An assignment is only returned once it has been applied to the loaded ledger, and saved.
-  claim before Ledger.apply(ledger, _, event, _) { is_loaded(ledger) and event is :assign(_) }
+  claim before Ledger.apply(ledger, _, event) { is_loaded(ledger) and event is :assign(_) }
   claim before Spool.save(_, _, saved) { is_changed(saved) }
   claim if succeeds and result is some(assignment) {
-    Ledger.apply(_, assignment.job, :assign(assignment.table_name), _) returned _
+    Ledger.apply(_, assignment.job, :assign(assignment.table_name)) returned _
       and Spool.save returned _
   }
 
   lock = @lock_ledger()
   var ledger = @load(lock)
   assignment = try pick(ledger)
-  ledger.apply(assignment.job, :assign(assignment.table_name), "")
+  ledger.apply(assignment.job, :assign(assignment.table_name))
   @save(lock, ledger)
   assignment
 }
 
 // Returns the job as the event left it. If this returns, the event will survive a power cut.
-pub fn Spool.record(self, name: Name, event: Event, note: Str) -> ignorable Job {
+pub fn Spool.record(self, name: Name, event: Event) -> ignorable Job {
   claim if succeeds {
-    Ledger.apply(_, name, event, _) returned _ and Spool.save returned _
+    Ledger.apply(_, name, event) returned _ and Spool.save returned _
   }
 
   // What's saved is the loaded ledger, after this event and no other.
-  claim before Ledger.apply(ledger, job, applied, _) {
+  claim before Ledger.apply(ledger, job, applied) {
     is_loaded(ledger) and job == name and applied == event
   }
 
@@ -171,7 +171,7 @@ pub fn Spool.record(self, name: Name, event: Event, note: Str) -> ignorable Job 
   lock = @lock_ledger()
   var ledger = @load(lock)
   @refuse_if_in_history(lock, ledger, name)
-  ledger.apply(name, event, note)
+  ledger.apply(name, event)
   changed = copy (ledger.jobs.get(name) else panic("an event leaves its job in the ledger"))
   @save(lock, ledger)
   changed
@@ -459,7 +459,7 @@ spec fn taken_over(ledger: Ledger, table_names: [Name]) -> Ledger {
 // Whether this is the ledger as an event has just left it.
 spec fn is_changed(ledger: Ledger) -> Bool {
   Ledger.apply.calls.size == 1
-    and any Ledger.apply(changed, _, _, _) returned _ { identical(changed, ledger) }
+    and any Ledger.apply(changed, _, _) returned _ { identical(changed, ledger) }
 }
 
 spec fn is_read(file: Path, contents: [u8]) -> Bool {
