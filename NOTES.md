@@ -45,7 +45,7 @@ These go by what the spool says, so a valid edit by hand, a deleted history reco
 
 ### Taking a job or a table back
 - If `route` or `disable` rules out the table that a job is being sent to, the job is queued at once, and the worker hangs up on that table within a second. That's no failure: the table's pauses, counts of failures and turn stay as they were.
-- A table that's being sent a job that has been canceled is busy until that sending ends, though `tables` shows it as free. That goes for a job that's canceled in the half second after `route` or `disable` took it back, too.
+- A table that's being sent a job that has been canceled is busy until that sending ends, though `tables` shows it as free. That goes for a job that's canceled in the half second after `route` or `disable` took it back, too. If the job is canceled before the table gives its name, its instructions are gone, so that try fails and the table rests.
 - `enable` doesn't end a table's pause.
 
 ### The spool

@@ -16,6 +16,28 @@ const shutting_down = "the worker shut down"
 // How often to look whether a job that's being sent has been recalled.
 const recall_poll_interval = 500ms
 
+// Why an attempt stopped short of the start command.
+type Halt =
+  | no_answer   // The table didn't give its name.
+  | not_ready   // It did, but then the sending broke off, or the table backed out.
+  | called_off  // It was ready, but the spool or a shutdown ruled out the start.
+
+// What has become of the job of an attempt that stopped short.
+type Fate =
+  | queued    // The attempt put it back.
+  | canceled  // An operator had canceled it.
+  | recalled  // A `route` or a `disable` had taken it back, so it may be anywhere by now.
+
+// A recall cuts the sending short, so it mustn't count against the table or the job. A cancel
+// doesn't, so that try counts as it would have.
+table outcome_of(halt: Halt, fate: Fate) -> Outcome {
+  :no_answer                | :recalled            => :recalled(was_answered: false)
+  :not_ready or :called_off | :recalled            => :recalled(was_answered: true)
+  :no_answer                | :queued or :canceled => :unreachable
+  :not_ready                | :queued or :canceled => :failed
+  :called_off               | :queued or :canceled => :withdrawn
+}
+
 // Takes a job that's assigned to this table as far as it will go, and records where it ended.
 pub fn run(spool: Spool, job: Name, cutter: Cutter, timeouts: Timeouts) -> Outcome {
   // The start command goes out at most once: after the job is loaded, after the spool has recorded
@@ -85,7 +107,7 @@ pub fn run(spool: Spool, job: Name, cutter: Cutter, timeouts: Timeouts) -> Outco
   claim if succeeds { (result is :cut) == (Link.start called) }
 
   var link = while_wanted(spool, job, cutter, () => Link.open(cutter, timeouts.reply)) catch fault {
-    return release(spool, job, cutter, fault.reason, :unreachable)
+    return give_up(spool, job, cutter.name, :no_answer, fault.reason)
   }
 
   while_wanted(
@@ -94,20 +116,22 @@ pub fn run(spool: Spool, job: Name, cutter: Cutter, timeouts: Timeouts) -> Outco
     cutter,
     () => link.load(job, read_instructions(spool, job)),
   ) catch fault {
-    return release(spool, job, cutter, fault.reason, :failed)
+    return give_up(spool, job, cutter.name, :not_ready, fault.reason)
   }
 
   // This has to be on the disk before the command goes out, or a crash could lead to a second cut.
   spool.record(job, :start(cutter.name)) catch Refusal(_) {
-    return release(spool, job, cutter, "the spool refused its start", :withdrawn)
+    return give_up(spool, job, cutter.name, :called_off, "the spool refused its start")
   }
 
   // That save can be slow, so these two tests come after it.
   if Shutdown.has_reached(:draining) {
-    return release(spool, job, cutter, shutting_down, :withdrawn)
+    return give_up(spool, job, cutter.name, :called_off, shutting_down)
   }
 
-  link.require_silence() catch fault { return release(spool, job, cutter, fault.reason, :failed) }
+  link.require_silence() catch fault {
+    return give_up(spool, job, cutter.name, :not_ready, fault.reason)
+  }
 
   link.start(job) catch fault { return hold(spool, job, fault.reason) }
   Log.line("job {job}: started on {cutter.name}")
@@ -140,7 +164,11 @@ fn wait_for_recall(spool: Spool, job: Name, table_name: Name) {
     // If the spool has failed, the attempt's next save finds that out, and no cut starts without
     // it.
     found = spool.find(job) catch _ { continue }
-    if found?.stage != :sending(table_name) and found?.stage != :canceled { return }
+
+    // A cancel is no recall, so hanging up would count as the table's failure, and make it rest.
+    // The sending goes on instead, and the spool then refuses the start.
+    if found?.stage == :canceled { continue }
+    if found?.stage != :sending(table_name) { return }
   }
 }
 
@@ -149,20 +177,24 @@ fn read_instructions(spool: Spool, job: Name) -> List<u8> fails Fault {
   spool.read_instructions(job) catch e { fail Fault { reason: "can't read its instructions: {e}" } }
 }
 
-// Puts a job back in the queue and returns `outcome`, unless an operator has recalled the job.
-fn release(spool: Spool, job: Name, cutter: Cutter, reason: Str, outcome: Outcome) -> Outcome {
-  spool.record(job, :release(cutter.name, reason)) catch Refusal(refusal) {
-    if refusal is :wrong_stage(:canceled) {
-      Log.line("job {job}: not started on {cutter.name}, because it was canceled")
-      return outcome
-    }
+fn give_up(spool: Spool, job: Name, table_name: Name, halt: Halt, reason: Str) -> Outcome {
+  fate = put_back(spool, job, table_name, reason)
+  Log.line(match fate {
+    :queued => "job {job}: queued again, not started on {table_name}: {reason}"
+    :canceled => "job {job}: not started on {table_name}, because it was canceled"
+    :recalled => "job {job}: not started on {table_name}, because an operator ruled that table out"
+  })
 
-    Log.line("job {job}: not started on {cutter.name}, because an operator ruled that table out")
-    return :recalled(was_answered: outcome is not :unreachable)
+  outcome_of(halt, fate)
+}
+
+fn put_back(spool: Spool, job: Name, table_name: Name, reason: Str) -> Fate {
+  spool.record(job, :release(table_name, reason)) catch Refusal(refusal) {
+    // The job has left this table, and only a cancel or a recall takes it from an attempt.
+    return if refusal is :wrong_stage(:canceled) { :canceled } else { :recalled }
   }
 
-  Log.line("job {job}: queued again, not started on {cutter.name}: {reason}")
-  outcome
+  :queued
 }
 
 fn hold(spool: Spool, job: Name, reason: Str) -> Outcome {

@@ -1,5 +1,5 @@
-// What a job's note tells an operator.
-import server/scenarios { wait }
+// What a job's note and the log tell an operator.
+import server/scenarios { run_command, wait }
 import ./factory { north, start_worker, status_of, with_jobs }
 import ./fake_tables { Factory, Floor, Step }
 
@@ -28,5 +28,23 @@ test "a job keeps its note while it's sent again, and loses it once it's cutting
     expect status_of("coat") == "cutting north"
     wait(5s)
     expect status_of("coat") == "held north hold 1: no DONE coat: {reason}"
+  })
+}
+
+test "the log says why a job wasn't started, and what became of it" {
+  (command, logged) = each(
+    ("rush coat", `queued again, not started on north: "no READY coat: disconnected"`),
+    ("cancel coat", "not started on north, because it was canceled"),
+    ("disable north", "not started on north, because an operator ruled that table out"),
+  )
+
+  with_jobs(["coat"], () => {
+    Factory.plan_delay("north", :ready, 200ms)
+    Factory.plan_trouble("north", :ready, :disconnect)
+    worker = start_worker(north)
+    wait(100ms)
+    expect run_command("spool {command}").exit_code == 0
+    wait(500ms)
+    expect worker.stderr().contains("job coat: {logged}\n")
   })
 }

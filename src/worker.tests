@@ -272,6 +272,22 @@ test "a cut that a crash interrupted can be decided with no worker running" {
   })
 }
 
+test "a job that's canceled as it's sent keeps its table until the sending ends" {
+  step = each(steps_before_start)
+  with_jobs(["coat", "vest"], () => {
+    Factory.plan_delay("north", step, 1500ms)
+    _ = start_worker("{north} --retry-pause 1h")
+    wait(100ms)
+    expect run_command("spool cancel coat").exit_code == 0
+    wait(1s)
+    expect Factory.visits() == 1
+    wait(1s)
+
+    // Instructions are only read after the greeting. If they're gone by then, the table rests.
+    expect started_cuts().join("") == if step is :greeting { "" } else { "vest on north" }
+  })
+}
+
 test "a cancel that races with the start either stops the cut or is refused" {
   with_jobs(["coat"], () => {
     delay = 5ms * each(0..12)
