@@ -107,27 +107,26 @@ fn RunOptions.worker_settings(self) -> worker.Settings {
   }
 }
 
-fn Command.table_names(self) -> List<Name> {
+// The job and the tables that a command names.
+data Names { job: Name? = none, tables: List<Name> = [] }
+
+fn Command.names(self) -> Names {
   match self {
-    :submit(_, _, given) => given.on
-    :route(_, given) => given.on
-    :disable(table_name) | :enable(table_name) => [table_name]
-    :init
-      | :rush(_)
-      | :status(_)
-      | :finish(_, _)
-      | :requeue(_, _)
-      | :cancel(_, _)
-      | :tables
-      | :run(_) => []
+    :submit(job, _, given) => Names { job, tables: given.on }
+    :route(job, given) => Names { job, tables: given.on }
+    :rush(job) | :finish(job, _) | :requeue(job, _) | :cancel(job, _) => Names { job }
+    :status(job) => Names { job }
+    :disable(table_name) | :enable(table_name) => Names { tables: [table_name] }
+    // A worker's tables become the known ones, so there's nothing to check them against.
+    :init | :tables | :run(_) => Names {}
   }
 }
 
 // Returns the tables that the command names, and that the latest worker wasn't given.
-fn unknown_tables(folder: Path, command: Command) -> Set<Name> {
-  named = Set.of(command.table_names())
+fn unknown_tables(spool: Spool, command: Command) -> Set<Name> {
+  named = Set.of(command.names().tables)
   if named.is_empty() { return named }
-  named.difference(Set.of(Spool.open(folder).read().worker_tables))
+  named.difference(Set.of(spool.read().worker_tables))
 }
 
 fn submit(spool: Spool, job: Name, file: Path, given: SubmitOptions) {
@@ -217,25 +216,26 @@ fn run(options: Options) {
   }
 
   folder = options.spool.path()
+  spool = if options.command is :init { Spool.create(folder) } else { Spool.open(folder) }
 
   // This read comes first, so that it can't make a change that has been saved look as if it failed.
-  unknown = unknown_tables(folder, options.command)
+  unknown = unknown_tables(spool, options.command)
   match options.command {
-    :init => Spool.create(folder)
-    :submit(job, file, given) => submit(Spool.open(folder), job, file.path(), given)
-    :route(job, given) => reroute(Spool.open(folder), job, route_to(given.on))
-    :rush(job) => rush(Spool.open(folder), job)
-    :status(job) => print_status(Spool.open(folder), job)
-    :finish(job, given) => decide(Spool.open(folder), job, :finish, given.hold)
-    :requeue(job, given) => decide(Spool.open(folder), job, :requeue, given.hold)
-    :cancel(job, given) => decide(Spool.open(folder), job, :cancel, given.hold)
-    :tables => print_tables(Spool.open(folder))
-    :disable(table_name) => disable(Spool.open(folder), table_name)
-    :enable(table_name) => enable(Spool.open(folder), table_name)
-    :run(given) => worker.run(Spool.open(folder), given.worker_settings())
+    :init => {}
+    :submit(job, file, given) => submit(spool, job, file.path(), given)
+    :route(job, given) => reroute(spool, job, route_to(given.on))
+    :rush(job) => rush(spool, job)
+    :status(job) => print_status(spool, job)
+    :finish(job, given) => decide(spool, job, :finish, given.hold)
+    :requeue(job, given) => decide(spool, job, :requeue, given.hold)
+    :cancel(job, given) => decide(spool, job, :cancel, given.hold)
+    :tables => print_tables(spool)
+    :disable(table_name) => disable(spool, table_name)
+    :enable(table_name) => enable(spool, table_name)
+    :run(given) => worker.run(spool, given.worker_settings())
   } catch Refusal(refusal) {
     // A refusal can tell an operator that their earlier try worked.
-    Spool.open(folder).sync()
+    spool.sync()
     fail refusal
   }
 
@@ -245,7 +245,8 @@ fn run(options: Options) {
 }
 
 fn report_refusal(command: Command, refusal: Refusal) -> u8 {
-  if command is :route(job, _) | :rush(job) | :finish(job, _) | :requeue(job, _) | :cancel(job, _) {
+  // The job's name comes first, except that `submit` and `status` give the reason alone.
+  if command.names().job is some(job) and command is not (:submit(_, _, _) | :status(_)) {
     io.report(1, "spooler: {job}: {status.explain(refusal)}")
   } else {
     io.report(1, "spooler: {status.explain(refusal)}")

@@ -19,7 +19,7 @@ pub type Spool { folder: Path, opened: io.Stat }
 unique type LedgerLock { _held: io.Lock }
 
 // Makes an empty spool, and fails if there's one already.
-pub fn Spool.create(folder: Path) {
+pub fn Spool.create(folder: Path) -> Spool {
   claim before Spool.save(spool, _, _) {
     last io.exists(path) returned false and path == spool.ledger_file()
   }
@@ -36,6 +36,7 @@ pub fn Spool.create(folder: Path) {
 
   io.make_folders(spool.history_folder())
   spool.save(lock, Ledger.new())
+  spool
 }
 
 // A missing ledger is never taken for an empty one, since a mistyped path or a disk that isn't
