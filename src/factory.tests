@@ -1,5 +1,6 @@
 // Helpers for tests that run the real main beside the fake tables.
 import server/scenarios { HostProcess, run_command, start_command, wait, write_file }
+import ./commands { expect_success }
 import ./fake_tables
 import ./main
 
@@ -11,7 +12,7 @@ pub const unplugged = "--table unplugged=127.0.0.1:7009"
 // Runs a scene in which these jobs have been queued.
 pub fn with_jobs(jobs: [Str], scene: fn()) {
   scenarios.run(main.main, autostart: false, beside: fake_tables.serve, () => {
-    expect run_command("spool init").exit_code == 0
+    expect_success("spool init")
     for job in jobs { submit(job) }
     scene()
   })
@@ -22,7 +23,7 @@ pub fn instructions_for(job: Str) -> Text { "{job};".repeat(5000).first_bytes(50
 
 pub fn submit(job: Str, options: Str = "") {
   write_file("{job}.cut", instructions_for(job))
-  expect run_command("spool submit {job} {job}.cut {options}").exit_code == 0
+  expect_success("spool submit {job} {job}.cut {options}")
 }
 
 pub fn start_worker(options: Str) -> HostProcess {

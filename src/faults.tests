@@ -1,6 +1,7 @@
 // The whole program under crashes, power cuts, disk failures and a bad network. The fake tables
 // fail these tests if a job is cut twice, or a table that may be in use is offered another.
 import server/scenarios { run_command, wait }
+import ./commands { expect_success }
 import ./factory {
   command_for, instructions_for, north, south, stage_of, start_worker, status_of, with_jobs,
 }
@@ -18,7 +19,7 @@ fn settle_holds(jobs: [Str]) {
     if status.words().list() is ["held", table_name, ..] {
       Factory.inspect(table_name)
       decision = if was_cut(job) { "finish" } else { "requeue" }
-      expect run_command(command_for(decision, job, status)).exit_code == 0
+      expect_success(command_for(decision, job, status))
     }
   }
 }

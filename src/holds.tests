@@ -1,6 +1,7 @@
 // A decision only ends the hold that its operator saw.
 import unix
 import server/scenarios { HostProcess, power_loss, read_file, run_command, wait }
+import ./commands { expect_success }
 import ./factory { command_for, north, stage_of, start_worker, status_of, with_jobs }
 import ./fake_tables { Factory, Floor, started_cuts }
 import ./ledger { Decision }
@@ -30,7 +31,7 @@ test "a requeue that's given twice doesn't end the next hold too" {
     wait(7s)
     requeue = command_for("requeue", "coat", status_of("coat"))
     lay_out_new_cloth()
-    expect run_command(requeue).exit_code == 0
+    expect_success(requeue)
     wait(7s)
     again = run_command(requeue)
     expect again.exit_code == 1
@@ -47,7 +48,7 @@ test "a kill after two holds leaves hold 3, and finishing that frees the table" 
       Factory.plan_trouble("north", :done, :disconnect)
       wait(7s)
       lay_out_new_cloth()
-      expect run_command("spool requeue coat --hold {number}").exit_code == 0
+      expect_success("spool requeue coat --hold {number}")
     }
 
     wait(1s)
@@ -58,7 +59,7 @@ test "a kill after two holds leaves hold 3, and finishing that frees the table" 
     wait(7s)
     expect status_of("coat") == "held north hold 3: the worker ended during the cut"
 
-    expect run_command("spool finish coat --hold 3").exit_code == 0
+    expect_success("spool finish coat --hold 3")
     wait(1s)
     expect status_of("vest") == "cutting north"
   })
@@ -97,7 +98,7 @@ fn advance(edit worker: HostProcess?, stage: Str, cause: Cause) {
       stop(edit worker, :term)
       lay_out_new_cloth()
       decision = if stage == "queued" { "requeue" } else { "finish" }
-      expect run_command(command_for(decision, "coat", status_of("coat"))).exit_code == 0
+      expect_success(command_for(decision, "coat", status_of("coat")))
     }
   }
 

@@ -3,6 +3,7 @@ import server/scenarios {
   CommandResult, check_all_or_nothing, check_concurrent, power_loss, read_file, run_command,
   set_disk_fault, write_file,
 }
+import ./commands { expect_failure, expect_success, refused }
 
 with scenarios
 
@@ -13,14 +14,10 @@ fn with_spool(scene: fn()) {
   })
 }
 
-fn refused(message: Str) -> CommandResult {
-  CommandResult { exit_code: 1, stderr: "spooler: {message}\n" }
-}
-
 test "jobs are listed in the order that they were submitted" {
   with_spool(() => {
     expect run_command("spool submit skirt a.cut") == CommandResult { stdout: "skirt is queued\n" }
-    expect run_command("spool submit coat a.cut").exit_code == 0
+    expect_success("spool submit coat a.cut")
     expect run_command("spool status").stdout == """
       JOB    STAGE   TABLE  ON  NOTE
       skirt  queued  -      *
@@ -32,7 +29,7 @@ test "jobs are listed in the order that they were submitted" {
 
 test "a second job of the same name is refused, and doesn't replace the first's instructions" {
   with_spool(() => {
-    expect run_command("spool submit coat a.cut").exit_code == 0
+    expect_success("spool submit coat a.cut")
     write_file("a.cut", "X9Y9")
     expect run_command("spool submit coat a.cut") == refused("that job has been submitted already")
     expect read_file("spool/instructions/coat") == "X0Y0"
@@ -53,7 +50,7 @@ test "mistakes on the command line are refused" {
 test "a queued job can be canceled, but not finished or requeued" {
   with_spool(() => {
     expect run_command("spool cancel coat") == refused("coat: there's no such job")
-    expect run_command("spool submit coat a.cut").exit_code == 0
+    expect_success("spool submit coat a.cut")
     expect run_command("spool {each("finish", "requeue")} coat")
       == refused("coat: not possible, because the job is queued")
     expect run_command("spool cancel coat") == CommandResult { stdout: "coat is canceled\n" }
@@ -289,8 +286,8 @@ test "a spool with routes, rushes and a cut that its worker left behind opens as
 test "a closed job leaves the list and gives up its instructions, but can still be looked up" {
   with_spool(() => {
     expect run_command("spool status coat") == refused("there's no such job")
-    expect run_command("spool submit coat a.cut").exit_code == 0
-    expect run_command("spool cancel coat").exit_code == 0
+    expect_success("spool submit coat a.cut")
+    expect_success("spool cancel coat")
     expect run_command("spool status").stdout == "JOB  STAGE  TABLE  ON  NOTE\n"
     expect read_file("spool/instructions/coat") is none
     expect run_command("spool status coat").stdout == """
@@ -305,8 +302,7 @@ test "a damaged ledger is reported, and left as it is" {
   with_spool(() => {
     damaged = each("", `{"jobs":`, "\{}")
     write_file("spool/ledger.json", damaged)
-    result = run_command("spool submit coat a.cut")
-    expect result.exit_code == 1 and result.stderr.contains("is damaged")
+    expect_failure("spool submit coat a.cut", "is damaged")
     expect read_file("spool/ledger.json") == damaged
   })
 }
@@ -355,7 +351,7 @@ test "whatever fails, a job is submitted whole or not at all" {
 
 test "whatever fails, a job moves to the history or stays as it was" {
   with_spool(() => {
-    expect run_command("spool submit coat a.cut").exit_code == 0
+    expect_success("spool submit coat a.cut")
 
     // A closed job's instructions may be left over. The next test covers an open job's.
     check_all_or_nothing(
@@ -391,7 +387,7 @@ test "a job that's said to be submitted already survives a power cut" {
 
 test "if the disk can't sync, a job isn't said to be submitted, and the status has a warning" {
   with_spool(() => {
-    expect run_command("spool submit coat a.cut").exit_code == 0
+    expect_success("spool submit coat a.cut")
     set_disk_fault(:error)
     again = run_command("spool submit coat a.cut")
     expect again.exit_code == 1 and not again.stderr.contains("submitted already")

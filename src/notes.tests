@@ -1,5 +1,6 @@
 // What a job's note and the log tell an operator.
 import server/scenarios { run_command, wait }
+import ./commands { expect_success }
 import ./factory { north, start_worker, status_of, with_jobs }
 import ./fake_tables { Factory, Floor, Step }
 
@@ -43,7 +44,7 @@ test "the log says why a job wasn't started, and what became of it" {
     Factory.plan_trouble("north", :ready, :disconnect)
     worker = start_worker(north)
     wait(100ms)
-    expect run_command("spool {command}").exit_code == 0
+    expect_success("spool {command}")
     wait(500ms)
     expect worker.stderr().contains("job coat: {logged}\n")
   })

@@ -1,5 +1,6 @@
 // Which table a job takes once an outage is over.
 import server/scenarios { run_command, start_command, wait, wait_for }
+import ./commands { expect_success }
 import ./factory { east, north, south, start_worker, status_of, submit, with_jobs }
 import ./fake_tables { Factory, Floor, Step, started_cuts }
 
@@ -11,7 +12,7 @@ test "a table that missed 50 connections gets a job after one try on each of the
     submit("vest", "--on south")
     _ = start_command("spool run {south} {north} {east} --retry-pause 10ms --reply-timeout 1s")
     wait_for(1m, () => Factory.visits() == 50)
-    expect run_command("spool cancel vest").exit_code == 0
+    expect_success("spool cancel vest")
     wait(1s)
 
     step = each(Step.accept, Step.greeting)
@@ -48,7 +49,7 @@ test "a table has recovered once it gives its name, even if that job is then rou
     Factory.plan_trouble("north", step, :stall)
     _ = start_worker("{north} {south}")
     wait(2s)
-    expect run_command("spool route cuff --on west").exit_code == 0
+    expect_success("spool route cuff --on west")
     wait(1s)
     submit("coat")
     wait(1s)

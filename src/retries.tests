@@ -1,5 +1,6 @@
 // The order in which a table is offered jobs, when it refuses some of them.
 import server/scenarios { power_loss, run_command, wait, wait_for }
+import ./commands { expect_success }
 import ./factory { north, start_worker, submit, with_jobs }
 import ./fake_tables { Factory, Floor, cut_time }
 
@@ -38,7 +39,7 @@ test "a canceled job's turn goes to the next, and a turn that ends in a cut earn
     Factory.plan_trouble("north", :accept, :refuse)  // This one befalls bad2.
     _ = start_worker(north)
     expect offers_until_cut(1) == "bad1 bad2 bad3 good1"
-    expect run_command("spool cancel bad1").exit_code == 0
+    expect_success("spool cancel bad1")
     expect offers_until_cut(4) == "bad1 bad2 bad3 good1 bad2 bad3 good2 bad3 good3"
   })
 }
@@ -101,7 +102,7 @@ test "each rush in a pause counts toward an overdue job, unless it's refused" {
     _ = start_worker("{north} --retry-pause 20s")
     wait(100ms)
     rushes = each(99, 100)
-    for _ in 0..rushes { expect run_command("spool rush vest").exit_code == 0 }
+    for _ in 0..rushes { expect_success("spool rush vest") }
     for command in ["rush belt", "submit vest vest.cut --rush"] {
       expect run_command("spool {command}").exit_code == 1
     }
@@ -119,7 +120,7 @@ test "a failed job is tried again, even if one that's always refused is rushed a
     _ = start_worker(north)
     for number in 1..=100 {
       wait_for(1m, () => Factory.offers().size == number + 1)
-      expect run_command("spool rush bad").exit_code == 0
+      expect_success("spool rush bad")
     }
 
     expect offers_until_cut(1) == "coat {"bad ".repeat(100)}coat"

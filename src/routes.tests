@@ -1,6 +1,7 @@
 // A job only goes to the tables that may cut it.
 import sim
 import server/scenarios { CommandResult, power_loss, run_command, start_command, wait }
+import ./commands { expect_success, refused }
 import ./factory {
   north, route_of, south, stage_of, start_worker, status_of, submit, unplugged, with_jobs,
 }
@@ -44,7 +45,7 @@ test "a job keeps its tables through a retry, a power cut, a requeue and its end
     _ = start_worker("{north} {south}")
     Factory.inspect("south")
     Factory.allow_another_cut("coat")
-    expect run_command("spool requeue coat --hold 1").exit_code == 0
+    expect_success("spool requeue coat --hold 1")
     wait(7s)
     expect Factory.offers() == ["coat on south", "coat on south", "coat on south"]
     expect status_of("coat") == "finished - cut on south" and route_of("coat") == "south"
@@ -86,7 +87,7 @@ test "a job that's routed away as it's sent is cut elsewhere, whatever the first
 
     _ = start_worker("{north} {south} --retry-pause 1h")
     wait(50ms)
-    expect run_command("spool route coat --on south").exit_code == 0
+    expect_success("spool route coat --on south")
     wait(3s)
     expect status_of("coat") == "cutting south" and started_cuts() == ["coat on south"]
   })
@@ -99,9 +100,9 @@ test "a job that's routed away keeps its place, and the table's trouble with it 
     Factory.plan_trouble("north", step, each(:refuse, :disconnect, :stall))
     _ = start_worker("{north} --retry-pause 1h")
     wait(100ms)
-    expect run_command("spool route coat --on south").exit_code == 0
+    expect_success("spool route coat --on south")
     expect status_of("coat") == "queued - not started on north: it was routed elsewhere"
-    expect run_command("spool route coat --any").exit_code == 0
+    expect_success("spool route coat --any")
     wait(3s)
     expect started_cuts() == ["coat on north"]
   })
@@ -114,7 +115,7 @@ test "a table that stalls on a job that's routed away gets its next job within a
     _ = start_command("spool run {north} {south} --reply-timeout 1h --retry-pause 1h")
     wait(each(100ms, 600ms, 5s))
     next_table = each("south", "west")
-    expect run_command("spool route coat --on {next_table}").exit_code == 0
+    expect_success("spool route coat --on {next_table}")
     wait(1s)
     expect status_of("vest") == "cutting north"
     expect stage_of("coat") == if next_table == "south" { "cutting" } else { "queued" }
@@ -127,7 +128,7 @@ test "a route that keeps the table that a job is being sent to doesn't disturb i
     Factory.plan_delay("north", :ready, 1500ms)
     _ = start_worker("{north} {south}")
     wait(100ms)
-    expect run_command("spool route coat {each("--on north --on south", "--any")}").exit_code == 0
+    expect_success("spool route coat {each("--on north --on south", "--any")}")
     wait(2s)
     expect Factory.visits() == 1 and started_cuts() == ["coat on north"]
   })
@@ -138,14 +139,12 @@ test "a job that's cutting, closed or unknown can't be routed" {
     _ = start_worker("{north} {south}")
     for stage in ["cutting", "finished"] {
       wait(3s)
-      refusal = "spooler: coat: not possible, because the job is {stage}\n"
       expect run_command("spool route coat --on south")
-        == CommandResult { exit_code: 1, stderr: refusal }
+        == refused("coat: not possible, because the job is {stage}")
     }
 
     expect status_of("coat") == "finished - cut on north" and route_of("coat") == "*"
-    expect run_command("spool route cape --any")
-      == CommandResult { exit_code: 1, stderr: "spooler: cape: there's no such job\n" }
+    expect run_command("spool route cape --any") == refused("cape: there's no such job")
   })
 }
 
@@ -154,14 +153,14 @@ test "a held job that's routed stays held where it is, until it's requeued" {
     Factory.plan_trouble("north", :done, :disconnect)
     _ = start_worker("{north} {south}")
     wait(7s)
-    expect run_command("spool route coat --on south").exit_code == 0
-    expect run_command("spool enable north").exit_code == 0
+    expect_success("spool route coat --on south")
+    expect_success("spool enable north")
     wait(7s)
     expect status_of("coat") == "held north hold 1: no DONE coat: disconnected"
     expect Factory.visits() == 1
 
     Factory.allow_another_cut("coat")
-    expect run_command("spool requeue coat --hold 1").exit_code == 0
+    expect_success("spool requeue coat --hold 1")
     wait(1s)
     expect started_cuts() == ["coat on north", "coat on south"]
   })

@@ -1,6 +1,7 @@
 // Moving a job to the front of the queue.
 import sim
 import server/scenarios { CommandResult, power_loss, run_command, wait, wait_for }
+import ./commands { expect_success, refused }
 import ./factory { listed_jobs, north, south, stage_of, start_worker, status_of, submit, with_jobs }
 import ./fake_tables { Factory, Floor, Trouble, started_cuts, steps_before_start }
 
@@ -8,11 +9,6 @@ with scenarios, Factory = Floor.new()
 
 fn rush(job: Str) {
   expect run_command("spool rush {job}") == CommandResult { stdout: "{job} is rushed\n" }
-}
-
-fn expect_refusal(job: Str, reason: Str) {
-  expect run_command("spool rush {job}")
-    == CommandResult { exit_code: 1, stderr: "spooler: {job}: {reason}\n" }
 }
 
 test "the job that was rushed last is first, and the others keep their order" {
@@ -31,15 +27,18 @@ test "a job that's cutting, closed or unknown can't be rushed, and nothing moves
   with_jobs([], () => {
     submit("tent", "--on west")
     for job in ["coat", "vest"] { submit(job) }
-    expect run_command("spool cancel vest").exit_code == 0
+    expect_success("spool cancel vest")
     _ = start_worker(north)
     wait(1s)
-    expect_refusal("coat", "not possible, because the job is cutting")
-    expect_refusal("vest", "not possible, because the job is canceled")
-    expect_refusal("belt", "there's no such job")
+    expect run_command("spool rush coat")
+      == refused("coat: not possible, because the job is cutting")
+    expect run_command("spool rush vest")
+      == refused("vest: not possible, because the job is canceled")
+    expect run_command("spool rush belt") == refused("belt: there's no such job")
     expect listed_jobs() == "tent coat"
     wait(6s)
-    expect_refusal("coat", "not possible, because the job is finished")
+    expect run_command("spool rush coat")
+      == refused("coat: not possible, because the job is finished")
   })
 }
 
@@ -63,15 +62,13 @@ test "a job that's rushed as it's sent has its new place when it's queued again"
     Factory.plan_trouble("north", :ready, :stall)
     _ = start_worker(north)
     wait(100ms)
-    expect run_command("spool route tent --any").exit_code == 0
+    expect_success("spool route tent --any")
     rush("coat")
     if each(true, false) {
       power_loss()
       _ = start_worker(north)
     } else {
-      for command in ["disable", "enable"] {
-        expect run_command("spool {command} north").exit_code == 0
-      }
+      for command in ["disable", "enable"] { expect_success("spool {command} north") }
     }
 
     wait(2s)
@@ -157,7 +154,8 @@ test "a running worker cuts rushed jobs next, once the cut that's running has en
   with_jobs(["coat", "vest", "cuff"], () => {
     _ = start_worker(north)
     wait(1s)
-    expect_refusal("coat", "not possible, because the job is cutting")
+    expect run_command("spool rush coat")
+      == refused("coat: not possible, because the job is cutting")
     rush("cuff")
     submit("hood", "--rush")
     wait(21s)
@@ -169,11 +167,11 @@ test "a running worker cuts rushed jobs next, once the cut that's running has en
 test "a rushed job waits for its own table, and holds up no other" {
   with_jobs(["coat", "vest"], () => {
     submit("hood", "--rush --on south")
-    expect run_command("spool disable south").exit_code == 0
+    expect_success("spool disable south")
     _ = start_worker("{north} {south}")
     wait(12s)
     expect Factory.offers() == ["coat on north", "vest on north"]
-    expect run_command("spool enable south").exit_code == 0
+    expect_success("spool enable south")
     wait(6s)
     expect status_of("hood") == "finished - cut on south"
   })
@@ -196,7 +194,7 @@ test "a held job that's rushed stays held, and is first once it's requeued" {
 
     Factory.inspect("north")
     Factory.allow_another_cut("coat")
-    expect run_command("spool requeue coat --hold 1").exit_code == 0
+    expect_success("spool requeue coat --hold 1")
     wait(7s)
     expect started_cuts()[1..] == ["coat on north", "vest on north"]
   })
@@ -233,27 +231,25 @@ test "a rush that races with the worker's saves isn't lost, and doesn't undo the
 test "one rush, after 100 older jobs, sends no retries ahead of the rushed job" {
   set_time_limit(120s)
   older = List.filled_by(110, at => "a{at + 1}")
-  refused = List.filled_by(40, at => "b{at + 1}")
+  retried = List.filled_by(40, at => "b{at + 1}")
   with_jobs([], () => {
     for job in older { submit(job, "--on north") }
-    for job in refused {
+    for job in retried {
       submit(job, "--on south")
       Factory.plan_trouble("south", :accept, :refuse)
     }
 
-    expect run_command("spool disable north").exit_code == 0
+    expect_success("spool disable north")
     _ = start_worker("{north} {south} --retry-pause 10ms")
     wait_for(1m, () => Factory.offers().size == 40)
-    expect run_command("spool disable south").exit_code == 0
-    for job in refused {
-      expect run_command("spool route {job} --on north").exit_code == 0
-    }
+    expect_success("spool disable south")
+    for job in retried { expect_success("spool route {job} --on north") }
 
-    expect run_command("spool enable north").exit_code == 0
+    expect_success("spool enable north")
 
     wait_for(10m, () => Factory.cuts().size == 101)
     submit("recut", "--rush")
     wait_for(10m, () => Factory.cuts().size == 151)
-    expect Factory.cuts()[101..].map(cut => cut.job) == ["recut"] + older[101..] + refused
+    expect Factory.cuts()[101..].map(cut => cut.job) == ["recut"] + older[101..] + retried
   })
 }

@@ -1,6 +1,7 @@
 // Taking a table out of service, putting it back, and seeing the tables.
 import sim
 import server/scenarios { CommandResult, power_loss, run_command, start_command, wait }
+import ./commands { expect_success }
 import ./factory { north, south, stage_of, start_worker, status_of, submit, unplugged, with_jobs }
 import ./fake_tables { Factory, Floor, started_cuts, steps_before_start }
 import ./ledger { Decision }
@@ -42,7 +43,7 @@ test "a table stays disabled through a decision and a restart, and its jobs wait
     Factory.inspect("north")
     Factory.allow_another_cut("coat")
     decision = each(Decision.all)
-    expect run_command("spool {decision.name} coat --hold 1").exit_code == 0
+    expect_success("spool {decision.name} coat --hold 1")
     wait(3s)
     if each(true, false) { worker.signal(:kill) } else { power_loss() }
     wait(1s)
@@ -139,12 +140,12 @@ test "the list has each table that's disabled, given to the worker, or used or n
     wait(1s)
     power_loss()
     Factory.plan_trouble("south", :ready, :stall)
-    expect run_command("spool route vest --on south --on west").exit_code == 0
+    expect_success("spool route vest --on south --on west")
     submit("hood", "--on east --on south")
     submit("cuff", "--on east")
     submit("cape", "--on attic")
     for command in ["cancel cape", "disable Z1", "enable cellar", "disable unplugged"] {
-      expect run_command("spool {command}").exit_code == 0
+      expect_success("spool {command}")
     }
 
     _ = start_worker("{unplugged} {south}")
@@ -167,7 +168,7 @@ test "the latest worker's tables outlast it, and a worker that's refused doesn't
     worker = start_worker("{north} {south}")
     wait(1s)
     expect run_command("spool run {unplugged}").exit_code == 1
-    expect run_command("spool disable north").exit_code == 0
+    expect_success("spool disable north")
     expect run_command("spool tables").stdout.contains("north  disabled  cutting  coat  0")
     wait(6s)
     if each(true, false) { worker.signal(:term) } else { power_loss() }

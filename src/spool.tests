@@ -3,6 +3,7 @@ import server/scenarios {
   check_all_or_nothing, main_host, power_loss, read_file, remove_file, run_command, wait,
   write_file,
 }
+import ./commands { expect_failure, expect_success }
 import ./factory { instructions_for, north, stage_of, start_worker, status_of, with_jobs }
 import ./fake_tables { Factory, Floor, started_cuts }
 
@@ -18,14 +19,9 @@ fn with_finished_coat(scene: fn()) {
   })
 }
 
-fn expect_failure(command: Str, reason: Str) {
-  result = run_command("spool {command}")
-  expect result.exit_code == 1 and result.stderr.contains(reason)
-}
-
 fn expect_no_second_cut(reason: Str) {
   for command in ["submit coat coat.cut", "status coat", "requeue coat"] {
-    expect_failure(command, reason)
+    expect_failure("spool {command}", reason)
   }
 
   wait(7s)
@@ -52,7 +48,7 @@ test "a history that's gone isn't taken for an empty one, and init doesn't repla
       io.remove_tree("spool/history") catch e { panic("the history can be removed: {e}") }
     })
 
-    expect_failure("init", "is a spool already")
+    expect_failure("spool init", "is a spool already")
     expect_no_second_cut("history is missing")
   })
 }
@@ -72,9 +68,9 @@ fn with_held_coat(scene: fn()) {
 test "a ledger that's gone isn't taken for an empty one, and init doesn't forget its holds" {
   with_held_coat(() => {
     remove_file("spool/ledger.json")
-    expect_failure("init", "has lost its ledger")
+    expect_failure("spool init", "has lost its ledger")
     for command in ["status", "submit coat coat.cut", "run {north}"] {
-      expect_failure(command, "isn't a spool")
+      expect_failure("spool {command}", "isn't a spool")
     }
   })
 }
@@ -126,7 +122,7 @@ const table_changes: List<Text> = ["route coat --on south", "disable north", "en
 test "whatever fails, a route or a table's service changes whole or not at all" {
   command = each(table_changes)
   with_held_coat(() => {
-    expect run_command("spool disable south").exit_code == 0
+    expect_success("spool disable south")
     check_all_or_nothing("spool {command}", reads: ["spool status", "spool tables"])
   })
 }
@@ -134,7 +130,7 @@ test "whatever fails, a route or a table's service changes whole or not at all" 
 test "whatever befell a route or a table's service, a power cut doesn't take back the list" {
   command = each(table_changes)
   with_held_coat(() => {
-    expect run_command("spool disable south").exit_code == 0
+    expect_success("spool disable south")
     simulate(() => { _ = run_command("spool {command}") })
     answer = run_command("spool tables")
     power_loss()
@@ -147,7 +143,7 @@ test "a held job whose stage is garbled isn't taken for a queued one" {
   with_held_coat(() => {
     saved = read_file("spool/ledger.json") else panic("there's a ledger")
     write_file("spool/ledger.json", saved.replace(each("stage", "held"), "stagd"))
-    for command in ["status", "run {north}"] { expect_failure(command, "is damaged") }
+    for command in ["status", "run {north}"] { expect_failure("spool {command}", "is damaged") }
   })
 }
 
@@ -155,7 +151,7 @@ test "a held job whose stage is missing isn't taken for a queued one" {
   with_held_coat(() => {
     saved = read_file("spool/ledger.json") else panic("there's a ledger")
     write_file("spool/ledger.json", saved.replace(`"stage":{"held":"north"},`, ""))
-    for command in ["status", "run {north}"] { expect_failure(command, "is damaged") }
+    for command in ["status", "run {north}"] { expect_failure("spool {command}", "is damaged") }
   })
 }
 
@@ -192,7 +188,7 @@ test "whichever entries a job's record has lost, it's damaged or keeps its stage
     if kept.has(entries[0]) and kept.has(entries[1]) {
       expect stage_of("coat") == stage
     } else {
-      expect_failure("status coat", "is damaged")
+      expect_failure("spool status coat", "is damaged")
     }
   })
 }

@@ -1,6 +1,7 @@
 // Generated stories in which operators, failing tables and restarts take turns. The fake tables
 // fail one if cloth would be ruined, and a Story checks what the operators are told.
 import server/scenarios { CommandResult, HostProcess, power_loss, run_command, wait, write_file }
+import ./commands { expect_success }
 import ./factory {
   command_for, instructions_for, listed_jobs, north, route_of, south, start_worker, status_of,
   with_jobs,
@@ -151,7 +152,7 @@ fn Story.disable(edit self, table_name: Str) {
 }
 
 fn Story.enable(edit self, table_name: Str) {
-  expect run_command("spool enable {table_name}").exit_code == 0
+  expect_success("spool enable {table_name}")
   @disabled.swap_remove(table_name)
 }
 

@@ -2,6 +2,7 @@ import tasks
 import server/scenarios {
   CommandResult, power_loss, run_command, set_disk_fault, start_command, wait, write_file,
 }
+import ./commands { expect_success, refused }
 import ./factory {
   instructions_for, north, south, stage_of, start_worker, status_of, submit, unplugged, with_jobs,
 }
@@ -219,8 +220,7 @@ test "a second worker is refused, and doesn't disturb the first" {
   with_jobs(["coat"], () => {
     _ = start_worker(north)
     wait(1s)
-    expect run_command("spool run {south}")
-      == CommandResult { exit_code: 1, stderr: "spooler: another worker is using this spool\n" }
+    expect run_command("spool run {south}") == refused("another worker is using this spool")
     wait(6s)
     expect stage_of("coat") == "finished"
   })
@@ -263,12 +263,11 @@ test "a cut that a crash interrupted can be decided with no worker running" {
   with_jobs(["coat"], () => {
     _ = start_worker(north)
     wait(1s)
-    expect run_command(
-      "spool {each("finish", "requeue", "cancel")} coat {each("", "--hold 1")}"
-    ).stderr == "spooler: coat: not possible, because the job is cutting\n"
+    decision = "spool {each("finish", "requeue", "cancel")} coat {each("", "--hold 1")}"
+    expect run_command(decision) == refused("coat: not possible, because the job is cutting")
     power_loss()
-    expect run_command("spool finish coat --hold 1").exit_code == 0
-      and stage_of("coat") == "finished"
+    expect_success("spool finish coat --hold 1")
+    expect stage_of("coat") == "finished"
   })
 }
 
@@ -278,7 +277,7 @@ test "a job that's canceled as it's sent keeps its table until the sending ends"
     Factory.plan_delay("north", step, 1500ms)
     _ = start_worker("{north} --retry-pause 1h")
     wait(100ms)
-    expect run_command("spool cancel coat").exit_code == 0
+    expect_success("spool cancel coat")
     wait(1s)
     expect Factory.visits() == 1
     wait(1s)
