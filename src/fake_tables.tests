@@ -107,6 +107,12 @@ pub fn Floor.begin_cut(edit self, take cut: Cut) {
 
 pub fn Floor.end_cut(edit self, table_name: Str) { @occupied.swap_remove(table_name) }
 
+// An operator does this before they requeue a held job.
+pub fn lay_out_new_cloth(job: Str, table_name: Str) {
+  Factory.inspect(table_name)
+  Factory.allow_another_cut(job)
+}
+
 // Returns the cuts that have begun, such as "coat on north".
 pub fn started_cuts() -> List<Text> { Factory.cuts().map(cut => "{cut.job} on {cut.table_name}") }
 

@@ -1,16 +1,104 @@
-// A decision only ends the hold that its operator saw.
+// What an operator's decisions do, and that each only ends the hold that its operator saw.
+import tasks
 import unix
-import server/scenarios { HostProcess, power_loss, read_file, run_command, wait }
-import ./commands { expect_success }
+import server/scenarios { CommandResult, HostProcess, power_loss, read_file, run_command, wait }
+import ./commands { expect_success, refused }
 import ./factory { command_for, north, stage_of, start_worker, status_of, with_jobs }
-import ./fake_tables { Factory, Floor, started_cuts }
+import ./fake_tables { Factory, Floor, lay_out_new_cloth, started_cuts, steps_before_start }
 import ./ledger { Decision }
 
 with scenarios, Factory = Floor.new()
 
-fn lay_out_new_cloth() {
-  Factory.inspect("north")
-  Factory.allow_another_cut("coat")
+// Leaves the coat held on north, which has been inspected, and the worker running.
+fn with_skirt_behind_held_coat(scene: fn()) {
+  with_jobs(["coat", "skirt"], () => {
+    Factory.plan_trouble("north", :done, :disconnect)
+    _ = start_worker(north)
+    wait(7s)
+    expect stage_of("coat") == "held"
+    Factory.inspect("north")
+    scene()
+  })
+}
+
+test "finishing or canceling a held job frees its table, and doesn't cut it again" {
+  (command, stage) = each(("finish", "finished"), ("cancel", "canceled"))
+  with_skirt_behind_held_coat(() => {
+    expect run_command("spool {command} coat --hold 1")
+      == CommandResult { stdout: "coat is {stage}\n" }
+    wait(12s)
+    expect status_of("coat") == "{stage} - {stage} by an operator"
+    expect started_cuts() == ["coat on north", "skirt on north"]
+  })
+}
+
+test "a requeued job is cut once more, in its old place in the queue" {
+  with_skirt_behind_held_coat(() => {
+    Factory.allow_another_cut("coat")
+    expect run_command("spool requeue coat --hold 1")
+      == CommandResult { stdout: "coat is requeued\n" }
+    wait(20s)
+    expect started_cuts() == ["coat on north", "coat on north", "skirt on north"]
+  })
+}
+
+test "a cut that a crash interrupted can be decided with no worker running" {
+  with_jobs(["coat"], () => {
+    _ = start_worker(north)
+    wait(1s)
+    decision = "spool {each("finish", "requeue", "cancel")} coat {each("", "--hold 1")}"
+    expect run_command(decision) == refused("coat: not possible, because the job is cutting")
+    power_loss()
+    expect_success("spool finish coat --hold 1")
+    expect stage_of("coat") == "finished"
+  })
+}
+
+test "a job that's canceled as it's sent keeps its table until the sending ends" {
+  step = each(steps_before_start)
+  with_jobs(["coat", "vest"], () => {
+    Factory.plan_delay("north", step, 1500ms)
+    _ = start_worker("{north} --retry-pause 1h")
+    wait(100ms)
+    expect_success("spool cancel coat")
+    wait(1s)
+    expect Factory.visits() == 1
+    wait(1s)
+
+    // Instructions are only read after the greeting. If they're gone by then, the table rests.
+    expect started_cuts().join("") == if step is :greeting { "" } else { "vest on north" }
+  })
+}
+
+test "a cancel that races with the start either stops the cut or is refused" {
+  with_jobs(["coat"], () => {
+    delay = 5ms * each(0..12)
+    canceled = simulate(only: [], () => {
+      _ = start_worker(north)
+      wait(delay)
+      run_command("spool cancel coat").exit_code == 0
+    })
+
+    wait(7s)
+    expect started_cuts().is_empty() == canceled
+    expect stage_of("coat") == if canceled { "canceled" } else { "finished" }
+  })
+}
+
+test "of two operators who decide one hold at once, only one succeeds" {
+  with_skirt_behind_held_coat(() => {
+    (finish, requeue) = simulate(only: [], () => {
+      Factory.allow_another_cut("coat")
+      tasks.all(
+        () => run_command("spool finish coat --hold 1"),
+        () => run_command("spool requeue coat --hold 1"),
+      )
+    })
+
+    expect finish.exit_code + requeue.exit_code == 1
+    wait(12s)
+    expect Factory.cuts().count(cut => cut.job == "coat") == 1 + finish.exit_code
+  })
 }
 
 test "a cancel that was meant for a queued job doesn't free the table that it's now held on" {
@@ -30,7 +118,7 @@ test "a requeue that's given twice doesn't end the next hold too" {
     _ = start_worker(north)
     wait(7s)
     requeue = command_for("requeue", "coat", status_of("coat"))
-    lay_out_new_cloth()
+    lay_out_new_cloth("coat", "north")
     expect_success(requeue)
     wait(7s)
     again = run_command(requeue)
@@ -47,7 +135,7 @@ test "a kill after two holds leaves hold 3, and finishing that frees the table" 
     for number in 1..=2 {
       Factory.plan_trouble("north", :done, :disconnect)
       wait(7s)
-      lay_out_new_cloth()
+      lay_out_new_cloth("coat", "north")
       expect_success("spool requeue coat --hold {number}")
     }
 
@@ -96,7 +184,7 @@ fn advance(edit worker: HostProcess?, stage: Str, cause: Cause) {
     }
     else => {
       stop(edit worker, :term)
-      lay_out_new_cloth()
+      lay_out_new_cloth("coat", "north")
       decision = if stage == "queued" { "requeue" } else { "finish" }
       expect_success(command_for(decision, "coat", status_of("coat")))
     }

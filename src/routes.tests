@@ -5,7 +5,7 @@ import ./commands { expect_success, refused }
 import ./factory {
   north, route_of, south, stage_of, start_worker, status_of, submit, unplugged, with_jobs,
 }
-import ./fake_tables { Factory, Floor, started_cuts, steps_before_start }
+import ./fake_tables { Factory, Floor, lay_out_new_cloth, started_cuts, steps_before_start }
 
 with scenarios, Factory = Floor.new()
 
@@ -43,8 +43,7 @@ test "a job keeps its tables through a retry, a power cut, a requeue and its end
     wait(3s)
     power_loss()
     _ = start_worker("{north} {south}")
-    Factory.inspect("south")
-    Factory.allow_another_cut("coat")
+    lay_out_new_cloth("coat", "south")
     expect_success("spool requeue coat --hold 1")
     wait(7s)
     expect Factory.offers() == ["coat on south", "coat on south", "coat on south"]

@@ -3,7 +3,9 @@ import sim
 import server/scenarios { CommandResult, power_loss, run_command, wait, wait_for }
 import ./commands { expect_success, refused }
 import ./factory { listed_jobs, north, south, stage_of, start_worker, status_of, submit, with_jobs }
-import ./fake_tables { Factory, Floor, Trouble, started_cuts, steps_before_start }
+import ./fake_tables {
+  Factory, Floor, Trouble, lay_out_new_cloth, started_cuts, steps_before_start,
+}
 
 with scenarios, Factory = Floor.new()
 
@@ -192,8 +194,7 @@ test "a held job that's rushed stays held, and is first once it's requeued" {
     expect status_of("coat") == "held north hold 1: no DONE coat: disconnected"
     expect Factory.visits() == 1
 
-    Factory.inspect("north")
-    Factory.allow_another_cut("coat")
+    lay_out_new_cloth("coat", "north")
     expect_success("spool requeue coat --hold 1")
     wait(7s)
     expect started_cuts()[1..] == ["coat on north", "vest on north"]

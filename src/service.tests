@@ -3,7 +3,7 @@ import sim
 import server/scenarios { CommandResult, power_loss, run_command, start_command, wait }
 import ./commands { expect_success }
 import ./factory { north, south, stage_of, start_worker, status_of, submit, unplugged, with_jobs }
-import ./fake_tables { Factory, Floor, started_cuts, steps_before_start }
+import ./fake_tables { Factory, Floor, lay_out_new_cloth, started_cuts, steps_before_start }
 import ./ledger { Decision }
 
 with scenarios, Factory = Floor.new()
@@ -40,8 +40,7 @@ test "a table stays disabled through a decision and a restart, and its jobs wait
     expect stage_of("coat") == "held" and status_of("cuff") == "finished - cut on south"
 
     disable_north()
-    Factory.inspect("north")
-    Factory.allow_another_cut("coat")
+    lay_out_new_cloth("coat", "north")
     decision = each(Decision.all)
     expect_success("spool {decision.name} coat --hold 1")
     wait(3s)

@@ -53,8 +53,8 @@ test "a history that's gone isn't taken for an empty one, and init doesn't repla
   })
 }
 
-// Leaves the coat held on north, with no worker running.
-fn with_held_coat(scene: fn()) {
+// The coat is held on north.
+fn with_held_coat_and_no_worker(scene: fn()) {
   with_jobs(["coat"], () => {
     Factory.plan_trouble("north", :done, :disconnect)
     worker = start_worker(north)
@@ -66,7 +66,7 @@ fn with_held_coat(scene: fn()) {
 }
 
 test "a ledger that's gone isn't taken for an empty one, and init doesn't forget its holds" {
-  with_held_coat(() => {
+  with_held_coat_and_no_worker(() => {
     remove_file("spool/ledger.json")
     expect_failure("spool init", "has lost its ledger")
     for command in ["status", "submit coat coat.cut", "run {north}"] {
@@ -76,7 +76,7 @@ test "a ledger that's gone isn't taken for an empty one, and init doesn't forget
 }
 
 test "whatever fails, a hold is decided or stays as it was" {
-  with_held_coat(() => {
+  with_held_coat_and_no_worker(() => {
     // A finished job's instructions may be left over.
     decision = each("finish", "requeue")
     left_over: List<Text> = if decision == "finish" { ["spool/instructions/coat"] } else { [] }
@@ -98,7 +98,7 @@ const changes: List<(Text, Text, Text)> = [
 
 test "whatever befell a change, it survives a power cut once it has been repeated" {
   (command, job, stage) = each(changes)
-  with_held_coat(() => {
+  with_held_coat_and_no_worker(() => {
     simulate(() => { _ = run_command("spool {command}") })
     _ = run_command("spool {command}")
     power_loss()
@@ -109,7 +109,7 @@ test "whatever befell a change, it survives a power cut once it has been repeate
 test "whatever befell a change, a power cut doesn't take back what the status then says" {
   (command, job, _) = each(changes)
   question = each("spool status", "spool status {job}")
-  with_held_coat(() => {
+  with_held_coat_and_no_worker(() => {
     simulate(() => { _ = run_command("spool {command}") })
     answer = run_command(question)
     power_loss()
@@ -121,7 +121,7 @@ const table_changes: List<Text> = ["route coat --on south", "disable north", "en
 
 test "whatever fails, a route or a table's service changes whole or not at all" {
   command = each(table_changes)
-  with_held_coat(() => {
+  with_held_coat_and_no_worker(() => {
     expect_success("spool disable south")
     check_all_or_nothing("spool {command}", reads: ["spool status", "spool tables"])
   })
@@ -129,7 +129,7 @@ test "whatever fails, a route or a table's service changes whole or not at all" 
 
 test "whatever befell a route or a table's service, a power cut doesn't take back the list" {
   command = each(table_changes)
-  with_held_coat(() => {
+  with_held_coat_and_no_worker(() => {
     expect_success("spool disable south")
     simulate(() => { _ = run_command("spool {command}") })
     answer = run_command("spool tables")
@@ -140,7 +140,7 @@ test "whatever befell a route or a table's service, a power cut doesn't take bac
 }
 
 test "a held job whose stage is garbled isn't taken for a queued one" {
-  with_held_coat(() => {
+  with_held_coat_and_no_worker(() => {
     saved = read_file("spool/ledger.json") else panic("there's a ledger")
     write_file("spool/ledger.json", saved.replace(each("stage", "held"), "stagd"))
     for command in ["status", "run {north}"] { expect_failure("spool {command}", "is damaged") }
@@ -148,7 +148,7 @@ test "a held job whose stage is garbled isn't taken for a queued one" {
 }
 
 test "a held job whose stage is missing isn't taken for a queued one" {
-  with_held_coat(() => {
+  with_held_coat_and_no_worker(() => {
     saved = read_file("spool/ledger.json") else panic("there's a ledger")
     write_file("spool/ledger.json", saved.replace(`"stage":{"held":"north"},`, ""))
     for command in ["status", "run {north}"] { expect_failure("spool {command}", "is damaged") }
@@ -200,6 +200,15 @@ test "a worker that can't read the ledger fails, and leaves it as it is" {
     write_file("spool/ledger.json", "")
     expect worker.wait_for_exit(1s) == 1 and worker.stderr().contains("is damaged")
     expect read_file("spool/ledger.json") == ""
+  })
+}
+
+test "instructions that were damaged in the spool aren't cut" {
+  with_jobs(["coat", "skirt"], () => {
+    write_file("spool/instructions/coat", instructions_for("goat"))
+    _ = start_worker(north)
+    wait(12s)
+    expect started_cuts() == ["skirt on north"] and status_of("coat").contains("they've changed")
   })
 }
 

@@ -1,8 +1,6 @@
-import tasks
-import server/scenarios {
-  CommandResult, power_loss, run_command, set_disk_fault, start_command, wait, write_file,
-}
-import ./commands { expect_success, refused }
+// How the worker feeds the tables, and what it does when they or it fail.
+import server/scenarios { power_loss, run_command, set_disk_fault, start_command, wait }
+import ./commands { refused }
 import ./factory {
   instructions_for, north, south, stage_of, start_worker, status_of, submit, unplugged, with_jobs,
 }
@@ -140,15 +138,6 @@ test "a table that didn't answer still gets the oldest job" {
   })
 }
 
-test "instructions that were damaged in the spool aren't cut" {
-  with_jobs(["coat", "skirt"], () => {
-    write_file("spool/instructions/coat", instructions_for("goat"))
-    _ = start_worker(north)
-    wait(12s)
-    expect started_cuts() == ["skirt on north"] and status_of("coat").contains("they've changed")
-  })
-}
-
 test "any trouble after the start holds the job and its table, and the other table goes on" {
   with_jobs(["coat", "skirt", "vest"], () => {
     Factory.plan_trouble("north", :done, each(Trouble.all))
@@ -223,97 +212,5 @@ test "a second worker is refused, and doesn't disturb the first" {
     expect run_command("spool run {south}") == refused("another worker is using this spool")
     wait(6s)
     expect stage_of("coat") == "finished"
-  })
-}
-
-// Leaves the coat held on north, with the skirt waiting and the worker running.
-fn with_held_coat(scene: fn()) {
-  with_jobs(["coat", "skirt"], () => {
-    Factory.plan_trouble("north", :done, :disconnect)
-    _ = start_worker(north)
-    wait(7s)
-    expect stage_of("coat") == "held"
-    Factory.inspect("north")
-    scene()
-  })
-}
-
-test "finishing or canceling a held job frees its table, and doesn't cut it again" {
-  (command, stage) = each(("finish", "finished"), ("cancel", "canceled"))
-  with_held_coat(() => {
-    expect run_command("spool {command} coat --hold 1")
-      == CommandResult { stdout: "coat is {stage}\n" }
-    wait(12s)
-    expect status_of("coat") == "{stage} - {stage} by an operator"
-    expect started_cuts() == ["coat on north", "skirt on north"]
-  })
-}
-
-test "a requeued job is cut once more, in its old place in the queue" {
-  with_held_coat(() => {
-    Factory.allow_another_cut("coat")
-    expect run_command("spool requeue coat --hold 1")
-      == CommandResult { stdout: "coat is requeued\n" }
-    wait(20s)
-    expect started_cuts() == ["coat on north", "coat on north", "skirt on north"]
-  })
-}
-
-test "a cut that a crash interrupted can be decided with no worker running" {
-  with_jobs(["coat"], () => {
-    _ = start_worker(north)
-    wait(1s)
-    decision = "spool {each("finish", "requeue", "cancel")} coat {each("", "--hold 1")}"
-    expect run_command(decision) == refused("coat: not possible, because the job is cutting")
-    power_loss()
-    expect_success("spool finish coat --hold 1")
-    expect stage_of("coat") == "finished"
-  })
-}
-
-test "a job that's canceled as it's sent keeps its table until the sending ends" {
-  step = each(steps_before_start)
-  with_jobs(["coat", "vest"], () => {
-    Factory.plan_delay("north", step, 1500ms)
-    _ = start_worker("{north} --retry-pause 1h")
-    wait(100ms)
-    expect_success("spool cancel coat")
-    wait(1s)
-    expect Factory.visits() == 1
-    wait(1s)
-
-    // Instructions are only read after the greeting. If they're gone by then, the table rests.
-    expect started_cuts().join("") == if step is :greeting { "" } else { "vest on north" }
-  })
-}
-
-test "a cancel that races with the start either stops the cut or is refused" {
-  with_jobs(["coat"], () => {
-    delay = 5ms * each(0..12)
-    canceled = simulate(only: [], () => {
-      _ = start_worker(north)
-      wait(delay)
-      run_command("spool cancel coat").exit_code == 0
-    })
-
-    wait(7s)
-    expect started_cuts().is_empty() == canceled
-    expect stage_of("coat") == if canceled { "canceled" } else { "finished" }
-  })
-}
-
-test "of two operators who decide one hold at once, only one succeeds" {
-  with_held_coat(() => {
-    (finish, requeue) = simulate(only: [], () => {
-      Factory.allow_another_cut("coat")
-      tasks.all(
-        () => run_command("spool finish coat --hold 1"),
-        () => run_command("spool requeue coat --hold 1"),
-      )
-    })
-
-    expect finish.exit_code + requeue.exit_code == 1
-    wait(12s)
-    expect Factory.cuts().count(cut => cut.job == "coat") == 1 + finish.exit_code
   })
 }
