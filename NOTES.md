@@ -17,16 +17,23 @@ These go by what the spool says, so a valid edit by hand, a deleted history reco
 
 ### Commands
 - A name has 1 to 64 ASCII letters, digits, dots, dashes or underscores, and begins with a letter or a digit. Case matters, so the spool needs a disk on which it does too.
+- `tables` lists each table that's disabled, that the latest worker was given, or that an open job is on or names. SERVICE is `disabled`, or else `enabled` if the latest worker was given the table, or else `unknown`.
 - Tables are sorted by their names' bytes, so capitals come first.
+- A job keeps its note when it's rushed and while it's sent again, and loses it once it's `cutting`.
 - An empty file of instructions is refused.
 - A refused decision changes nothing, and names the job and any stage that it has. For a held job, it also gives the table and the `--hold N` that's needed.
 - An N that isn't a whole number from 1 up is a wrong command line, and so is one of 2^63 or more.
-- A worker becomes the latest once it has the spool, so one that's refused doesn't. Until there is one, every table that a command names gets a warning. A command that's refused gives none.
+- A command accepts a table that the latest worker wasn't given, with a warning, but a command that's refused gives none. A worker becomes the latest once it has the spool, so one that's refused doesn't. Until there is one, every table gets the warning.
+- A running worker follows each command, with no restart.
 
 ### The queue and the choice of table
 - Jobs go oldest first, and a requeued job keeps its place. The job that was rushed last counts as the oldest, wherever these rules speak of age or place.
 - Each table follows the order, turns and pauses here among just the jobs that it may cut. A job whose tables are all busy, held, down, disabled or unknown waits, and holds up no other.
-- A job's choice of tables, which README.md ranks, is among the free ones that would take it next. The oldest job chooses first, unless it would rather have a free table that another job has first call on. A job that any table may cut names none.
+- A job chooses among the free tables that would take it next. The oldest job chooses first, unless it would rather have a free table that another job has first call on. It prefers, in this order:
+  1. One where none of its own tries has failed or gone unanswered, or else the one where that last happened longest ago.
+  2. One that the fewest other queued jobs name. A job that any table may cut names none.
+  3. One that didn't miss its latest connection, or has had none.
+  4. The one that the worker was given first.
 - A table misses a connection unless it gives its name. A try that `route` or `disable` ends before then counts neither way.
 
 ### Failures, pauses and turns
@@ -35,10 +42,12 @@ These go by what the spool says, so a valid edit by hand, a deleted history reco
 - When only jobs that have failed on a table are queued, it's offered the one with the fewest failures, and on a tie the oldest. Those counts and the pauses start afresh after a cut, or after a job that was fully sent turns out to be canceled.
 - Each cut on a table, even one that's held, gives one turn there: of the queued jobs that had failed there by then, the one whose latest failure is longest ago regains its place for one try. Turns aren't saved up, and one isn't used up if the table doesn't answer.
 - Rule 5 outranks "one turn for each cut" if new jobs keep arriving and none is cut. Once 100 jobs have had a first try on a table since its last turn was given, the next job to arrive that it may cut gives another. A job that's routed to the table counts as arriving, and a try that `route` or `disable` ends counts toward the 100.
-- A new worker forgets the failures, the missed connections, the pauses and the count of first tries.
+- A new worker forgets the failures, the missed connections, the pauses and the count of first tries, and counts each job's 100 rushes afresh.
 
 ### Rushes and overdue jobs
-- A rush interrupts no sending or cut. If a table fails a job that was rushed during that try, it rests as after a first failure.
+- A rush interrupts no sending or cut, and its job still waits for a table that may cut it. One that's being sent or held has its new place if it's queued again.
+- No try that began before a job's rush counts against it, on any table, even if it was first already. If such a try fails, the table rests as after a first failure. If a later one fails, the job lets others pass there, as any job does.
+- Every `rush` or `submit --rush` that succeeds counts toward the 100 that make a job overdue, even of one job over and over.
 - Any queued job with a note can become overdue, since it may have failed on another table or under an earlier worker. Rushes that came while it was held don't count. A job that has never been given to a table waits for as long as others are rushed past it.
 - An overdue job's one try isn't used up by a missed connection, a `route` or a `disable`. Its place in `status` doesn't change. Of several, the first is the one with the most rushes since its last try ended, and on a tie the oldest.
 - Where an overdue job has failed, it takes the table's turn, or gets an extra one. But after a turn that fails, the table makes another try before it gives one, so refused jobs don't idle it.

@@ -1,9 +1,9 @@
 #!/bin/bash
-# Runs the example in README.md, with the program that's already built and a free port.
+# Runs the examples in README.md, with the program that's already built and a free port.
 set -eu
 
 project="$(dirname "$0")/.."
-sed -n '/^## Try it/,/^## /s/^    //p' "$project/README.md" \
+sed -n 's/^    //p' "$project/README.md" \
   | sed -e 's|^stet build -o|cp "$PROGRAM"|' -e "s/7001/$PORT/" > example.sh
 mkdir demo tmp
 cp "$project/demo/table.py" demo/
@@ -13,6 +13,7 @@ trap 'kill $(jobs -p) 2> /dev/null || true' EXIT
 . ./example.sh > "$output"
 
 grep -q '^north cuts coat ' "$output"
+grep -q '^coat  *finished  *-  *\*  *cut on north$' "$output"
 grep -q '^jammed  *held  *north  *\*  *hold 1: ' "$output"
 grep -q '^jammed is finished$' "$output"
 grep -q '^cuff is queued$' "$output"
