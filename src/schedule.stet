@@ -82,6 +82,9 @@ pub fn Schedule.has_idle_table(self, now: MonotonicTime) -> Bool {
 
 // Takes note of what has changed in the ledger. This has to come before each `pick`.
 pub fn Schedule.catch_up(edit self, ledger: Ledger, now: MonotonicTime) {
+  // Neither a rush nor any other change ends a pause, or frees a table.
+  claim @keeps_pauses_and_busy_tables(old self)
+
   @forget_closed_jobs(ledger)
   @note_arrivals(ledger, now)
   @forgive_rushed_jobs(ledger)
@@ -111,12 +114,7 @@ fn Schedule.note_arrivals(edit self, ledger: Ledger, now: MonotonicTime) {
 }
 
 fn Schedule.forgive_rushed_jobs(edit self, ledger: Ledger) {
-  // A rush ends no pause, and frees no table.
-  claim every table_name, earlier in old @tracks {
-    @tracks.get(table_name) is some(later)
-      and later.pauses.rests_until == earlier.pauses.rests_until
-      and later.is_busy == earlier.is_busy
-  }
+  claim @keeps_pauses_and_busy_tables(old self)
 
   for name, job in ledger.jobs {
     if job.last_rush == 0 { continue }
@@ -124,6 +122,14 @@ fn Schedule.forgive_rushed_jobs(edit self, ledger: Ledger) {
       record.last_rush = job.last_rush
       for _, edit track in @tracks { track.forgive(name) }
     }
+  }
+}
+
+spec fn Schedule.keeps_pauses_and_busy_tables(self, before: Schedule) -> Bool {
+  every table_name, earlier in before.tracks {
+    @tracks.get(table_name) is some(later)
+      and later.pauses.rests_until == earlier.pauses.rests_until
+      and later.is_busy == earlier.is_busy
   }
 }
 
